@@ -1,0 +1,83 @@
+// Integer intervals whose bounds are rounded outward.
+//
+// The two bounds share a scale: they're `low << shift` and `high << shift`. So a result is exact
+// while it has at most 62 significant bits, and beyond that it only loses its lowest bits. An
+// operation returns none if its result overflows.
+import big
+
+const precision = 62
+
+// A number with more bits than this has overflowed.
+pub const max_bits = 1 << 16
+
+pub type Mantissa = Int where -(1 << precision) <= it <= 1 << precision
+pub type Shift = Int where 0 <= it <= max_bits - precision
+
+pub data Interval { low: Mantissa, high: Mantissa, shift: Shift = 0 } where low <= high
+
+// Holds the exact product of two mantissas, or their sum once they're at the same scale.
+type Wide = i128 where -(i128(1) << 124) <= it <= i128(1) << 124
+
+pub const zero = Interval { low: 0, high: 0 }
+
+pub fn exactly(n: Mantissa) -> Interval { Interval { low: n, high: n } }
+
+// Returns the narrowest interval around `n`.
+pub fn around(n: big.Integer) -> Interval? {
+  shift = try Shift.of(max(n.magnitude.bit_length() - precision, 0))
+  low = n.shr(shift).to_int() else panic("62 bits fit in an Int")
+  minus_high = n.neg().shr(shift).to_int() else panic("62 bits fit in an Int")
+  Interval { low, high: -minus_high, shift }
+}
+
+// Cuts both bounds down to mantissas, rounding `low` down and `high` up.
+inline fn rounded_outward(low: Wide, high: Wide, shift: Size) -> Interval? {
+  require low <= high
+
+  magnitude = max(-low, high)
+
+  // At a large scale, zero would push the low bits out of whatever it's added to.
+  if magnitude == 0 { return zero }
+
+  excess = Int(magnitude >> precision).bit_width()
+  Interval {
+    low: Int(low >> excess),
+    high: Int(-(-high >> excess)),
+    shift: try Shift.of(shift + excess),
+  }
+}
+
+pub inline fn Interval.negated(self) -> Interval {
+  Interval { low: -@high, high: -@low, shift: @shift }
+}
+
+pub inline fn Interval.plus(self, other: Interval) -> Interval? {
+  (coarse, fine) = if @shift >= other.shift { (self, other) } else { (other, self) }
+
+  // The coarse operand moves up as far as there's room, and the fine one makes up the difference.
+  gap = coarse.shift - fine.shift
+  up = min(gap, precision - 1)
+  down = min(gap - up, precision + 1)
+  rounded_outward(
+    (i128(coarse.low) << up) + (fine.low >> down),
+    (i128(coarse.high) << up) - (-fine.high >> down),
+    coarse.shift - up,
+  )
+}
+
+pub inline fn Interval.minus(self, other: Interval) -> Interval? { @plus(other.negated()) }
+
+pub inline fn Interval.times(self, other: Interval) -> Interval? {
+  a = i128(@low) * other.low
+  b = i128(@low) * other.high
+  c = i128(@high) * other.low
+  d = i128(@high) * other.high
+  rounded_outward(min(min(a, b), min(c, d)), max(max(a, b), max(c, d)), @shift + other.shift)
+}
+
+// This is narrower than `times`, since both factors are the same number.
+pub inline fn Interval.squared(self) -> Interval? {
+  nearest = max(max(@low, -@high), 0)
+  farthest = max(-@low, @high)
+  rounded_outward(i128(nearest) * nearest, i128(farthest) * farthest, 2 * @shift)
+}
