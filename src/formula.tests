@@ -1,0 +1,59 @@
+fn left_of(text: Str) -> Expr { parse("{text} = 0").left }
+fn number(n: Int) -> Expr { :number(ratio.whole(n)) }
+
+test "a formula is read into a tree" {
+  expect parse(" 2x^3 - y/4 <= 1 ") == Formula {
+    left: :sum([
+      :product([number(2), :power(:x, 3)]),
+      :product([:negated(:y), :reciprocal(number(4))]),
+    ]),
+    relation: :at_most,
+    right: number(1),
+  }
+}
+
+test "each relation is read" {
+  relations = ["=", "<", "<=", "≤", ">", ">=", "≥"].map(symbol => parse("x{symbol}y").relation)
+  expect relations == [:equal, :less, :at_most, :at_most, :greater, :at_least, :at_least]
+}
+
+test "operators bind as they do in a textbook" {
+  expect left_of("-x^2") == left_of("-(x^2)")
+  expect left_of("xy^2") == left_of("x * (y^2)")
+  expect left_of("1/2x") == left_of("1 / 2 * x")
+  expect left_of("(x + 1)(y + 1)") == left_of("(x + 1) * (y + 1)")
+  expect left_of("x - -y") == left_of("x + y")
+  expect left_of("1e2x") == left_of("100x")
+}
+
+fn refusal(text: Str) -> Text {
+  _ = parse(text) catch e { return "{e.column}: {e.message}" }
+  "accepted"
+}
+
+test "what isn't a polynomial is refused" {
+  expect refusal("y = 1/x") == "7: a polynomial can't be divided by x or y"
+  expect refusal("y = 1/(2 + -x^2)") == "7: a polynomial can't be divided by x or y"
+  expect refusal("y = x^{each("-1", "0.5", "y", "")}")
+    == "7: expected a whole number, 0 or more, as the exponent"
+  expect refusal("y = sin(x)") == "5: expected a number, x, y or ("
+  expect refusal("y = 2z") == "6: expected a number, x, y or ("
+}
+
+test "a slip is refused, and not guessed at" {
+  expect refusal("") == "1: expected a number, x, y or ("
+  expect refusal("x + y") == "6: expected an operator, or one of = < <= > >="
+  expect refusal("y = x2") == "6: expected an operator"
+  expect refusal("y = x^2^3") == "8: expected an operator"
+  expect refusal("y = (x") == "7: expected an operator or )"
+  expect refusal("0 < x < 1").starts_with("7: a formula has only one comparison")
+  expect refusal("y = {each("1.2.3", "2e", "1e10000")}").starts_with("5: expected a number such as")
+  expect refusal("y = x^99999999999999999999") == "7: this exponent is too large"
+  expect refusal("(".repeat(10_000)) == "501: too many nested parentheses"
+}
+
+test "a damaged formula is read or refused" (position: u8, inserted: Text) {
+  text = "-(x^2 + 1.5e-3y)(x - 1) / 7 <= 2"
+  at = Int(position) % text.size
+  _ = refusal("{text[..at]}{inserted}{text[at + 1..]}")
+}
