@@ -1,0 +1,68 @@
+import ./interval { Interval }
+import ./model
+
+// Returns the bounds on the value and the two slopes at a point of the grid.
+fn evaluate(code: Tape, u: Int, v: Int) -> [Interval; 3]? {
+  var registers = List.filled(code.steps.size, interval.zero)
+  if not tape.run(code.steps, 0, interval.exactly(u), interval.exactly(v), edit registers) {
+    return none
+  }
+
+  [registers[code.value], registers[code.slope_u], registers[code.slope_v]]
+}
+
+fn compiled(text: Str) -> Tape {
+  compile(formula.parse(text), model.square_view("-1", "1", 20))
+}
+
+test "the tape's bounds allow the formula's true sign" (
+  left: model.Moves,
+  right: model.Moves,
+  u: u32,
+  v: u32,
+) {
+  source = formula.parse("{model.polynomial(left)} = {model.polynomial(right)}")
+  area = model.square_view("-1.7", "2.3", 3000)
+  x = model.along(area.x, u, view.units_per_pixel)
+  y = model.along(area.y, v, view.units_per_pixel)
+  [value, _, _] = evaluate(compile(source, area), u, v) else panic("nothing this small overflows")
+  expect value.low.sign() <= model.sign_at(source, x, y) <= value.high.sign()
+}
+
+test "decimals and thirds are exact" {
+  // At this corner x is 0.3 and y is 0.4.
+  (u, v) = (13 * view.units_per_pixel, 6 * view.units_per_pixel)
+  text = each("x = 0.1 + 0.2", "x^2 + y^2 = 0.25", "x/3 = y/4", "x - x = 0", "0^0 = x^0")
+  [value, _, _] = evaluate(compiled(text), u, v) else panic("nothing this small overflows")
+  expect value == interval.zero
+}
+
+test "the slopes are the partial derivatives" {
+  // In this view x is u, and y is -v.
+  side = ratio.whole(view.units_per_pixel)
+  area = View {
+    x: Axis { start: ratio.whole(0), end: side, pixels: 1 },
+    y: Axis { start: ratio.whole(0), end: side.negated(), pixels: 1 },
+  }
+
+  code = compile(formula.parse("x^3 y - 5(x + y)^2 = 7"), area)
+  expect evaluate(code, 2, -3)
+    == [interval.exactly(-108), interval.exactly(-14), interval.exactly(42)]
+}
+
+test "constants that round alike aren't taken for the same one" {
+  // This is negative only where x is between two numbers that share their first 62 bits.
+  text = "(x - 1e30 - 1)(x - 1e30 - 3) = 0"
+  area = model.square_view("1000000000000000000000000000002", "1000000000000000000000000000003", 1)
+  [value, _, _] =
+    evaluate(compile(formula.parse(text), area), 0, 0) else panic("it doesn't overflow")
+  expect value.low < 0
+}
+
+test "overflow in a constant or in a step gives no bounds" {
+  text =
+    each("y = x^9223372036854775807", "y = 10^20000 x", "y = x/7^30000", "y = (1000x + 1)^2500")
+  expect evaluate(compiled(text), 0, 0) is none
+}
+
+expect compiled("y = x/(0.1 + 0.2 - 0.3)") fails DivisionByZero {}
