@@ -1,0 +1,123 @@
+import ./compile
+import ./formula
+import ./model
+
+fn plotted(text: Str, area: View, effort: Effort = 256) -> Layer {
+  source = formula.parse(text)
+  plot(compile.compile(source, area), source.relation, area, effort)
+}
+
+fn Layer.mark_at(self, column: Int, row: Int) -> Mark? {
+  @rows[row].first_where(run => run.start <= column < run.end)?.mark
+}
+
+table symbol(mark: Mark?) -> Str {
+  none             => "."
+  some(:inside)    => "+"
+  some(:boundary)  => "#"
+  some(:unsettled) => "?"
+  some(:overflow)  => "!"
+}
+
+// Draws -2.5..2.5 in five pixels each way, with a space after each row.
+fn sketch(text: Str, effort: Effort = 256) -> Text {
+  layer = plotted(text, model.square_view("-2.5", "2.5", 5), effort)
+  List
+    .filled_by(5, row => List.filled_by(5, column => symbol(layer.mark_at(column, row))).join(""))
+    .join(" ")
+}
+
+test "a curve is inked, and a region is shaded" {
+  expect sketch("x^2 + y^2 = 4") == ".###. ##.## #...# ##.## .###."
+  expect sketch("x^2 + y^2 < 4") == ".###. ##+## #+++# ##+## .###."
+  expect sketch("y > 1") == "+++++ ##### ..... ..... ....."
+}
+
+test "an edge between two pixels belongs to both" {
+  expect sketch("x = 0.5") == "..##. ".repeat(5).trim()
+  expect sketch("x < 0.5") == "++#.. ".repeat(5).trim()
+  expect sketch("x <= 0.5") == "+++#. ".repeat(5).trim()
+}
+
+test "an isolated point is kept, and is settled if it's on the grid" {
+  expect sketch("(x - 1)^2 + (y - 2)^2 = 0") == "...#. ..... ..... ..... ....."
+  expect sketch("(x - 1.1)^2 + (y - 7/3)^2 = 0") == "...?. ..... ..... ..... ....."
+  expect sketch("(x - 0.5)^2 + (x - 0.5)(y - 0.5) + (y - 0.5)^2 = 0")
+    == "..... ..##. ..##. ..... ....."
+  expect sketch("x^2 + y^2 > 0") == "+++++ +++++ ++#++ +++++ +++++"
+}
+
+test "a loop far smaller than a pixel is found, and one that isn't there is ruled out" {
+  expect sketch("(x - 1.1)^2 + (y - 7/3)^2 = 1e-10") == "...#. ..... ..... ..... ....."
+  expect sketch("x^2 - 2.2x + 1.21 + y^2 = -1e-10") == "..... ..... ..... ..... ....."
+}
+
+test "running out of effort leaves a pixel unsettled" {
+  expect sketch("(x - 1.1)^2 + (y - 7/3)^2 = 1e-10", effort: 8) == "...?. ..... ..... ..... ....."
+}
+
+test "a curve with no change of sign stays thin" {
+  expect sketch("x^2 - 2x/3 + 1/9 = 0") == "..?.. ".repeat(5).trim()
+}
+
+test "formulas that are always or never true" {
+  expect sketch(each("0 = 0", "1 < 2", "x^2 >= 0")) == "+++++ ".repeat(5).trim()
+  expect sketch(each("0 = 1", "x < x", "x^2 + y^2 < 0")) == "..... ".repeat(5).trim()
+}
+
+test "overflow is never taken for an answer" {
+  relation = each("=", "<", "<=", ">", ">=")
+  expect sketch("x^99999 {relation} y") == "!!!!! ".repeat(5).trim()
+}
+
+test "only the blocks that overflow are given up" {
+  // A grid unit is 1 here, so the power has 20 * 3200 bits at x = 2^20, and 21 * 3200 at 2^21.
+  layer = plotted("x^3200 >= 0", model.square_view("0", "2097152", 2))
+  expect (layer.mark_at(0, 0), layer.mark_at(1, 0)) == (:inside, :overflow)
+}
+
+test "blocks that overhang the picture stay out of it" {
+  layer = plotted("x < 9", model.square_view("0", "1", 37))
+  expect layer.rows == List.filled(37, [Run { start: 0, end: 37, mark: :inside }].map(run => run))
+}
+
+table Comparison | text: Str | signs: [Int] {
+  equal          | "="       | [0]
+  less           | "<"       | [-1]
+  at_most        | "<="      | [-1, 0]
+  greater        | ">"       | [1]
+  at_least       | ">="      | [0, 1]
+}
+
+type SmallEffort = Int where 1 <= it <= 40
+
+test "no mark contradicts exact arithmetic" (
+  moves: model.Moves,
+  comparison: Comparison,
+  effort: SmallEffort,
+) {
+  text = "{model.polynomial(moves)} {comparison.text} 0"
+  (source, area) = (formula.parse(text), model.square_view("-1.5", "2", 7))
+  layer = plotted(text, area, effort)
+  samples = List.filled_by(22, j => {
+    List.filled_by(
+      22,
+      i => model.sign_at(source, model.along(area.x, i, 3), model.along(area.y, j, 3)),
+    )
+  })
+
+  for row in 0..7 {
+    for column in 0..7 {
+      var present = Set<Int>()
+      for line in samples[3 * row..=3 * row + 3] {
+        present.extend(line[3 * column..=3 * column + 3])
+      }
+
+      if present.has(-1) and present.has(1) { present.add(0) }
+
+      mark = layer.mark_at(column, row)
+      if present.any(sign => comparison.signs.has(sign)) { expect mark is not none }
+      if mark == :inside { expect present.all(sign => comparison.signs.has(sign)) }
+    }
+  }
+}
