@@ -1,0 +1,73 @@
+// Paints the layers as a figure for the book, or as a proof copy for its author.
+import ./color { white }
+import ./pen { Pen }
+import ./png { Color }
+import ./subdivide { Layer }
+import ./view { View }
+
+const shade_opacity = 52
+
+// A strict inequality leaves out its edge. Dashes would leave solutions blank, so it's paler.
+const strict_edge_opacity = 140
+
+// Any pixel that may hold a solution is inked, unless it's proved to be inside a region.
+pub fn figure(layers: [Layer], area: View, pen_width: pen.Width) -> List<u8> {
+  line_pen = Pen.new(pen_width)
+  render(area, (y, edit row) => {
+    for index, layer in layers {
+      shade(layer, color.mix(white, color.hue_of_formula(index).color, shade_opacity), y, edit row)
+    }
+
+    for index, layer in layers {
+      opacity = if layer.relation.if_zero { u8(255) } else { strict_edge_opacity }
+      ink = color.mix(white, color.hue_of_formula(index).color, opacity)
+      line_pen.draw(layer, mark => mark != :inside, ink, y, edit row)
+    }
+  })
+}
+
+const proof_shade: Color = 0xe8e8e8
+const proof_boundary: Color = 0x707070
+const proof_highlight: Color = 0xffe97a
+const proof_unsettled: Color = 0xe00000
+const proof_overflow: Color = 0x9000d0
+
+// Shows each pixel's own mark. What's settled is gray, and the rest is colored and highlighted.
+pub fn proof_copy(layers: [Layer], area: View) -> List<u8> {
+  (fine_pen, highlighter) = (Pen.new(1), Pen.new(13))
+  render(area, (y, edit row) => {
+    for layer in layers { shade(layer, proof_shade, y, edit row) }
+    for layer in layers {
+      highlighter.draw(layer, mark => not mark.is_settled, proof_highlight, y, edit row)
+    }
+
+    // What's unsettled comes last, so that another formula's curve can't hide it.
+    for (shown, ink) in proof_inks {
+      for layer in layers {
+        fine_pen.draw(layer, mark => mark == shown, ink, y, edit row)
+      }
+    }
+  })
+}
+
+const proof_inks: List<(subdivide.Mark, Color)> = [
+  (:boundary, proof_boundary),
+  (:overflow, proof_overflow),
+  (:unsettled, proof_unsettled),
+]
+
+fn shade(layer: Layer, tint: Color, y: Int, edit row: [Color]) {
+  for run in layer.rows[y] {
+    if run.mark != :inside { continue }
+    for edit pixel in row[run.start..run.end] {
+      pixel = if pixel == white { tint } else { color.filter(pixel, tint) }
+    }
+  }
+}
+
+fn render(area: View, paint: pure fn(Int, edit [Color])) -> List<u8> {
+  png.encode(area.x.pixels, area.y.pixels, (y, edit row) => {
+    row.fill(white)
+    paint(y, edit row)
+  })
+}

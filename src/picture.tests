@@ -1,0 +1,60 @@
+import ./formula { Relation }
+import ./model
+import ./png_reader
+import ./subdivide { Mark, Run }
+
+const side = 3
+
+fn area() -> View { model.square_view("1", "2", side) }
+
+// `marks` has the first pixels of the picture, row by row.
+fn layer_of(relation: Relation, marks: [Mark?]) -> Layer {
+  var rows = List.filled(side, List<Run>())
+  for at, marked in marks.first_items(side * side) {
+    x = u16(at % side)
+    if marked is some(mark) { rows[at / side].push(Run { start: x, end: x + 1, mark }) }
+  }
+
+  Layer { relation, rows }
+}
+
+fn pixels_of(file: [u8]) -> List<Int> { png_reader.decode(file).flat_map(row => row) }
+
+const one_of_each: List<Mark?> = [none, :inside, :boundary, :unsettled, :overflow]
+
+test "the figure shades what's inside, and inks all else that's marked" {
+  expect pixels_of(figure([layer_of(:at_most, one_of_each)], area(), 1))[..5]
+    == [0xffffff, 0xd0dbec, 0x1a4fa3, 0x1a4fa3, 0x1a4fa3]
+  expect pixels_of(figure([layer_of(:less, one_of_each)], area(), 1))[..5]
+    == [0xffffff, 0xd0dbec, 0x819ecc, 0x819ecc, 0x819ecc]
+}
+
+test "regions overlap, and a later one doesn't cover a curve" {
+  layers = [
+    layer_of(:at_most, [:inside, :boundary, none]),
+    layer_of(:at_most, [:inside, :inside, :inside]),
+  ]
+  expect pixels_of(figure(layers, area(), 1))[..3] == [0xc5b5c1, 0x1a4fa3, 0xf2d3d1]
+}
+
+test "the proof copy tells the marks apart" {
+  expect pixels_of(proof_copy([layer_of(:less, one_of_each[..3])], area()))[..3]
+    == [0xffffff, 0xe8e8e8, 0x707070]
+  expect pixels_of(proof_copy([layer_of(:less, one_of_each)], area()))[2..6]
+    == [0x707070, 0xe00000, 0x9000d0, 0xffe97a]
+}
+
+type Drawn = List<(Relation, List<Mark?>)> where it.size <= 8
+
+test "no mark is lost, whatever is drawn with it" (drawn: Drawn, pen_width: pen.Width) {
+  layers = drawn.map(((relation, marks)) => layer_of(relation, marks))
+  blank = pixels_of(figure([], area(), pen_width))
+  shown = pixels_of(figure(layers, area(), pen_width))
+  proof_pixels = pixels_of(proof_copy(layers, area()))
+  for at in 0..side * side {
+    marks = drawn.filter_map(((_, all)) => all.get(at) else none)
+    if not marks.is_empty() { expect shown[at] != blank[at] }
+    expect (proof_pixels[at] is 0xe00000 | 0x9000d0)
+      == marks.any(mark => mark is :unsettled | :overflow)
+  }
+}
