@@ -113,8 +113,8 @@ fn Builder.coordinate(edit self, variable: Step, axis: Axis) -> Term {
 fn Builder.term(edit self, expr: Expr, x: Term, y: Term) -> Term {
   match expr {
     :number(n) => Term { factor: n, slot: one }
-    :x => x
-    :y => y
+    :x => copy x
+    :y => copy y
     :sum(parts) => @sum(parts.map(part => @term(part, x, y)))
     :product(parts) => {
       var product = Term { factor: ratio.whole(1), slot: one }

@@ -34,7 +34,7 @@ pub fn Ratio.bit_length(self) -> Int {
   max(@numerator.magnitude.bit_length(), @denominator.magnitude.bit_length())
 }
 
-pub fn Ratio.negated(self) -> Ratio { Ratio { ..self, numerator: @numerator.neg() } }
+pub fn Ratio.negated(self) -> Ratio { Ratio { ..copy self, numerator: @numerator.neg() } }
 
 pub fn Ratio.plus(self, other: Ratio) -> Ratio {
   sum = @numerator.mul(other.denominator).add(other.numerator.mul(@denominator))
