@@ -6,6 +6,7 @@ import system
 import ./color
 import ./compile { DivisionByZero }
 import ./formula
+import ./frame { Frame }
 import ./pen
 import ./picture
 import ./subdivide { Layer }
@@ -60,8 +61,9 @@ fn run(options: Options) {
   compiled = texts.map(text => prepare(text, area))
   layers = compiled.map(((code, relation)) => subdivide.plot(code, relation, area, options.effort))
 
-  figure = picture.figure(layers, area, options.pen else max(options.size / 400, 2))
-  save(options, figure, picture.proof_copy(layers, area)) catch io.Error(e) {
+  surround = Frame.new(area)
+  figure = picture.figure(layers, surround, options.pen else max(options.size / 400, 2))
+  save(options, figure, picture.proof_copy(layers, surround)) catch io.Error(e) {
     fail Failure.write_failed("{e}")
   }
 

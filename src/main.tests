@@ -34,7 +34,7 @@ test "it saves both pictures, and reports on each formula" with scenarios {
 test "the pictures go where they're told" with scenarios {
   with_tool(() => {
     expect run_command("'y = x' --size 9 -o a.png --proof b.png").exit_code == 0
-    expect colors_in("a.png").has(color.Hue.blue.color) and colors_in("b.png").has(0x707070)
+    expect colors_in("a.png").has(color.Hue.blue.color) and colors_in("b.png").has(0x303030)
     expect read_file_bytes("figure.png") is none and read_file_bytes("proof.png") is none
   })
 }

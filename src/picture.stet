@@ -1,9 +1,9 @@
 // Paints the layers as a figure for the book, or as a proof copy for its author.
 import ./color { white }
+import ./frame { Frame }
 import ./pen { Pen }
 import ./png { Color }
 import ./subdivide { Layer }
-import ./view { View }
 
 const shade_opacity = 52
 
@@ -11,9 +11,9 @@ const shade_opacity = 52
 const strict_edge_opacity = 140
 
 // Any pixel that may hold a solution is inked, unless it's proved to be inside a region.
-pub fn figure(layers: [Layer], area: View, pen_width: pen.Width) -> List<u8> {
+pub fn figure(layers: [Layer], surround: Frame, pen_width: pen.Width) -> List<u8> {
   line_pen = Pen.new(pen_width)
-  render(area, (y, edit row) => {
+  render(surround, (y, edit row) => {
     for index, layer in layers {
       shade(layer, color.mix(white, color.hue_of_formula(index).color, shade_opacity), y, edit row)
     }
@@ -27,15 +27,15 @@ pub fn figure(layers: [Layer], area: View, pen_width: pen.Width) -> List<u8> {
 }
 
 const proof_shade: Color = 0xe8e8e8
-const proof_boundary: Color = 0x707070
+const proof_boundary: Color = 0x303030
 const proof_highlight: Color = 0xffe97a
 const proof_unsettled: Color = 0xe00000
 const proof_overflow: Color = 0x9000d0
 
 // Shows each pixel's own mark. What's settled is gray, and the rest is colored and highlighted.
-pub fn proof_copy(layers: [Layer], area: View) -> List<u8> {
+pub fn proof_copy(layers: [Layer], surround: Frame) -> List<u8> {
   (fine_pen, highlighter) = (Pen.new(1), Pen.new(13))
-  render(area, (y, edit row) => {
+  render(surround, (y, edit row) => {
     for layer in layers { shade(layer, proof_shade, y, edit row) }
     for layer in layers {
       highlighter.draw(layer, mark => not mark.is_settled, proof_highlight, y, edit row)
@@ -65,9 +65,13 @@ fn shade(layer: Layer, tint: Color, y: Int, edit row: [Color]) {
   }
 }
 
-fn render(area: View, paint: pure fn(Int, edit [Color])) -> List<u8> {
-  png.encode(area.x.pixels, area.y.pixels, (y, edit row) => {
-    row.fill(white)
-    paint(y, edit row)
+// `paint` is given the plot's part of each of its rows, with the grid and the axes already there.
+fn render(surround: Frame, paint: pure fn(Int, edit [Color])) -> List<u8> {
+  plot = surround.plot
+  png.encode(surround.width, surround.height, (y, edit row) => {
+    surround.paint(y, edit row)
+    if plot.top <= y < plot.top + plot.height {
+      paint(y - plot.top, edit row[plot.left..plot.left + plot.width])
+    }
   })
 }

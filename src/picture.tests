@@ -5,7 +5,8 @@ import ./subdivide { Mark, Run }
 
 const side = 3
 
-fn area() -> View { model.square_view("1", "2", side) }
+// No grid line crosses this plot.
+fn surround() -> Frame { Frame.new(model.square_view("1", "2", side)) }
 
 // `marks` has the first pixels of the picture, row by row.
 fn layer_of(relation: Relation, marks: [Mark?]) -> Layer {
@@ -18,14 +19,18 @@ fn layer_of(relation: Relation, marks: [Mark?]) -> Layer {
   Layer { relation, rows }
 }
 
-fn pixels_of(file: [u8]) -> List<Int> { png_reader.decode(file).flat_map(row => row) }
+fn pixels_of(file: [u8]) -> List<Int> {
+  plot = surround().plot
+  png_reader.decode(file)[plot.top..plot.top + side]
+    .flat_map(row => copy row[plot.left..plot.left + side])
+}
 
 const one_of_each: List<Mark?> = [none, :inside, :boundary, :unsettled, :overflow]
 
 test "the figure shades what's inside, and inks all else that's marked" {
-  expect pixels_of(figure([layer_of(:at_most, one_of_each)], area(), 1))[..5]
+  expect pixels_of(figure([layer_of(:at_most, one_of_each)], surround(), 1))[..5]
     == [0xffffff, 0xd0dbec, 0x1a4fa3, 0x1a4fa3, 0x1a4fa3]
-  expect pixels_of(figure([layer_of(:less, one_of_each)], area(), 1))[..5]
+  expect pixels_of(figure([layer_of(:less, one_of_each)], surround(), 1))[..5]
     == [0xffffff, 0xd0dbec, 0x819ecc, 0x819ecc, 0x819ecc]
 }
 
@@ -34,23 +39,23 @@ test "regions overlap, and a later one doesn't cover a curve" {
     layer_of(:at_most, [:inside, :boundary, none]),
     layer_of(:at_most, [:inside, :inside, :inside]),
   ]
-  expect pixels_of(figure(layers, area(), 1))[..3] == [0xc5b5c1, 0x1a4fa3, 0xf2d3d1]
+  expect pixels_of(figure(layers, surround(), 1))[..3] == [0xc5b5c1, 0x1a4fa3, 0xf2d3d1]
 }
 
 test "the proof copy tells the marks apart" {
-  expect pixels_of(proof_copy([layer_of(:less, one_of_each[..3])], area()))[..3]
-    == [0xffffff, 0xe8e8e8, 0x707070]
-  expect pixels_of(proof_copy([layer_of(:less, one_of_each)], area()))[2..6]
-    == [0x707070, 0xe00000, 0x9000d0, 0xffe97a]
+  expect pixels_of(proof_copy([layer_of(:less, one_of_each[..3])], surround()))[..3]
+    == [0xffffff, 0xe8e8e8, 0x303030]
+  expect pixels_of(proof_copy([layer_of(:less, one_of_each)], surround()))[2..6]
+    == [0x303030, 0xe00000, 0x9000d0, 0xffe97a]
 }
 
 type Drawn = List<(Relation, List<Mark?>)> where it.size <= 8
 
 test "no mark is lost, whatever is drawn with it" (drawn: Drawn, pen_width: pen.Width) {
   layers = drawn.map(((relation, marks)) => layer_of(relation, marks))
-  blank = pixels_of(figure([], area(), pen_width))
-  shown = pixels_of(figure(layers, area(), pen_width))
-  proof_pixels = pixels_of(proof_copy(layers, area()))
+  blank = pixels_of(figure([], surround(), pen_width))
+  shown = pixels_of(figure(layers, surround(), pen_width))
+  proof_pixels = pixels_of(proof_copy(layers, surround()))
   for at in 0..side * side {
     marks = drawn.filter_map(((_, all)) => all.get(at) else none)
     if not marks.is_empty() { expect shown[at] != blank[at] }

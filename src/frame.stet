@@ -1,0 +1,122 @@
+// What surrounds the plot and lies under it: the margins, the grid, the axes and their labels.
+// All the text is in the margins, where it can't cover a solution.
+import ./color
+import ./font { Font }
+import ./png { Color }
+import ./ticks { Tick }
+import ./view { View }
+
+const grid_color: Color = 0xececec
+const border_color: Color = 0xb4b4b4
+const axis_color: Color = 0x686868
+const text_color: Color = 0x282828
+
+pub data Rectangle { left: Int, top: Int, width: Int, height: Int }
+
+data Label { text: Text, left: Int, top: Int }
+
+pub type Frame {
+  pub readonly width: Int,
+  pub readonly height: Int,
+  pub readonly plot: Rectangle,
+  weight: Int,  // how thick the lines are
+  lettering: Font,
+  lines: List<(Rectangle, Color)> = [],  // Later ones cover earlier ones.
+  labels: List<Label> = [],
+}
+
+pub fn Frame.new(area: View) -> Frame {
+  size = max(area.x.pixels, area.y.pixels)
+  em = max(size / 64, font.min_digit_height)
+  lettering = Font.new(em)
+  x_ticks = ticks.choose(area.x, label => max(lettering.width_of(label) + 2 * em, 5 * em))
+  y_ticks = ticks.choose(area.y, _ => 5 * em)
+
+  // A label at either end of the x axis sticks out by half its width.
+  overhang = widest(x_ticks, lettering) / 2 + em
+  left = max(widest(y_ticks, lettering) + 2 * em, overhang)
+  plot = Rectangle { left, top: 3 * em, width: area.x.pixels, height: area.y.pixels }
+  var frame = Frame {
+    width: left + plot.width + max(overhang, 3 * em),
+    height: plot.top + plot.height + 3 * em,
+    plot,
+    weight: max(size / 800, 1),
+    lettering,
+  }
+
+  frame.add_lines(x_ticks, y_ticks, em / 2)
+  frame.add_labels(x_ticks, y_ticks, em)
+  frame
+}
+
+fn widest(marked: [Tick], lettering: Font) -> Int {
+  marked.map(tick => lettering.width_of(tick.label)).max() else 0
+}
+
+// Where the other axis crosses this one, if that's in view.
+fn origin(marked: [Tick]) -> Int? { marked.first_where(tick => tick.label == "0")?.pixel }
+
+fn Frame.add_lines(edit self, x_ticks: [Tick], y_ticks: [Tick], tick_length: Int) {
+  (width, height) = (@plot.width, @plot.height)
+  for tick in x_ticks { @add_vertical(tick.pixel, 0, height, grid_color) }
+  for tick in y_ticks { @add_horizontal(tick.pixel, 0, width, grid_color) }
+
+  // The border's inner edge just touches the plot.
+  before = @weight / 2 - @weight
+  for x in [before, width + @weight / 2] {
+    @add_vertical(x, -@weight, height + @weight, border_color)
+  }
+
+  for y in [before, height + @weight / 2] { @add_horizontal(y, 0, width, border_color) }
+
+  for tick in x_ticks {
+    @add_vertical(tick.pixel, height, height + tick_length, axis_color)
+  }
+
+  for tick in y_ticks { @add_horizontal(tick.pixel, -tick_length, 0, axis_color) }
+  if origin(x_ticks) is some(x) { @add_vertical(x, -tick_length, height, axis_color) }
+  if origin(y_ticks) is some(y) { @add_horizontal(y, 0, width + tick_length, axis_color) }
+}
+
+fn Frame.add_labels(edit self, x_ticks: [Tick], y_ticks: [Tick], em: Int) {
+  for tick in x_ticks {
+    @add_label(tick.label, tick.pixel, @plot.height + 3 * em / 2)
+  }
+
+  for tick in y_ticks {
+    @add_label(tick.label, -3 * em / 4 - @lettering.width_of(tick.label) / 2, tick.pixel)
+  }
+
+  @add_label("x", @plot.width + 3 * em / 2, (origin(y_ticks) else @plot.height) - em / 8)
+  @add_label("y", origin(x_ticks) else 0, -2 * em)
+}
+
+// These three take the middle of what they add, counted from the plot's top left corner.
+fn Frame.add_vertical(edit self, x: Int, from: Int, to: Int, ink: Color) {
+  left = @plot.left + x - @weight / 2
+  @lines.push((Rectangle { left, top: @plot.top + from, width: @weight, height: to - from }, ink))
+}
+
+fn Frame.add_horizontal(edit self, y: Int, from: Int, to: Int, ink: Color) {
+  top = @plot.top + y - @weight / 2
+  @lines.push((Rectangle { left: @plot.left + from, top, width: to - from, height: @weight }, ink))
+}
+
+fn Frame.add_label(edit self, text: Str, x: Int, y: Int) {
+  left = @plot.left + x - @lettering.width_of(text) / 2
+  @labels.push(Label { text, left, top: @plot.top + y - @lettering.middle })
+}
+
+// Paints the whole of the picture's row `y`.
+pub fn Frame.paint(self, y: Int, edit row: [Color]) {
+  row.fill(color.white)
+  for (line, ink) in @lines {
+    if line.top <= y < line.top + line.height { row[line.left..line.left + line.width].fill(ink) }
+  }
+
+  for label in @labels {
+    if label.top <= y < label.top + @lettering.height {
+      @lettering.draw(label.text, text_color, y - label.top, edit row[label.left..])
+    }
+  }
+}
