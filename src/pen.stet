@@ -8,7 +8,9 @@ pub type Width = Int where 1 <= it <= 255
 // `opacities[dy][dx]` is for a pixel that's that far from the pen's center.
 pub type Pen { opacities: List<List<u8>> }
 
-pub fn Pen.new(width: Width) -> Pen {
+pub fn Pen.new(width: Int) -> Pen {
+  require width >= 1
+
   reach = width / 2
   Pen {
     opacities: List.filled_by(reach + 1, dy => {

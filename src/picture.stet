@@ -3,6 +3,7 @@ import ./color { white }
 import ./frame { Frame }
 import ./pen { Pen }
 import ./png { Color }
+import ./specks
 import ./subdivide { Layer }
 
 const shade_opacity = 52
@@ -12,7 +13,9 @@ const strict_edge_opacity = 140
 
 // Any pixel that may hold a solution is inked, unless it's proved to be inside a region.
 pub fn figure(layers: [Layer], surround: Frame, pen_width: pen.Width) -> List<u8> {
-  line_pen = Pen.new(pen_width)
+  // The thinnest pen adds nothing to any pixel, and the others make dots several times their width.
+  (line_pen, dot_pen) = (Pen.new(pen_width), Pen.new(5 * pen_width - 4))
+  dots = layers.map(layer => specks.of(layer, surround.plot.width))
   render(surround, (y, edit row) => {
     for index, layer in layers {
       shade(layer, color.mix(white, color.hue_of_formula(index).color, shade_opacity), y, edit row)
@@ -22,6 +25,7 @@ pub fn figure(layers: [Layer], surround: Frame, pen_width: pen.Width) -> List<u8
       opacity = if layer.relation.if_zero { u8(255) } else { strict_edge_opacity }
       ink = color.mix(white, color.hue_of_formula(index).color, opacity)
       line_pen.draw(layer, mark => mark != :inside, ink, y, edit row)
+      dot_pen.draw(dots[index], _ => true, ink, y, edit row)
     }
   })
 }

@@ -63,3 +63,9 @@ test "no mark is lost, whatever is drawn with it" (drawn: Drawn, pen_width: pen.
       == marks.any(mark => mark is :unsettled | :overflow)
   }
 }
+
+test "an isolated point is drawn as a dot, unless the pen is the thinnest" {
+  point = layer_of(:equal, [none, none, none, none, :unsettled])
+  expect pixels_of(figure([point], surround(), 2)).count(pixel => pixel == 0x1a4fa3) == 9
+  expect pixels_of(figure([point], surround(), 1)).count(pixel => pixel != 0xffffff) == 1
+}
