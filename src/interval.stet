@@ -15,8 +15,8 @@ pub type Shift = Int where 0 <= it <= max_bits - precision
 
 pub data Interval { low: Mantissa, high: Mantissa, shift: Shift = 0 } where low <= high
 
-// Holds the exact product of two mantissas, or their sum once they're at the same scale.
-type Wide = i128 where -(i128(1) << 124) <= it <= i128(1) << 124
+// No product of two mantissas is larger than this, and nor is their sum at a common scale.
+const max_wide: i128 = 1 << (2 * precision)
 
 pub const zero = Interval { low: 0, high: 0 }
 
@@ -31,15 +31,18 @@ pub fn around(n: big.Integer) -> Interval? {
 }
 
 // Cuts both bounds down to mantissas, rounding `low` down and `high` up.
-inline fn rounded_outward(low: Wide, high: Wide, shift: Size) -> Interval? {
-  require low <= high
+inline fn rounded_outward(low: i128, high: i128, shift: Size) -> Interval? {
+  proved require -max_wide <= low <= high <= max_wide
 
   magnitude = max(-low, high)
+  overhang = Int(magnitude >> precision)
+  if overhang == 0 {
+    // At a large scale, zero would push the low bits out of whatever it's added to.
+    if magnitude == 0 { return zero }
+    return Interval { low: Int(low), high: Int(high), shift: try Shift.of(shift) }
+  }
 
-  // At a large scale, zero would push the low bits out of whatever it's added to.
-  if magnitude == 0 { return zero }
-
-  excess = Int(magnitude >> precision).bit_width()
+  excess = overhang.bit_width()
   Interval {
     low: Int(low >> excess),
     high: Int(-(-high >> excess)),
@@ -59,8 +62,8 @@ pub inline fn Interval.plus(self, other: Interval) -> Interval? {
   up = min(gap, precision - 1)
   down = min(gap - up, precision + 1)
   rounded_outward(
-    (i128(coarse.low) << up) + (fine.low >> down),
-    (i128(coarse.high) << up) - (-fine.high >> down),
+    i128(coarse.low) * (1 << up) + (fine.low >> down),
+    i128(coarse.high) * (1 << up) - (-fine.high >> down),
     coarse.shift - up,
   )
 }
@@ -68,11 +71,25 @@ pub inline fn Interval.plus(self, other: Interval) -> Interval? {
 pub inline fn Interval.minus(self, other: Interval) -> Interval? { @plus(other.negated()) }
 
 pub inline fn Interval.times(self, other: Interval) -> Interval? {
-  a = i128(@low) * other.low
-  b = i128(@low) * other.high
-  c = i128(@high) * other.low
-  d = i128(@high) * other.high
-  rounded_outward(min(min(a, b), min(c, d)), max(max(a, b), max(c, d)), @shift + other.shift)
+  // The signs say which two of the four products are the extremes.
+  (low, high) = if @low >= 0 {
+    (
+      i128(other.low) * (if other.low >= 0 { @low } else { @high }),
+      i128(other.high) * (if other.high >= 0 { @high } else { @low }),
+    )
+  } else if @high <= 0 {
+    (
+      i128(other.high) * (if other.high >= 0 { @low } else { @high }),
+      i128(other.low) * (if other.low >= 0 { @high } else { @low }),
+    )
+  } else {
+    (
+      min(i128(@low) * other.high, i128(@high) * other.low),
+      max(i128(@low) * other.low, i128(@high) * other.high),
+    )
+  }
+
+  rounded_outward(low, high, @shift + other.shift)
 }
 
 // This is narrower than `times`, since both factors are the same number.

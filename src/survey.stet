@@ -61,8 +61,8 @@ pub fn Surveyor.survey(edit self, block: Block) -> Findings? {
   (low_point, high_point) = sloped.extremes()
   at_low = try @value_at(low_point)
   at_high = if high_point == low_point { at_low } else { try @value_at(high_point) }
-  lowest = try at_low.plus(try change_from(low_point, u, v, slope_u, slope_v))
-  highest = try at_high.plus(try change_from(high_point, u, v, slope_u, slope_v))
+  lowest = try at_low.plus(try block.change_from(low_point, slope_u, slope_v))
+  highest = try at_high.plus(try block.change_from(high_point, slope_u, slope_v))
   Findings {
     possible: possible.intersection(signs.between(lowest, highest)),
     seen: signs.certain(at_low).union(signs.certain(at_high)),
@@ -103,15 +103,9 @@ fn Surveyor.value_over(edit self, u: Interval, v: Interval) -> Interval? {
 }
 
 // Bounds how far the value gets from the one at `point`, by the mean value theorem.
-fn change_from(
-  point: Point,
-  u: Interval,
-  v: Interval,
-  slope_u: Interval,
-  slope_v: Interval,
-) -> Interval? {
-  across = try slope_u.times(try u.minus(interval.exactly(point.u)))
-  down = try slope_v.times(try v.minus(interval.exactly(point.v)))
+fn Block.change_from(self, point: Point, slope_u: Interval, slope_v: Interval) -> Interval? {
+  across = try slope_u.times(Interval { low: @u - point.u, high: @u + @side - point.u })
+  down = try slope_v.times(Interval { low: @v - point.v, high: @v + @side - point.v })
   across.plus(down)
 }
 
