@@ -1,0 +1,11 @@
+#!/bin/sh
+# Draws the largest picture that's allowed, and a formula with thousands of terms.
+set -eu
+
+# The line is on the edge between two rows, and everything below it is shaded.
+"$PROGRAM" 'y <= 0' --size 65535 --x-range 0..65535 --y-range -8192..8192 > out
+grep -qF '65,535 on the curve, 536,862,720 shaded, 0 unsettled, 0 overflowed' out
+
+terms=$(seq 3000 | awk '{ printf "+x^%dy^%d/%d", $1 % 40, $1 % 7, $1 }')
+"$PROGRAM" "y = $terms" --size 100 --effort 4096 > out
+grep -qF ' 201 on the curve, 0 shaded, 0 unsettled, 0 overflowed' out
