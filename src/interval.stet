@@ -5,6 +5,8 @@
 // operation returns none if its result overflows.
 import big
 
+part proofs/interval
+
 const precision = 62
 
 // A number with more bits than this has overflowed.
@@ -17,6 +19,12 @@ pub data Interval { low: Mantissa, high: Mantissa, shift: Shift = 0 } where low 
 
 // No product of two mantissas is larger than this, and nor is their sum at a common scale.
 const max_wide: i128 = 1 << (2 * precision)
+
+// The bounds that an interval stands for.
+pub spec fn Interval.least(self) -> Int { scaled(@low, @shift) }
+pub spec fn Interval.greatest(self) -> Int { scaled(@high, @shift) }
+
+pub spec fn scaled(n: Int, shift: Int) -> Int { n * Int(2).power(shift) }
 
 pub const zero = Interval { low: 0, high: 0 }
 
@@ -33,6 +41,9 @@ pub fn around(n: big.Integer) -> Interval? {
 // Cuts both bounds down to mantissas, rounding `low` down and `high` up.
 inline fn rounded_outward(low: i128, high: i128, shift: Size) -> Interval? {
   proved require -max_wide <= low <= high <= max_wide
+  claim if result is some(bounds) {
+    bounds.least() <= scaled(low, shift) and scaled(high, shift) <= bounds.greatest()
+  }
 
   magnitude = max(-low, high)
   overhang = Int(magnitude >> precision)
@@ -43,6 +54,11 @@ inline fn rounded_outward(low: i128, high: i128, shift: Size) -> Interval? {
   }
 
   excess = overhang.bit_width()
+  proof {
+    rounds_down(low, excess, shift)
+    rounds_down(-high, excess, shift)
+  }
+
   Interval {
     low: Int(low >> excess),
     high: Int(-(-high >> excess)),
@@ -51,16 +67,27 @@ inline fn rounded_outward(low: i128, high: i128, shift: Size) -> Interval? {
 }
 
 pub inline fn Interval.negated(self) -> Interval {
+  claim result.least() == -@greatest() and result.greatest() == -@least()
+
   Interval { low: -@high, high: -@low, shift: @shift }
 }
 
 pub inline fn Interval.plus(self, other: Interval) -> Interval? {
+  claim if result is some(sum) {
+    sum.least() <= @least() + other.least() and @greatest() + other.greatest() <= sum.greatest()
+  }
+
   (coarse, fine) = if @shift >= other.shift { (self, other) } else { (other, self) }
 
   // The coarse operand moves up as far as there's room, and the fine one makes up the difference.
   gap = coarse.shift - fine.shift
   up = min(gap, precision - 1)
   down = min(gap - up, precision + 1)
+  proof {
+    aligned_sum_rounds_down(coarse.low, coarse.shift, fine.low, fine.shift, up, down)
+    aligned_sum_rounds_down(-coarse.high, coarse.shift, -fine.high, fine.shift, up, down)
+  }
+
   rounded_outward(
     i128(coarse.low) * (1 << up) + (fine.low >> down),
     i128(coarse.high) * (1 << up) - (-fine.high >> down),
@@ -71,6 +98,13 @@ pub inline fn Interval.plus(self, other: Interval) -> Interval? {
 pub inline fn Interval.minus(self, other: Interval) -> Interval? { @plus(other.negated()) }
 
 pub inline fn Interval.times(self, other: Interval) -> Interval? {
+  claim if result is some(product) {
+    product.least() <= @least() * other.least() <= product.greatest()
+      and product.least() <= @least() * other.greatest() <= product.greatest()
+      and product.least() <= @greatest() * other.least() <= product.greatest()
+      and product.least() <= @greatest() * other.greatest() <= product.greatest()
+  }
+
   // The signs say which two of the four products are the extremes.
   (low, high) = if @low >= 0 {
     (
@@ -89,12 +123,31 @@ pub inline fn Interval.times(self, other: Interval) -> Interval? {
     )
   }
 
+  proof {
+    product_scales(low, high, @low, @shift, other.low, other.shift)
+    product_scales(low, high, @low, @shift, other.high, other.shift)
+    product_scales(low, high, @high, @shift, other.low, other.shift)
+    product_scales(low, high, @high, @shift, other.high, other.shift)
+  }
+
   rounded_outward(low, high, @shift + other.shift)
 }
 
 // This is narrower than `times`, since both factors are the same number.
 pub inline fn Interval.squared(self) -> Interval? {
+  spec near = max(max(@least(), -@greatest()), 0)
+  spec far = max(-@least(), @greatest())
+  claim if result is some(square) {
+    square.least() <= near * near and far * far <= square.greatest()
+  }
+
   nearest = max(max(@low, -@high), 0)
   farthest = max(-@low, @high)
+  proof {
+    prove near == scaled(nearest, @shift) and far == scaled(farthest, @shift)
+    scaled_product(nearest, @shift, nearest, @shift)
+    scaled_product(farthest, @shift, farthest, @shift)
+  }
+
   rounded_outward(i128(nearest) * nearest, i128(farthest) * farthest, 2 * @shift)
 }
