@@ -4,6 +4,7 @@
 // while it has at most 62 significant bits, and beyond that it only loses its lowest bits. An
 // operation returns none if its result overflows.
 import big
+import ./fraction { Fraction }
 
 part proofs/interval
 
@@ -25,6 +26,10 @@ pub spec fn Interval.least(self) -> Int { scaled(@low, @shift) }
 pub spec fn Interval.greatest(self) -> Int { scaled(@high, @shift) }
 
 pub spec fn scaled(n: Int, shift: Int) -> Int { n * Int(2).power(shift) }
+
+pub spec fn Interval.holds(self, value: Fraction) -> Bool {
+  value.is_between(@least(), @greatest())
+}
 
 pub const zero = Interval { low: 0, high: 0 }
 

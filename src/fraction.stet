@@ -1,0 +1,77 @@
+// Fractions for claims, which have to speak of the points between the grid's lines too.
+
+pub spec data Fraction { numerator: Int, denominator: Int } where denominator > 0
+
+pub spec fn Fraction.is_between(self, low: Int, high: Int) -> Bool {
+  low * @denominator <= @numerator <= high * @denominator
+}
+
+pub spec fn Fraction.negated(self) -> Fraction { Fraction { ..self, numerator: -@numerator } }
+
+pub spec fn Fraction.plus(self, other: Fraction) -> Fraction {
+  Fraction {
+    numerator: @numerator * other.denominator + other.numerator * @denominator,
+    denominator: @denominator * other.denominator,
+  }
+}
+
+pub spec fn Fraction.times(self, other: Fraction) -> Fraction {
+  Fraction {
+    numerator: @numerator * other.numerator,
+    denominator: @denominator * other.denominator,
+  }
+}
+
+pub proof fn sum_is_between(
+  a: Fraction,
+  a_low: Int,
+  a_high: Int,
+  b: Fraction,
+  b_low: Int,
+  b_high: Int,
+  low: Int,
+  high: Int,
+) {
+  require a.is_between(a_low, a_high), b.is_between(b_low, b_high)
+  require low <= a_low + b_low, a_high + b_high <= high
+  claim a.plus(b).is_between(low, high)
+}
+
+// A product is least and greatest at the corners of its factors' ranges.
+pub proof fn product_is_between(
+  a: Fraction,
+  a_low: Int,
+  a_high: Int,
+  b: Fraction,
+  b_low: Int,
+  b_high: Int,
+  low: Int,
+  high: Int,
+) {
+  require a.is_between(a_low, a_high), b.is_between(b_low, b_high)
+  require low <= a_low * b_low <= high, low <= a_low * b_high <= high
+  require low <= a_high * b_low <= high, low <= a_high * b_high <= high
+  claim a.times(b).is_between(low, high)
+
+  multiple_is_between(a, a_low, a_high, b_low, low, high)
+  multiple_is_between(a, a_low, a_high, b_high, low, high)
+  multiple_is_between(b, b_low, b_high, a.numerator, low * a.denominator, high * a.denominator)
+}
+
+proof fn multiple_is_between(a: Fraction, a_low: Int, a_high: Int, n: Int, low: Int, high: Int) {
+  require a.is_between(a_low, a_high), low <= a_low * n <= high, low <= a_high * n <= high
+  claim low * a.denominator <= a.numerator * n <= high * a.denominator
+}
+
+pub proof fn square_is_between(a: Fraction, a_low: Int, a_high: Int, low: Int, high: Int) {
+  spec near = max(max(a_low, -a_high), 0)
+  spec far = max(-a_low, a_high)
+
+  require a.is_between(a_low, a_high), low <= near * near, far * far <= high
+
+  claim a.times(a).is_between(low, high)
+
+  size = if a.numerator < 0 { a.negated() } else { a }
+  prove size.is_between(near, far)
+  product_is_between(size, near, far, size, near, far, low, high)
+}
