@@ -1,11 +1,31 @@
 // Sets of signs, and what they say about a relation.
 import ./formula { Relation }
+import ./fraction { Fraction }
 import ./interval { Interval }
 
 pub data Signs { negative: Bool = false, zero: Bool = false, positive: Bool = false }
 
+pub spec fn Signs.has_sign_of(self, n: Int) -> Bool {
+  if n < 0 { @negative } else if n == 0 { @zero } else { @positive }
+}
+
+// This is written apart from Relation's columns, so that it checks them.
+pub spec fn satisfies(difference: Int, relation: Relation) -> Bool {
+  match relation {
+    :equal => difference == 0
+    :less => difference < 0
+    :at_most => difference <= 0
+    :greater => difference > 0
+    :at_least => difference >= 0
+  }
+}
+
 // The signs of the numbers between the bottom of `lowest` and the top of `highest`.
 pub fn between(lowest: Interval, highest: Interval) -> Signs {
+  claim every value: Fraction {
+    if value.is_between(lowest.least(), highest.greatest()) { result.has_sign_of(value.numerator) }
+  }
+
   Signs {
     negative: lowest.low < 0,
     zero: lowest.low <= 0 <= highest.high,
@@ -15,6 +35,16 @@ pub fn between(lowest: Interval, highest: Interval) -> Signs {
 
 // The sign that a number within these bounds is sure to have, if there is one.
 pub fn certain(bounds: Interval) -> Signs {
+  claim every value: Fraction {
+    if bounds.holds(value) {
+      every sign in -1..=1 {
+        if result.has_sign_of(sign) {
+          sign * value.numerator > 0 or (sign == 0 and value.numerator == 0)
+        }
+      }
+    }
+  }
+
   Signs {
     negative: bounds.high < 0,
     zero: bounds.low == 0 and bounds.high == 0,
@@ -54,6 +84,21 @@ pub type Verdict = outside | inside | uncertain
 
 // Judges a block in which only these signs are possible.
 pub fn Signs.verdict(self, relation: Relation) -> Verdict {
+  // No solution is dropped, and nothing but solutions is shaded.
+  claim every n: Int {
+    if @has_sign_of(n) and satisfies(n, relation) { result != :outside }
+  }
+
+  claim every n: Int {
+    if @has_sign_of(n) and not satisfies(n, relation) { result != :inside }
+  }
+
+  // It only gives up if the signs allow both.
+  claim if result == :uncertain {
+    (any sign in -1..=1 { @has_sign_of(sign) and satisfies(sign, relation) })
+      and (any sign in -1..=1 { @has_sign_of(sign) and not satisfies(sign, relation) })
+  }
+
   if not @any_satisfies(relation) { return :outside }
   if not @any_violates(relation) { return :inside }
   :uncertain
