@@ -72,6 +72,5 @@ pub proof fn square_is_between(a: Fraction, a_low: Int, a_high: Int, low: Int, h
   claim a.times(a).is_between(low, high)
 
   size = if a.numerator < 0 { a.negated() } else { a }
-  prove size.is_between(near, far)
   product_is_between(size, near, far, size, near, far, low, high)
 }

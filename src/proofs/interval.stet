@@ -8,8 +8,6 @@ proof fn scaling_keeps_order(a: Int, b: Int, shift: Int) {
 proof fn scaling_twice(n: Int, first: Int, second: Int) {
   require first >= 0, second >= 0
   claim scaled(scaled(n, first), second) == scaled(n, first + second)
-
-  power_of_sum(2, first, second)
 }
 
 proof fn scaled_product(a: Int, a_shift: Int, b: Int, b_shift: Int) {
@@ -26,8 +24,6 @@ proof fn product_scales(low: Int, high: Int, a: Int, a_shift: Int, b: Int, b_shi
     <= scaled(high, a_shift + b_shift)
 
   scaled_product(a, a_shift, b, b_shift)
-  scaling_keeps_order(low, a * b, a_shift + b_shift)
-  scaling_keeps_order(a * b, high, a_shift + b_shift)
 }
 
 proof fn rounds_down(n: i128, bits: Int, shift: Int) {
@@ -35,9 +31,7 @@ proof fn rounds_down(n: i128, bits: Int, shift: Int) {
   claim scaled(n >> bits, shift + bits) <= scaled(n, shift)
 
   shift_is_power(bits)
-  prove scaled(n >> bits, bits) <= n
   scaling_keeps_order(scaled(n >> bits, bits), n, shift)
-  scaling_twice(n >> bits, bits, shift)
 }
 
 proof fn aligned_sum_rounds_down(
@@ -57,9 +51,6 @@ proof fn aligned_sum_rounds_down(
   shift_is_power(up)
   scaling_twice(coarse, up, coarse_shift - up)
   gap = coarse_shift - up - fine_shift
-  shift_is_power(down)
-  power_grows_with_exponent(2, down, gap)
-  prove scaled(fine >> down, gap) <= fine by { cases gap == down, fine < 0 }
   scaling_keeps_order(scaled(fine >> down, gap), fine, fine_shift)
   scaling_twice(fine >> down, gap, fine_shift)
 }

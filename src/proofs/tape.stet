@@ -15,6 +15,8 @@ proof fn step_is_enclosed(
   }
 
   if not (is_exact(step, at, u, v, values) and encloses(registers, values, at)) { return }
+
+  // Each kind of step has a lemma that carries its operands' bounds to its result.
   if step is :add(a, b) {
     sum_is_enclosed(registers[a], values[a], registers[b], values[b])
   }
