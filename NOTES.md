@@ -11,3 +11,15 @@
 4. The proof copy shows every pixel that wasn't settled. Any other pixel on a curve really has a solution in it.
 5. What's drawn is what I typed: 0.1 is exactly a tenth, and a formula that isn't a polynomial is refused.
 6. The numbers on the axes stand where those values really are.
+
+## Other rules
+- A pixel includes its edges, so a solution on the line between two pixels inks both.
+- A number overflows at 65,536 bits, after denominators are cleared. At the default size, that's around degree 2,300. A constant that overflows makes the whole formula uncertain, even if a later part of it divides by zero.
+- Bounds keep 62 significant bits, so a view that's narrower than about 1e-15 of its distance from the origin comes out unsettled.
+- `1/2x` is half of x, `-x^2` is `-(x^2)`, and `0^0` is 1. `x2`, `x^2^3` and `0 < x < 1` are refused.
+- The power of ten after an `e` is at most 9,999 either way, and parentheses nest fewer than 500 deep.
+- An equation that's proved true all over a block, such as `x = x`, is shaded there.
+- `--size` counts the plot without its margins. Both axes have the same scale, to within a pixel, but the shorter side is stretched to at least a quarter of the longer.
+- Ink is drawn as a dot if it fits in 2 by 2 pixels, has no more near it, and doesn't touch the plot's edge. It may be unsettled, which the proof copy shows.
+- Later formulas are inked over earlier ones, and the colors repeat after six. No shading covers ink.
+- The figure is saved first, and each file is replaced whole. If the proof copy can't be saved, or names the same file, the new figure stays and the run fails.
