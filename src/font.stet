@@ -125,12 +125,18 @@ fn Font.glyph(self, character: u8) -> read Glyph {
   @glyphs[characters.find(character) else panic("the font has no {Char(character)}")]
 }
 
+pub fn can_write(text: Str) -> Bool { text.bytes.all(character => characters.bytes.has(character)) }
+
 pub fn Font.width_of(self, text: Str) -> Int {
+  require can_write(text)
+
   text.bytes.sum(character => @glyph(character).width)
 }
 
 // Paints row `y` of the text's cells, from the start of `row`.
 pub fn Font.draw(self, text: Str, ink: Color, y: Int, edit row: [Color]) {
+  require can_write(text)
+
   var left = 0
   for character in text.bytes {
     glyph = @glyph(character)
