@@ -37,9 +37,13 @@ pub fn exactly(n: Mantissa) -> Interval { Interval { low: n, high: n } }
 
 // Returns the narrowest interval around `n`.
 pub fn around(n: big.Integer) -> Interval? {
+  claim if result is some(bounds) { bounds.least() <= n.value() <= bounds.greatest() }
+  claim (result is none) == (n.magnitude.bit_length() > max_bits)
+
   shift = try Shift.of(max(n.magnitude.bit_length() - precision, 0))
   low = n.shr(shift).to_int() else panic("62 bits fit in an Int")
   minus_high = n.neg().shr(shift).to_int() else panic("62 bits fit in an Int")
+  proof powers_agree(shift)
   Interval { low, high: -minus_high, shift }
 }
 

@@ -1,5 +1,7 @@
 part of interval
 
+proof fn powers_agree(exponent: Int) { claim big.power(2, exponent) == Int(2).power(exponent) }
+
 proof fn scaling_keeps_order(a: Int, b: Int, shift: Int) {
   require a <= b
   claim scaled(a, shift) <= scaled(b, shift)
