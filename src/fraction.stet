@@ -6,6 +6,14 @@ pub spec fn Fraction.is_between(self, low: Int, high: Int) -> Bool {
   low * @denominator <= @numerator <= high * @denominator
 }
 
+pub spec fn Fraction.is_at_least(self, n: Int) -> Bool { n * @denominator <= @numerator }
+pub spec fn Fraction.is_at_most(self, n: Int) -> Bool { @numerator <= n * @denominator }
+
+// Fractions aren't kept in lowest terms, so `==` would say too much.
+pub spec fn Fraction.is_same_number(self, other: Fraction) -> Bool {
+  @numerator * other.denominator == other.numerator * @denominator
+}
+
 pub spec fn Fraction.negated(self) -> Fraction { Fraction { ..self, numerator: -@numerator } }
 
 pub spec fn Fraction.plus(self, other: Fraction) -> Fraction {
@@ -73,4 +81,21 @@ pub proof fn square_is_between(a: Fraction, a_low: Int, a_high: Int, low: Int, h
 
   size = if a.numerator < 0 { a.negated() } else { a }
   product_is_between(size, near, far, size, near, far, low, high)
+}
+
+pub proof fn same_number_is_transitive(a: Fraction, b: Fraction, c: Fraction) {
+  require a.is_same_number(b), b.is_same_number(c)
+  claim a.is_same_number(c)
+}
+
+pub proof fn same_number_is_between(a: Fraction, b: Fraction, low: Int, high: Int) {
+  require a.is_same_number(b), a.is_between(low, high)
+  claim b.is_between(low, high)
+}
+
+pub proof fn same_operands_give_same_number(a: Fraction, b: Fraction, c: Fraction, d: Fraction) {
+  require a.is_same_number(c), b.is_same_number(d)
+  claim a.plus(b).is_same_number(c.plus(d))
+  claim a.plus(b.negated()).is_same_number(c.plus(d.negated()))
+  claim a.times(b).is_same_number(c.times(d))
 }
