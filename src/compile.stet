@@ -5,6 +5,7 @@
 import big { Integer }
 import ./formula { Expr, Formula }
 import ./interval
+import ./polynomial { Polynomial, Variable }
 import ./ratio { Ratio }
 import ./tape { Slot, Step, Tape }
 import ./view { Axis, View }
@@ -14,7 +15,7 @@ type Overflow {}
 
 pub fn compile(source: Formula, area: View) -> Tape {
   build_tape(source, area) catch Overflow {} {
-    Tape { steps: [:overflow], value: 0, slope_u: 0, slope_v: 0 }
+    Tape.new([:overflow], 0, 0, 0, proof_only([:constant(0)]))
   }
 }
 
@@ -27,72 +28,184 @@ fn build_tape(source: Formula, area: View) -> Tape {
     builder.multiply(builder.constant(Integer.from_int(difference.factor.sign())), difference.slot)
   slope_u = builder.derivative(value, :u)
   slope_v = builder.derivative(value, :v)
-  Tape { steps: take builder.steps, value, slope_u, slope_v }
+  Tape.new(builder.steps, value, slope_u, slope_v, builder.meanings)
 }
 
 // Gives each distinct step one slot, so that what's repeated is only worked out once.
-type Builder { steps: List<Step>, slots: Map<Step, Slot>, constants: Map<Integer, Slot> }
+type Builder {
+  steps: List<Step>,
+  slots: Map<Step, Slot>,
+  constants: Map<Integer, Slot>,
+  meanings: ProofOnly<List<Polynomial>>,
+}
+  claim tape.work_out(@steps, @meanings)
+  claim @meanings.size >= 2 and @meanings[zero] == :constant(0) and @meanings[one] == :constant(1)
+  claim every step, slot in @slots { slot < @steps.size and @steps[slot] == step }
+  claim every n, slot in @constants {
+    slot < @steps.size and @meanings[slot] == :constant(n.value())
+  }
 
 const zero: Slot = 0
 const one: Slot = 1
 
 fn Builder.new() -> Builder {
-  var builder = Builder { steps: [], slots: Map(), constants: Map() }
-  for n in [zero, one] { _ = builder.constant(Integer.from_int(n)) }
-  builder
+  Builder {
+    steps: [:constant(interval.zero), :constant(interval.exactly(1))],
+    slots: Map(),
+    constants: Map.of_pairs([(Integer.from_int(0), zero), (Integer.from_int(1), one)]),
+    meanings: proof_only([:constant(0), :constant(1)]),
+  }
+}
+
+spec fn Builder.extends(self, before: Builder) -> Bool {
+  before.meanings.size <= @meanings.size
+    and every at in 0..before.meanings.size { @meanings[at] == before.meanings[at] }
+}
+
+spec fn Builder.has(self, slot: Slot, meaning: Polynomial) -> Bool {
+  slot < @meanings.size and @meanings[slot].agrees_with(meaning)
 }
 
 // Constants are told apart by their exact values, since two can round to the same interval.
 fn Builder.constant(edit self, n: Integer) -> Slot {
+  claim @extends(old self), result < @steps.size, @meanings[result] == :constant(n.value())
+
   slot = @constants.get_or_insert(n, Slot(@steps.size))
   if slot == @steps.size {
     @steps.push(if interval.around(n) is some(bounds) { :constant(bounds) } else { :overflow })
+    @meanings = proof_only(@meanings + [:constant(n.value())])
   }
 
   slot
 }
 
-fn Builder.slot_of(edit self, step: Step) -> Slot {
+fn Builder.slot_of(edit self, step: Step, meaning: ProofOnly<Polynomial>) -> Slot {
+  proved require tape.works_out(step, meaning, @meanings, @meanings.size)
+  proved require step is not :constant(_) | :overflow
+  claim @extends(old self), result < @steps.size, @meanings[result] == meaning
+
   slot = @slots.get_or_insert(step, Slot(@steps.size))
-  if slot == @steps.size { @steps.push(step) }
+  if slot == @steps.size {
+    @steps.push(step)
+    @meanings = proof_only(@meanings + [meaning])
+  }
+
   slot
 }
 
 fn Builder.add(edit self, a: Slot, b: Slot) -> Slot {
-  if a == zero { b } else if b == zero { a } else { @slot_of(:add(min(a, b), max(a, b))) }
+  require a < @steps.size, b < @steps.size
+  claim @extends(old self), @has(result, :sum(@meanings[a], @meanings[b]))
+
+  if a == zero { return b }
+  if b == zero { return a }
+  (first, second) = (min(a, b), max(a, b))
+  @slot_of(:add(first, second), proof_only(:sum(@meanings[first], @meanings[second])))
 }
 
 fn Builder.subtract(edit self, a: Slot, b: Slot) -> Slot {
-  if b == zero { a } else { @slot_of(:subtract(a, b)) }
+  require a < @steps.size, b < @steps.size
+  claim @extends(old self), @has(result, :difference(@meanings[a], @meanings[b]))
+
+  if b == zero { return a }
+  @slot_of(:subtract(a, b), proof_only(:difference(@meanings[a], @meanings[b])))
 }
 
 fn Builder.multiply(edit self, a: Slot, b: Slot) -> Slot {
+  require a < @steps.size, b < @steps.size
+  claim @extends(old self), @has(result, :product(@meanings[a], @meanings[b]))
+
   if a == zero or b == zero { return zero }
   if a == one { return b }
   if b == one { return a }
-  @slot_of(if a == b { :square(a) } else { :multiply(min(a, b), max(a, b)) })
+  (first, second) = (min(a, b), max(a, b))
+  step: Step = if a == b { :square(a) } else { :multiply(first, second) }
+  @slot_of(step, proof_only(:product(@meanings[first], @meanings[second])))
 }
 
-// Adds the steps that differentiate `value` by `variable`, which is :u or :v.
-fn Builder.derivative(edit self, value: Slot, variable: Step) -> Slot {
+// Adds the steps that differentiate `value` by `variable`.
+fn Builder.derivative(edit self, value: Slot, variable: Variable) -> Slot {
+  require value < @steps.size
+  claim @extends(old self), @has(result, @meanings[value].derivative(variable))
+
   var slopes = List<Slot>()
-  for step in copy @steps[..=value] {
-    slope = match step {
-      :u | :v => if step == variable { one } else { zero }
-      :constant(_) | :overflow => zero
-      :add(a, b) => @add(slopes[a], slopes[b])
-      :subtract(a, b) => @subtract(slopes[a], slopes[b])
-      :multiply(a, b) => @add(@multiply(slopes[a], b), @multiply(a, slopes[b]))
-      :square(a) => {
-        half = @multiply(a, slopes[a])
-        @add(half, half)
-      }
+  for at in 0..Int(value) + 1 {
+    invariant @extends(old self), slopes.size == at
+    invariant every done in 0..at {
+      @has(slopes[done], (old @meanings)[done].derivative(variable))
     }
 
-    slopes.push(slope)
+    slopes.push(@slope_of(at, variable, slopes))
   }
 
   slopes[value]
+}
+
+// Differentiates the step at `at`, given the slopes of those before it.
+fn Builder.slope_of(edit self, at: Size, variable: Variable, slopes: [Slot]) -> Slot {
+  proved require at < @steps.size, slopes.size == at
+  proved require every done in 0..at { @has(slopes[done], @meanings[done].derivative(variable)) }
+  claim @extends(old self), @has(result, (old @meanings)[at].derivative(variable))
+
+  spec wanted = @meanings[at].derivative(variable)
+  prove tape.works_out(@steps[at], @meanings[at], @meanings, at)
+  match @steps[at] {
+    :u => if variable == :u { one } else { zero }
+    :v => if variable == :v { one } else { zero }
+    :constant(_) | :overflow => zero
+    :add(a, b) => {
+      slope = @add(slopes[a], slopes[b])
+      proof polynomial.operands_can_be_replaced(
+        @meanings[slope],
+        @meanings[slopes[a]],
+        @meanings[slopes[b]],
+        @meanings[a].derivative(variable),
+        @meanings[b].derivative(variable),
+      )
+      slope
+    }
+    :subtract(a, b) => {
+      slope = @subtract(slopes[a], slopes[b])
+      proof polynomial.operands_can_be_replaced(
+        @meanings[slope],
+        @meanings[slopes[a]],
+        @meanings[slopes[b]],
+        @meanings[a].derivative(variable),
+        @meanings[b].derivative(variable),
+      )
+      slope
+    }
+    :multiply(a, b) => {
+      (left, right) = (@multiply(b, slopes[a]), @multiply(a, slopes[b]))
+      slope = @add(left, right)
+      proof polynomial.product_rule(
+        @meanings[slope],
+        @meanings[left],
+        @meanings[right],
+        @meanings[a],
+        @meanings[slopes[a]],
+        @meanings[b],
+        @meanings[slopes[b]],
+        variable,
+      )
+      slope
+    }
+    :square(a) => {
+      half = @multiply(a, slopes[a])
+      slope = @add(half, half)
+      proof polynomial.product_rule(
+        @meanings[slope],
+        @meanings[half],
+        @meanings[half],
+        @meanings[a],
+        @meanings[slopes[a]],
+        @meanings[a],
+        @meanings[slopes[a]],
+        variable,
+      )
+      slope
+    }
+  }
 }
 
 // An exact fraction times the value of a slot. A constant has the slot `one`.
@@ -103,11 +216,13 @@ fn within_range(take factor: Ratio) -> Ratio {
   factor
 }
 
-fn Builder.coordinate(edit self, variable: Step, axis: Axis) -> Term {
-  @sum([
-    Term { factor: axis.unit(), slot: @slot_of(variable) },
-    Term { factor: axis.start, slot: one },
-  ])
+fn Builder.coordinate(edit self, variable: Variable, axis: Axis) -> Term {
+  slot = match variable {
+    :u => @slot_of(:u, proof_only(:u))
+    :v => @slot_of(:v, proof_only(:v))
+  }
+
+  @sum([Term { factor: axis.unit(), slot }, Term { factor: axis.start, slot: one }])
 }
 
 fn Builder.term(edit self, expr: Expr, x: Term, y: Term) -> Term {

@@ -99,3 +99,16 @@ pub proof fn same_operands_give_same_number(a: Fraction, b: Fraction, c: Fractio
   claim a.plus(b.negated()).is_same_number(c.plus(d.negated()))
   claim a.times(b).is_same_number(c.times(d))
 }
+
+pub proof fn operands_can_be_replaced(
+  n: Fraction,
+  a: Fraction,
+  b: Fraction,
+  c: Fraction,
+  d: Fraction,
+) {
+  require a.is_same_number(c), b.is_same_number(d)
+  claim if n.is_same_number(a.plus(b)) { n.is_same_number(c.plus(d)) }
+  claim if n.is_same_number(a.plus(b.negated())) { n.is_same_number(c.plus(d.negated())) }
+  claim if n.is_same_number(a.times(b)) { n.is_same_number(c.times(d)) }
+}

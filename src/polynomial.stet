@@ -46,7 +46,7 @@ pub spec fn Polynomial.derivative(self, variable: Variable) -> Polynomial {
     :constant(_) => :constant(0)
     :sum(a, b) => :sum(a.derivative(variable), b.derivative(variable))
     :difference(a, b) => :difference(a.derivative(variable), b.derivative(variable))
-    :product(a, b) => :sum(:product(a.derivative(variable), b), :product(a, b.derivative(variable)))
+    :product(a, b) => :sum(:product(b, a.derivative(variable)), :product(a, b.derivative(variable)))
   }
 }
 
@@ -162,4 +162,60 @@ pub proof fn rises_by_greatest_slope(
   }
 
   rises_by_least_slope(negated, -slope, variable, box, from, distance)
+}
+
+pub proof fn operands_can_be_replaced(
+  f: Polynomial,
+  a: Polynomial,
+  b: Polynomial,
+  c: Polynomial,
+  d: Polynomial,
+) {
+  require a.agrees_with(c), b.agrees_with(d)
+  claim if f.agrees_with(:sum(a, b)) { f.agrees_with(:sum(c, d)) }
+  claim if f.agrees_with(:difference(a, b)) { f.agrees_with(:difference(c, d)) }
+  claim if f.agrees_with(:product(a, b)) { f.agrees_with(:product(c, d)) }
+
+  prove every point: Position {
+    (if f.at(point).is_same_number(a.at(point).plus(b.at(point))) {
+      f.at(point).is_same_number(c.at(point).plus(d.at(point)))
+    })
+      and (if f.at(point).is_same_number(a.at(point).plus(b.at(point).negated())) {
+        f.at(point).is_same_number(c.at(point).plus(d.at(point).negated()))
+      })
+      and (if f.at(point).is_same_number(a.at(point).times(b.at(point))) {
+        f.at(point).is_same_number(c.at(point).times(d.at(point)))
+      })
+  } by {
+    fraction.operands_can_be_replaced(
+      f.at(point),
+      a.at(point),
+      b.at(point),
+      c.at(point),
+      d.at(point),
+    )
+  }
+}
+
+// `slope` is the sum of two terms, each of which is one factor times the other's slope.
+pub proof fn product_rule(
+  slope: Polynomial,
+  left: Polynomial,
+  right: Polynomial,
+  a: Polynomial,
+  a_slope: Polynomial,
+  b: Polynomial,
+  b_slope: Polynomial,
+  variable: Variable,
+) {
+  require a_slope.agrees_with(a.derivative(variable)), b_slope.agrees_with(b.derivative(variable))
+  require left.agrees_with(:product(b, a_slope)), right.agrees_with(:product(a, b_slope))
+  require slope.agrees_with(:sum(left, right))
+  claim slope.agrees_with(Polynomial.product(a, b).derivative(variable))
+
+  (a_term, b_term) =
+    (Polynomial.product(b, a.derivative(variable)), Polynomial.product(a, b.derivative(variable)))
+  operands_can_be_replaced(left, b, a_slope, b, a.derivative(variable))
+  operands_can_be_replaced(right, a, b_slope, a, b.derivative(variable))
+  operands_can_be_replaced(slope, left, right, a_term, b_term)
 }

@@ -1,6 +1,7 @@
 // A polynomial in u and v as a straight run of steps, which is evaluated over intervals.
 import ./fraction { Fraction }
 import ./interval { Interval }
+import ./polynomial { Polynomial }
 
 part proofs/tape
 
@@ -18,7 +19,62 @@ pub type Step =
   | square(Slot)
 
 // The steps up to `value` work out the polynomial, and the others its two partial derivatives.
-pub data Tape { steps: List<Step>, value: Slot, slope_u: Slot, slope_v: Slot }
+pub type Tape {
+  pub readonly steps: List<Step>,
+  pub readonly value: Slot,
+  pub readonly slope_u: Slot,
+  pub readonly slope_v: Slot,
+  pub readonly meanings: ProofOnly<List<Polynomial>>,  // what each step stands for, exactly
+}
+  claim is_tape(@steps, @value, @slope_u, @slope_v, @meanings)
+
+pub fn Tape.new(
+  take steps: List<Step>,
+  value: Slot,
+  slope_u: Slot,
+  slope_v: Slot,
+  take meanings: ProofOnly<List<Polynomial>>,
+) -> Tape {
+  proved require is_tape(steps, value, slope_u, slope_v, meanings)
+
+  Tape { steps, value, slope_u, slope_v, meanings }
+}
+
+pub spec fn Tape.polynomial(self) -> Polynomial { @meanings[@value] }
+
+pub spec fn is_tape(
+  steps: [Step],
+  value: Slot,
+  slope_u: Slot,
+  slope_v: Slot,
+  meanings: [Polynomial],
+) -> Bool {
+  work_out(steps, meanings)
+    and value < steps.size
+    and slope_u < steps.size
+    and slope_v < steps.size
+    and meanings[slope_u].agrees_with(meanings[value].derivative(:u))
+    and meanings[slope_v].agrees_with(meanings[value].derivative(:v))
+}
+
+pub spec fn work_out(steps: [Step], meanings: [Polynomial]) -> Bool {
+  meanings.size == steps.size
+    and every at in 0..steps.size { works_out(steps[at], meanings[at], meanings, at) }
+}
+
+// Says whether the step gives `meaning`, from the first `count` of `earlier`.
+pub spec fn works_out(step: Step, meaning: Polynomial, earlier: [Polynomial], count: Int) -> Bool {
+  count <= earlier.size and match step {
+    :u => meaning is :u
+    :v => meaning is :v
+    :constant(bounds) => meaning is :constant(n) and bounds.least() <= n <= bounds.greatest()
+    :overflow => meaning is :constant(_)
+    :add(a, b) => a < count and b < count and meaning == :sum(earlier[a], earlier[b])
+    :subtract(a, b) => a < count and b < count and meaning == :difference(earlier[a], earlier[b])
+    :multiply(a, b) => a < count and b < count and meaning == :product(earlier[a], earlier[b])
+    :square(a) => a < count and meaning == :product(earlier[a], earlier[a])
+  }
+}
 
 // Says whether `values` are what exact arithmetic gives for the steps, at some point of u by v.
 pub spec fn is_exact_run(steps: [Step], u: Interval, v: Interval, values: [Fraction]) -> Bool {

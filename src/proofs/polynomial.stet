@@ -47,7 +47,7 @@ proof fn product_rule_keeps_number(
 ) {
   require a_slope.is_same_number(a_rate), b_slope.is_same_number(b_rate)
   require a_rate.denominator == a.denominator, b_rate.denominator == b.denominator
-  claim a_slope.times(b).plus(a.times(b_slope)).is_same_number(Fraction {
+  claim b.times(a_slope).plus(a.times(b_slope)).is_same_number(Fraction {
     numerator: a_rate.numerator * b.numerator + a.numerator * b_rate.numerator,
     denominator: a.denominator * b.denominator,
   })
