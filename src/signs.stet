@@ -20,10 +20,37 @@ pub spec fn satisfies(difference: Int, relation: Relation) -> Bool {
   }
 }
 
+// Claims can only name rational points, and `(x^2 - 2)^2 + y^2 = 0` has no rational solution. So
+// these three ask for a margin of 1 wherever zero is ruled out. The values that each allows then
+// include their limits, so what's true at a box's rational points is true at all its real ones.
+pub spec fn Signs.allow(self, value: Fraction) -> Bool {
+  @has_sign_of(value.numerator) and (@zero or value.is_at_most(-1) or value.is_at_least(1))
+}
+
+pub spec fn surely_satisfies(difference: Fraction, relation: Relation) -> Bool {
+  match relation {
+    :equal => difference.is_between(0, 0)
+    :less => difference.is_at_most(-1)
+    :at_most => difference.is_at_most(0)
+    :greater => difference.is_at_least(1)
+    :at_least => difference.is_at_least(0)
+  }
+}
+
+pub spec fn surely_violates(difference: Fraction, relation: Relation) -> Bool {
+  match relation {
+    :equal => difference.is_at_most(-1) or difference.is_at_least(1)
+    :less => difference.is_at_least(0)
+    :at_most => difference.is_at_least(1)
+    :greater => difference.is_at_most(0)
+    :at_least => difference.is_at_most(-1)
+  }
+}
+
 // The signs of the numbers between the bottom of `lowest` and the top of `highest`.
 pub fn between(lowest: Interval, highest: Interval) -> Signs {
   claim every value: Fraction {
-    if value.is_between(lowest.least(), highest.greatest()) { result.has_sign_of(value.numerator) }
+    if value.is_between(lowest.least(), highest.greatest()) { result.allow(value) }
   }
 
   Signs {
@@ -93,6 +120,14 @@ pub fn Signs.verdict(self, relation: Relation) -> Verdict {
     if @has_sign_of(n) and not satisfies(n, relation) { result != :inside }
   }
 
+  claim every value: Fraction {
+    if @allow(value) and result == :outside { surely_violates(value, relation) }
+  }
+
+  claim every value: Fraction {
+    if @allow(value) and result == :inside { surely_satisfies(value, relation) }
+  }
+
   // It only gives up if the signs allow both.
   claim if result == :uncertain {
     (any sign in -1..=1 { @has_sign_of(sign) and satisfies(sign, relation) })
@@ -107,6 +142,14 @@ pub fn Signs.verdict(self, relation: Relation) -> Verdict {
 // Says whether a block in which these signs were seen has a point of an equation's curve, or points
 // on both sides of an inequality's edge.
 pub fn Signs.prove_boundary(self, relation: Relation) -> Bool {
+  claim result
+    == if relation == :equal {
+      @zero or (@negative and @positive)
+    } else {
+      (any sign in -1..=1 { @has_sign_of(sign) and satisfies(sign, relation) })
+        and (any sign in -1..=1 { @has_sign_of(sign) and not satisfies(sign, relation) })
+    }
+
   // A polynomial can't get from one sign to the other without passing through zero.
   present = Signs { ..self, zero: @zero or (@negative and @positive) }
   present.any_satisfies(relation) and (relation == :equal or present.any_violates(relation))
