@@ -66,7 +66,14 @@ pub proof fn product_is_between(
   multiple_is_between(b, b_low, b_high, a.numerator, low * a.denominator, high * a.denominator)
 }
 
-proof fn multiple_is_between(a: Fraction, a_low: Int, a_high: Int, n: Int, low: Int, high: Int) {
+pub proof fn multiple_is_between(
+  a: Fraction,
+  a_low: Int,
+  a_high: Int,
+  n: Int,
+  low: Int,
+  high: Int,
+) {
   require a.is_between(a_low, a_high), low <= a_low * n <= high, low <= a_high * n <= high
   claim low * a.denominator <= a.numerator * n <= high * a.denominator
 }

@@ -14,6 +14,17 @@ pub spec fn Box.has(self, point: Position) -> Bool {
     and @top * point.scale <= point.v <= @bottom * point.scale
 }
 
+pub spec fn Box.contains(self, inner: Box) -> Bool {
+  @left <= inner.left and inner.right <= @right and @top <= inner.top and inner.bottom <= @bottom
+}
+
+pub proof fn contains_its_points(outer: Box, inner: Box) {
+  require outer.contains(inner)
+  claim every point: Position {
+    if inner.has(point) { outer.has(point) }
+  }
+}
+
 pub spec type Polynomial =
   | u
   | v

@@ -2,6 +2,7 @@
 import ./formula { Relation }
 import ./fraction { Fraction }
 import ./interval { Interval }
+import ./polynomial { Box, Polynomial, Position }
 
 pub data Signs { negative: Bool = false, zero: Bool = false, positive: Bool = false }
 
@@ -45,6 +46,20 @@ pub spec fn surely_violates(difference: Fraction, relation: Relation) -> Bool {
     :greater => difference.is_at_most(0)
     :at_least => difference.is_at_most(-1)
   }
+}
+
+// The polynomial has no other sign in the box.
+pub spec fn Signs.cover(self, f: Polynomial, box: Box) -> Bool {
+  every point: Position {
+    if box.has(point) { @allow(f.at(point)) }
+  }
+}
+
+// It has each of these signs somewhere in the box.
+pub spec fn Signs.occur(self, f: Polynomial, box: Box) -> Bool {
+  (not @negative or any point: Position { box.has(point) and f.at(point).numerator < 0 })
+    and (not @zero or any point: Position { box.has(point) and f.at(point).numerator == 0 })
+    and (not @positive or any point: Position { box.has(point) and f.at(point).numerator > 0 })
 }
 
 // The signs of the numbers between the bottom of `lowest` and the top of `highest`.

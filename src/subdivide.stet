@@ -54,6 +54,10 @@ type Band {
 
 // Quarters come left before right, so each row gets its runs in order.
 fn Band.fill(edit self, block: Block, edit rows: [List<Run>]) {
+  spec f = (old @surveyor).code.polynomial()
+  proved require block.has_true_trends(f)
+  claim @surveyor.code.polynomial() == f
+
   (left, row, side) =
     (block.u / units_per_pixel, block.v / units_per_pixel - @top, block.side / units_per_pixel)
   if left >= @width or row >= rows.size { return }
@@ -71,6 +75,8 @@ fn Band.fill(edit self, block: Block, edit rows: [List<Run>]) {
       add_run(edit runs, left, min(left + side, @width), :inside)
     }
     :uncertain => for quarter in (findings?.block else block).quarters() {
+      invariant @surveyor.code.polynomial() == f
+
       @fill(quarter, edit rows)
     }
   }
@@ -87,11 +93,16 @@ fn add_run(edit runs: List<Run>, start: Int, end: Int, mark: Mark) {
 // Splits a pixel, largest parts first, until it's settled or the effort is spent. Returns none if
 // it holds no solution.
 fn Band.settle(edit self, pixel: Block) -> Mark? {
+  spec f = (old @surveyor).code.polynomial()
+  proved require pixel.has_true_trends(f)
+
   relation = @surveyor.relation
   var possible = Signs {}, seen = Signs {}, effort_left = @effort - 1
   @queue.clear()
   @queue.push_back(pixel)
   while @queue.pop_front() is some(block) {
+    invariant every waiting in @queue.items() { waiting.has_true_trends(f) }
+
     findings = @surveyor.survey(block) else return :overflow
     is_uncertain = findings.possible.verdict(relation) == :uncertain
     seen = seen.union(findings.seen)
@@ -105,7 +116,11 @@ fn Band.settle(edit self, pixel: Block) -> Mark? {
 
     if is_uncertain and block.side > 1 and effort_left >= 4 {
       effort_left -= 4
-      for quarter in findings.block.quarters() { @queue.push_back(quarter) }
+      for quarter in findings.block.quarters() {
+        invariant every waiting in @queue.items() { waiting.has_true_trends(f) }
+
+        @queue.push_back(quarter)
+      }
     } else {
       possible = possible.union(findings.possible)
     }

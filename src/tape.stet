@@ -1,7 +1,7 @@
 // A polynomial in u and v as a straight run of steps, which is evaluated over intervals.
 import ./fraction { Fraction }
 import ./interval { Interval }
-import ./polynomial { Polynomial }
+import ./polynomial { Polynomial, Position }
 
 part proofs/tape
 
@@ -98,6 +98,28 @@ pub spec fn encloses(registers: [Interval], values: [Fraction], count: Int) -> B
   count <= registers.size
     and count <= values.size
     and every at in 0..count { registers[at].holds(values[at]) }
+}
+
+// The exact values of the first `count` steps.
+pub spec fn Tape.values_at(self, point: Position, count: Int) -> [Fraction] {
+  require 0 <= count <= @steps.size
+  claim result.size == count
+  claim every at in 0..count { result[at] == @meanings[at].at(point) }
+
+  @meanings[..count].map(meaning => meaning.at(point))
+}
+
+pub proof fn values_are_exact(code: Tape, count: Int, u: Interval, v: Interval, point: Position) {
+  require 0 <= count <= code.steps.size,
+    u.holds(Polynomial.u.at(point)),
+    v.holds(Polynomial.v.at(point))
+  claim is_exact_run(code.steps[..count], u, v, code.values_at(point, count))
+
+  prove every at in 0..count {
+    is_exact(code.steps[at], at, u, v, code.values_at(point, count))
+  } by {
+    prove works_out(code.steps[at], code.meanings[at], code.meanings, at)
+  }
 }
 
 // Runs the steps from `first` on, whose operands are earlier steps. Returns false if one overflows.
