@@ -38,22 +38,77 @@ pub type Effort = Int where it >= 1
 // The side of the largest blocks, in pixels. Each band of them is one job for a core.
 const tile_side = 32
 
+pub spec fn box_of_pixel(column: Int, row: Int) -> Box {
+  Box {
+    left: column * units_per_pixel,
+    right: (column + 1) * units_per_pixel,
+    top: row * units_per_pixel,
+    bottom: (row + 1) * units_per_pixel,
+  }
+}
+
+// The runs are in order, their marks are true, and they leave no solution blank before `end`.
+pub spec fn is_true_row(runs: [Run], goal: Condition, row: Int, end: Int) -> Bool {
+  opaque
+  (every run in runs { run.start < run.end <= end })
+    and (every at in 1..runs.size { runs[at - 1].end <= runs[at].start })
+    and (every run in runs { run.is_true(goal, row) })
+    and every column in 0..end {
+      is_marked(runs, column) or goal.holds_nowhere_in(box_of_pixel(column, row))
+    }
+}
+
+pub spec fn is_marked(runs: [Run], column: Int) -> Bool {
+  any run in runs { run.start <= column < run.end }
+}
+
+pub spec fn Run.is_true(self, goal: Condition, row: Int) -> Bool {
+  every column in Int(@start)..Int(@end) { is_true_mark(@mark, goal, box_of_pixel(column, row)) }
+}
+
+pub spec fn misses_nothing(runs: [Run], goal: Condition, row: Int, width: Int) -> Bool {
+  every column in 0..width {
+    every point: Position {
+      if box_of_pixel(column, row).has(point) and goal.holds_at(point) { is_marked(runs, column) }
+    }
+  }
+}
+
+pub spec fn shades_only_solutions(runs: [Run], goal: Condition, row: Int) -> Bool {
+  every run in runs {
+    every column in Int(run.start)..Int(run.end) {
+      every point: Position {
+        if run.mark == :inside and box_of_pixel(column, row).has(point) { goal.holds_at(point) }
+      }
+    }
+  }
+}
+
 pub fn plot(code: Tape, relation: Relation, area: View, effort: Effort) -> Layer {
+  spec goal = Condition { f: code.polynomial(), relation }
+  claim result.relation == relation, result.rows.size == area.y.pixels
+  claim every row, runs in result.rows { is_true_row(runs, goal, row, area.x.pixels) }
+
+  // A pixel that contains a solution is never left blank.
+  claim every row, runs in result.rows { misses_nothing(runs, goal, row, area.x.pixels) }
+
+  // Nothing but solutions is shaded.
+  claim every row, runs in result.rows { shades_only_solutions(runs, goal, row) }
+
   (width, height) = (area.x.pixels, area.y.pixels)
   var rows = List.filled(height, List<Run>())
   rows.parallel_chunks(tile_side, (top, edit band_rows) => {
-    var band = Band { surveyor: Surveyor.new(code, relation), top, width, effort }
-    for left in 0..width by tile_side {
-      tile = Block {
-        u: left * units_per_pixel,
-        v: top * units_per_pixel,
-        side: tile_side * units_per_pixel,
-      }
+    invariant every row in 0..min(top, height) { is_true_row(rows[row], goal, row, width) }
 
-      prove is_power_of_two(tile_side) by { unfold is_power_of_two(tile_side) 6 }
-      band.fill(tile, edit band_rows)
-    }
+    var band = Band { surveyor: Surveyor.new(code, relation), top, width, effort }
+    band.fill_tiles(edit band_rows)
   })
+
+  prove every row, runs in rows {
+    misses_nothing(runs, goal, row, width) and shades_only_solutions(runs, goal, row)
+  } by {
+    true_row_does_no_harm(runs, goal, row, width)
+  }
 
   Layer { relation, rows }
 }
@@ -70,11 +125,49 @@ spec fn Band.goal(self) -> Condition {
   Condition { f: @surveyor.code.polynomial(), relation: @surveyor.relation }
 }
 
+fn Band.fill_tiles(edit self, edit rows: [List<Run>]) {
+  spec goal = (old self).goal()
+  require every runs in rows { runs.is_empty() }
+  proved require @width >= 0, rows.size <= tile_side
+  claim every row, runs in rows { is_true_row(runs, goal, @top + row, @width) }
+
+  prove is_power_of_two(tile_side) by { unfold is_power_of_two(tile_side) 6 }
+  prove every row, runs in rows { is_true_row(runs, goal, @top + row, 0) }
+  for column in 0..@width.ceil_div(tile_side) {
+    invariant @goal() == goal
+    invariant every row, runs in rows {
+      is_true_row(runs, goal, @top + row, min(column * tile_side, @width))
+    }
+
+    tile = Block {
+      u: column * tile_side * units_per_pixel,
+      v: @top * units_per_pixel,
+      side: tile_side * units_per_pixel,
+    }
+
+    @fill(tile, edit rows)
+  }
+}
+
 // Quarters come left before right, so each row gets its runs in order.
 fn Band.fill(edit self, block: Block, edit rows: [List<Run>]) {
-  spec f = (old @surveyor).code.polynomial()
-  proved require block.has_true_trends(f), is_whole_pixels(block)
-  claim @surveyor.code.polynomial() == f
+  spec goal = (old self).goal()
+  spec pixels = pixels_of(block)
+  proved require block.has_true_trends(goal.f), is_whole_pixels(block), pixels.top >= @top
+  proved require every at, runs in rows {
+    if pixels.top <= @top + at < pixels.bottom {
+      is_true_row(runs, goal, @top + at, min(pixels.left, @width))
+    }
+  }
+
+  claim @goal() == goal
+  claim every at, runs in rows {
+    if pixels.top <= @top + at < pixels.bottom {
+      is_true_row(runs, goal, @top + at, min(pixels.right, @width))
+    } else {
+      runs == (old rows)[at]
+    }
+  }
 
   (left, row, side) =
     (block.u / units_per_pixel, block.v / units_per_pixel - @top, block.side / units_per_pixel)
@@ -82,26 +175,71 @@ fn Band.fill(edit self, block: Block, edit rows: [List<Run>]) {
 
   if side == 1 {
     prove is_power_of_two(units_per_pixel) by { unfold is_power_of_two(units_per_pixel) 21 }
-    if @settle(block) is some(mark) { add_run(edit rows[row], left, left + 1, mark) }
+    prove block.box() == box_of_pixel(left, @top + row)
+    settled = @settle(block)
+    if settled is some(mark) {
+      add_run(edit rows[row], left, left + 1, mark)
+    } else {
+      proof blanks_extend_row(rows[row], goal, @top + row, left, left + 1)
+    }
+
     return
   }
 
   // The parts of a block that overflows may not overflow themselves.
   findings = @surveyor.survey(block)
+  proof if findings is some(found) { truth.verdict_is_true(goal, block.box(), found.possible) }
+  (right, bottom) = (min(left + side, @width), min(row + side, rows.size))
   match findings?.possible.verdict(@surveyor.relation) else :uncertain {
-    :outside => {}
-    :inside => for edit runs in rows[row..min(row + side, rows.size)] {
-      add_run(edit runs, left, min(left + side, @width), :inside)
+    :outside => {
+      prove every at in row..bottom { is_true_row(rows[at], goal, @top + at, right) } by {
+        pixels_share_verdict(goal, block.box(), @top + at, left, right)
+        blanks_extend_row(rows[at], goal, @top + at, left, right)
+      }
     }
-    :uncertain => for quarter in (findings?.block else block).quarters() {
-      invariant @surveyor.code.polynomial() == f
+    :inside => for at in row..bottom {
+      invariant every other, runs in rows {
+        if row <= other < at {
+          is_true_row(runs, goal, @top + other, right)
+        } else {
+          runs == (old rows)[other]
+        }
+      }
 
-      @fill(quarter, edit rows)
+      proof pixels_share_verdict(goal, block.box(), @top + at, left, right)
+      add_run(edit rows[at], left, right, :inside)
+    }
+    :uncertain => {
+      whole = findings?.block else block
+      quarters = whole.quarters()
+      proof quarters_are_whole_pixels(whole, quarters)
+      for done, quarter in quarters {
+        invariant @goal() == goal
+        invariant every at, runs in rows {
+          if row <= at < row + side {
+            is_true_row(runs, goal, @top + at, min(left + width_done(done, side, at - row), @width))
+          } else {
+            runs == (old rows)[at]
+          }
+        }
+
+        @fill(quarter, edit rows)
+      }
     }
   }
 }
 
 fn add_run(edit runs: List<Run>, start: Int, end: Int, mark: Mark) {
+  proved require 0 <= start < end
+  claim every goal: Condition {
+    every row: Int {
+      if is_true_row(old runs, goal, row, start)
+          and (every column in start..end { is_true_mark(mark, goal, box_of_pixel(column, row)) }) {
+        is_true_row(runs, goal, row, end)
+      }
+    }
+  }
+
   if edit runs.last() is some(last) and last.end == start and last.mark == mark {
     last.end = u16(end)
   } else {

@@ -65,3 +65,56 @@ proof fn judging_loses_nothing(
   require is_accounted_for(box, possible, [first] + rest, f), found.cover(f, first.box())
   claim is_accounted_for(box, possible.union(found), rest, f)
 }
+
+// The block's box, counted in pixels.
+spec fn pixels_of(block: Block) -> Box {
+  (left, top, side) =
+    (block.u / units_per_pixel, block.v / units_per_pixel, block.side / units_per_pixel)
+  Box { left, right: left + side, top, bottom: top + side }
+}
+
+// How many pixels of a block's row its first `quarters` quarters cover.
+spec fn width_done(quarters: Int, side: Int, row: Int) -> Int {
+  halves = if row < side / 2 { quarters } else { quarters - 2 }
+  if halves <= 0 { 0 } else if halves == 1 { side / 2 } else { side }
+}
+
+proof fn quarters_are_whole_pixels(block: Block, quarters: [Block]) {
+  spec whole = pixels_of(block)
+  spec half = block.side / units_per_pixel / 2
+
+  require is_whole_pixels(block), block.side / units_per_pixel != 1
+  require block.quarters() returns _, block.quarters() == quarters
+
+  claim whole.right == whole.left + 2 * half, half >= 1
+  claim every quarter in quarters { is_whole_pixels(quarter) }
+  claim pixels_of(quarters[0])
+    == Box { ..whole, right: whole.left + half, bottom: whole.top + half }
+  claim pixels_of(quarters[1]) == Box { ..whole, left: whole.left + half, bottom: whole.top + half }
+  claim pixels_of(quarters[2]) == Box { ..whole, right: whole.left + half, top: whole.top + half }
+  claim pixels_of(quarters[3]) == Box { ..whole, left: whole.left + half, top: whole.top + half }
+
+  prove is_power_of_two(half), block.side / 2 == half * units_per_pixel
+}
+
+proof fn pixels_share_verdict(goal: Condition, box: Box, row: Int, start: Int, end: Int) {
+  require box.left <= start * units_per_pixel, end * units_per_pixel <= box.right
+  require box.top <= row * units_per_pixel, (row + 1) * units_per_pixel <= box.bottom
+  claim every column in start..end {
+    (if goal.holds_nowhere_in(box) { goal.holds_nowhere_in(box_of_pixel(column, row)) })
+      and (if goal.holds_all_over(box) { goal.holds_all_over(box_of_pixel(column, row)) })
+  } by {
+    polynomial.contains_its_points(box, box_of_pixel(column, row))
+  }
+}
+
+proof fn blanks_extend_row(runs: [Run], goal: Condition, row: Int, start: Int, end: Int) {
+  require start <= end, is_true_row(runs, goal, row, start)
+  require every column in start..end { goal.holds_nowhere_in(box_of_pixel(column, row)) }
+  claim is_true_row(runs, goal, row, end)
+}
+
+proof fn true_row_does_no_harm(runs: [Run], goal: Condition, row: Int, width: Int) {
+  require is_true_row(runs, goal, row, width)
+  claim misses_nothing(runs, goal, row, width), shades_only_solutions(runs, goal, row)
+}
