@@ -66,3 +66,47 @@ test "overflow gives no answer" {
   expect around(Integer.from_int(1).shl(max_bits - 1)) == largest
   expect around(Integer.from_int(1).shl(max_bits)) is none
 }
+
+// Its values are among the other's, and its scale is no coarser.
+fn Interval.is_within(self, other: Interval) -> Bool {
+  @shift <= other.shift
+    and other.bottom().compare(@bottom()) <= 0
+    and @top().compare(other.top()) <= 0
+}
+
+type Part = whole | bottom | top | middle
+
+// Returns a part of the interval, at a scale that's up to `finer` bits finer.
+fn Interval.part(self, part: Part, finer: u8) -> Interval {
+  (low, high) = match part {
+    :whole => (@low, @high)
+    :bottom => (@low, @low)
+    :top => (@high, @high)
+    :middle => ((@low + @high) / 2, (@low + @high) / 2)
+  }
+
+  bits = min(min(Int(finer), @shift), max(precision - max(-low, high).bit_width(), 0))
+  Interval { low: low * (1 << bits), high: high * (1 << bits), shift: @shift - bits }
+}
+
+// Overflow depends only on a result's scale. So by induction over a tape's steps, this is why no
+// part of a block overflows if the block doesn't.
+test "narrower operands give a narrower result, at a scale that's no coarser" (
+  first: Sample,
+  second: Sample,
+  parts: (Part, Part),
+  finer: (u8, u8),
+) {
+  (a, b) = (first.interval(), second.interval())
+  (c, d) = (a.part(parts.0, finer.0), b.part(parts.1, finer.1))
+  expect c.is_within(a) and d.is_within(b)
+  for results in [
+    (a.plus(b), c.plus(d)),
+    (a.minus(b), c.minus(d)),
+    (a.times(b), c.times(d)),
+    (a.squared(), c.squared()),
+  ] {
+    (some(wide), some(narrow)) = results else panic("nothing this small overflows")
+    expect narrow.is_within(wide)
+  }
+}

@@ -70,10 +70,39 @@ test "overflow is never taken for an answer" {
   expect sketch("x^99999 {relation} y") == "!!!!! ".repeat(5).trim()
 }
 
+// A grid unit is 1 in this view, and its first pixel has x from 0 to 2^20.
+fn unit_view() -> View { model.square_view("0", "2097152", 2) }
+
 test "only the blocks that overflow are given up" {
-  // A grid unit is 1 here, so the power has 20 * 3200 bits at x = 2^20, and 21 * 3200 at 2^21.
-  layer = plotted("x^3200 >= 0", model.square_view("0", "2097152", 2))
+  // The power has 20 * 3200 bits at x = 2^20, and 21 * 3200 at 2^21.
+  layer = plotted("x^3200 >= 0", unit_view())
   expect (layer.mark_at(0, 0), layer.mark_at(1, 0)) == (:inside, :overflow)
+}
+
+test "overflow in the slopes alone gives up the pixel" {
+  // The powers cancel, so their steps come after the value's, and are only run with the slopes'.
+  // The pixel is positive at its corners, so slopes that were never worked out would blank it.
+  layer = plotted("((x - 500000)^2 - 100) + y^3300 - y^3300 = 0", unit_view())
+  expect (layer.mark_at(0, 0), layer.mark_at(1, 0)) == (:overflow, none)
+}
+
+test "overflow in narrowing by the slopes gives up the pixel" {
+  // The value has 65,528 bits, and its slope times half a pixel has 12 more.
+  expect plotted("32768(x - 524288)^3448 = 1", unit_view()).mark_at(0, 0) == :overflow
+  expect plotted("2(x - 524288)^3448 = 1", unit_view()).mark_at(0, 0) == :boundary
+}
+
+// No plot gets here. Corners are only tried once a block around them has been bounded, and the
+// parts of such a block don't overflow (see interval.tests). So this pixel is
+// given its true trends by hand, and the survey only tries the two corners where the powers are 0.
+test "overflow at a corner gives up the pixel" {
+  cancelled = "(x + y - 2097152)^3300 - (x + y - 2097152)^3300"
+  source = formula.parse("{cancelled} + (x + 1e30)^2 - (y + 1e30)^2 = 0")
+  code = compile.compile(source, unit_view())
+  var band = Band { surveyor: Surveyor.new(code, :equal), top: 0, width: 1, effort: 1 }
+  pixel = Block { u: 0, v: 0, side: units_per_pixel, along_u: :rising, along_v: :rising }
+  expect band.surveyor.survey(pixel) is not none
+  expect band.settle(pixel) == :overflow
 }
 
 test "blocks that overhang the picture stay out of it" {
