@@ -29,6 +29,22 @@ test "the tape's bounds allow the formula's true sign" (
   expect value.low.sign() <= model.sign_at(source, x, y) <= value.high.sign()
 }
 
+test "the tape's bounds allow the formula's true sign, whatever the view" (
+  scene: model.Scene,
+  across: u16,
+  down: u16,
+) {
+  (source, area) = (formula.parse("{scene.polynomial()} = 0"), scene.view())
+
+  // Multiplying by a large prime spreads small numbers all over the view.
+  u = Int(across) * 1_000_003 % (area.x.pixels * view.units_per_pixel + 1)
+  v = Int(down) * 1_000_003 % (area.y.pixels * view.units_per_pixel + 1)
+  [value, _, _] = evaluate(compile(source, area), u, v) else panic("nothing this small overflows")
+  expect value.low.sign()
+    <= model.sign_in_view(source, area, u, v, view.units_per_pixel)
+    <= value.high.sign()
+}
+
 test "decimals and thirds are exact" {
   // At this corner x is 0.3 and y is 0.4.
   (u, v) = (13 * view.units_per_pixel, 6 * view.units_per_pixel)

@@ -66,3 +66,65 @@ pub fn polynomial(moves: Moves) -> Text {
   for move in moves { text = "{move.before}{text}{move.after}" }
   text
 }
+
+// Generated views are oblong, stretched, tiny, huge, and far from the origin. Some are so narrow
+// for their distance that bounds can't tell one pixel from the next.
+pub table Middle | text: Str {
+  origin         | "0"
+  near           | "-0.7"
+  far            | "1000000.1"
+  farther        | "-3e13"
+  farthest       | "7e25"
+}
+
+pub table Zoom | text: Str {
+  plain        | "1"
+  close        | "0.03"
+  tiny         | "7e-12"
+  tiniest      | "1e-40"
+  wide         | "30"
+  huge         | "1e20"
+}
+
+type Tenths = Int where 0 <= it <= 20
+type Fewer = Int where 0 <= it <= 6
+
+// An axis of 7 pixels that's 4 zooms long, less what's trimmed off. Generated numbers are mostly
+// small, so most axes are still long enough to show much of a curve.
+pub data Stretch {
+  middle: Middle,
+  zoom: Zoom,
+  trimmed_below: Tenths,
+  trimmed_above: Tenths,
+  fewer_pixels: Fewer,
+}
+
+fn Stretch.axis(self) -> Axis {
+  Axis { start: @at(@trimmed_below - 20), end: @at(21 - @trimmed_above), pixels: 7 - @fewer_pixels }
+}
+
+fn Stretch.at(self, tenths: Int) -> Ratio {
+  number(@middle.text).plus(number(@zoom.text).times(number("{tenths}e-1")))
+}
+
+// Few curves would cross most of these views, so a scene's curve moves with its view unless it's
+// fixed.
+pub data Scene { x: Stretch, y: Stretch, moves: Moves, is_fixed: Bool }
+
+pub fn Scene.view(self) -> View {
+  upward = @y.axis()
+  View { x: @x.axis(), y: Axis { start: upward.end, end: upward.start, pixels: upward.pixels } }
+}
+
+pub fn Scene.polynomial(self) -> Text {
+  text = polynomial(@moves)
+  if @is_fixed { return text }
+  text
+    .replace("x", "((x - {@x.middle.text})/{@x.zoom.text})")
+    .replace("y", "((y - {@y.middle.text})/{@y.zoom.text})")
+}
+
+// The sign at a point that's counted in `parts` of a pixel from the view's top left corner.
+pub fn sign_in_view(source: Formula, area: View, across: Int, down: Int, parts: Int) -> Int {
+  sign_at(source, along(area.x, across, parts), along(area.y, down, parts))
+}

@@ -1,6 +1,7 @@
 import ./compile
-import ./formula
+import ./formula { Formula }
 import ./model
+import ./view { Axis }
 
 fn plotted(text: Str, area: View, effort: Effort = 256) -> Layer {
   source = formula.parse(text)
@@ -120,23 +121,59 @@ table Comparison | text: Str | signs: [Int] {
 
 type SmallEffort = Int where 1 <= it <= 40
 
-test "no mark contradicts exact arithmetic" (
-  moves: model.Moves,
+// Says whether a pixel with these signs has a point of the curve, or both sides of a region's edge.
+fn Comparison.is_boundary(self, present: Set<Int>) -> Bool {
+  if self == :equal {
+    return present.has(0) or (present.has(-1) and present.has(1))
+  }
+
+  present.any(sign => @signs.has(sign)) and present.any(sign => not @signs.has(sign))
+}
+
+// Looks for points that exact arithmetic shows to make a boundary. The surveyor only says where to
+// look, so a mistake of its own can make this miss a boundary, but never find a false one.
+fn has_boundary(
+  source: Formula,
   comparison: Comparison,
-  effort: SmallEffort,
-) {
-  text = "{model.polynomial(moves)} {comparison.text} 0"
-  (source, area) = (formula.parse(text), model.square_view("-1.5", "2", 7))
-  layer = plotted(text, area, effort)
-  samples = List.filled_by(22, j => {
-    List.filled_by(
-      22,
-      i => model.sign_at(source, model.along(area.x, i, 3), model.along(area.y, j, 3)),
-    )
+  area: View,
+  column: Int,
+  row: Int,
+) -> Bool {
+  code = compile.compile(source, area)
+  var guide = Surveyor.new(code, source.relation), present = Set<Int>(), blocks = Deque<Block>()
+  blocks.push_back(Block {
+    u: column * units_per_pixel,
+    v: row * units_per_pixel,
+    side: units_per_pixel,
   })
 
-  for row in 0..7 {
-    for column in 0..7 {
+  for _ in 0..200 {
+    block = blocks.pop_front() else break
+    for u in [block.u, block.u + block.side / 2, block.u + block.side] {
+      for v in [block.v, block.v + block.side / 2, block.v + block.side] {
+        present.add(model.sign_in_view(source, area, u, v, units_per_pixel))
+      }
+    }
+
+    if comparison.is_boundary(present) { return true }
+    if guide.survey(block) is some(found)
+        and found.possible.verdict(source.relation) == :uncertain {
+      for quarter in found.block.quarters() { blocks.push_back(quarter) }
+    }
+  }
+
+  false
+}
+
+fn expect_true_marks(polynomial: Str, comparison: Comparison, area: View, effort: Effort) {
+  text = "{polynomial} {comparison.text} 0"
+  (source, layer) = (formula.parse(text), plotted(text, area, effort))
+  samples = List.filled_by(3 * area.y.pixels + 1, j => {
+    List.filled_by(3 * area.x.pixels + 1, i => model.sign_in_view(source, area, i, j, 3))
+  })
+
+  for row in 0..area.y.pixels {
+    for column in 0..area.x.pixels {
       var present = Set<Int>()
       for line in samples[3 * row..=3 * row + 3] {
         present.extend(line[3 * column..=3 * column + 3])
@@ -145,8 +182,38 @@ test "no mark contradicts exact arithmetic" (
       if present.has(-1) and present.has(1) { present.add(0) }
 
       mark = layer.mark_at(column, row)
+      expect mark != :overflow
       if present.any(sign => comparison.signs.has(sign)) { expect mark is not none }
       if mark == :inside { expect present.all(sign => comparison.signs.has(sign)) }
+      if mark == :boundary {
+        expect comparison.is_boundary(present)
+          or has_boundary(source, comparison, area, column, row)
+      }
     }
   }
+}
+
+test "no mark contradicts exact arithmetic" (
+  moves: model.Moves,
+  comparison: Comparison,
+  effort: SmallEffort,
+) {
+  expect_true_marks(model.polynomial(moves), comparison, model.square_view("-1.5", "2", 7), effort)
+}
+
+test "no mark contradicts exact arithmetic, whatever the view" (
+  scene: model.Scene,
+  comparison: Comparison,
+  effort: SmallEffort,
+) {
+  expect_true_marks(scene.polynomial(), comparison, scene.view(), effort)
+}
+
+test "an oblong picture of several tiles has true marks" {
+  area = View {
+    x: Axis { start: model.number("999997"), end: model.number("1000004"), pixels: 35 },
+    y: Axis { start: model.number("2e-9"), end: model.number("-1.3e-9"), pixels: 66 },
+  }
+
+  expect_true_marks("(x - 1e6)^2/11 + (1e9y)^3 - 1", :at_most, area, 40)
 }
