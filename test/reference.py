@@ -1,27 +1,28 @@
 #!/usr/bin/env python3
 """Checks the built program's pictures against exact arithmetic, using none of its code.
 
-Python's zlib reads the files, and its fractions give each formula's sign at points in each pixel.
+Python's zlib reads the files. Sturm's theorem finds every sign along each pixel's edges, and each
+case lists what lies wholly within a pixel, so every pixel's signs are known exactly.
 """
+import functools
+import math
 import operator
 import os
+import random
 import re
 import struct
 import subprocess
 import zlib
+from collections import Counter
 from fractions import Fraction
-
-SIZE = 48
-STEPS = 2  # Each side of a pixel is sampled at STEPS + 1 points.
-LOW, HIGH = Fraction(-17, 10), Fraction(19, 10)
+from itertools import zip_longest
 
 RELATIONS = {"=": operator.eq, "<": operator.lt, "<=": operator.le, ">": operator.gt, ">=": operator.ge}
 BACKGROUNDS = {0xFFFFFF, 0xECECEC, 0x686868}
 INKS = {0x1A4FA3, 0x819ECC}
-BORDER, PROOF_BOUNDARY, PROOF_DOUBTS = 0xB4B4B4, 0x303030, {0xE00000, 0x9000D0}
+BORDER, PROOF_BOUNDARY, PROOF_UNSETTLED = 0xB4B4B4, 0x303030, 0xE00000
 
-# Each polynomial comes with zeros that the samples would miss. Every other piece of its curve is
-# wide enough for the samples to find.
+# Each polynomial comes with a point of each part that may not reach any pixel's edge.
 CASES = [
     ("x^2 + y^2 - 1", []),
     ("x*y", []),
@@ -29,9 +30,132 @@ CASES = [
     ("x^31 + y^30/7 - 3*x*y", []),
     ("(y + 1/7)^2 - (x + 1/3)^2*(x - 1)", [("-1/3", "-1/7")]),
     ("x^2 - 2*x/7 + 1/49 + y^2 - 2*y/11 + 1/121", [("1/7", "1/11")]),
-    ("(x - 1/7)^2 + (y - 1/7)^2 - 1/10^12", [("1000007/7000000", "1/7")]),
-    ("(x - 3*y/7 - 1/11)^2", [(Fraction(3 * n, 350) + Fraction(1, 11), Fraction(n, 50)) for n in range(-80, 90)]),
+    ("(x - 1/7)^2 + (y - 1/7)^2 - 1/10^12", [("1/7", "1/7")]),
+    ("(x - 3*y/7 - 1/11)^2", []),
 ]
+
+
+class Axis:
+    """Runs from `low` to `high` tenths of `zoom`, counted from `middle`. The curve moves with it."""
+
+    def __init__(self, low, high, middle=0, zoom=0):
+        self.low, self.high = Fraction(low, 10), Fraction(high, 10)
+        self.middle, self.zoom = middle, Fraction(10) ** zoom
+        self.length = (self.high - self.low) * self.zoom
+        self.span = "..".join(f"{self.value(end) * 10**60}e-60" for end in (self.low, self.high))
+
+    def value(self, place):
+        return place * self.zoom + self.middle
+
+    def moved(self, name):
+        return f"(({name} - {self.middle})/({self.zoom}))"
+
+
+def drawn_axis(draw, zoom):
+    middle = draw.choice([0, 3, -1000, 10**9]) * 10 ** max(zoom, 0) if zoom > -9 else 0  # within precision
+    return Axis(draw.randint(-21, -2), draw.randint(2, 21), middle, zoom)
+
+
+def drawn_view(draw):
+    zoom = draw.choice([0, -3, -12, -40, 15])
+    return drawn_axis(draw, zoom), drawn_axis(draw, zoom + draw.choice([0, 0, 1, -5])), draw.randint(20, 70)
+
+
+# The x axis, the y axis and the size.
+VIEWS = [
+    (Axis(-17, 19), Axis(-17, 19), 48),
+    (Axis(-21, 23), Axis(-4, 12), 67),  # oblong
+    (Axis(-13, 14, zoom=-6), Axis(-15, 12, zoom=4), 65),  # stretched
+    (Axis(-12, 17, zoom=-40), Axis(-19, 14, zoom=-40), 33),  # tiny
+    (Axis(-16, 13, middle=10**12), Axis(-11, 14, middle=-(10**9)), 37),  # far from the origin
+]
+
+
+class Poly:
+    """A polynomial in one variable, with its lowest power first."""
+
+    def __init__(self, terms):
+        self.terms = list(terms)
+        while self.terms and self.terms[-1] == 0:
+            self.terms.pop()
+
+    @staticmethod
+    def of(value):
+        return value if isinstance(value, Poly) else Poly([value])
+
+    def __add__(self, other):
+        return Poly(a + b for a, b in zip_longest(self.terms, Poly.of(other).terms, fillvalue=0))
+
+    def __mul__(self, other):
+        terms = Poly.of(other).terms
+        product = [Fraction(0)] * (len(self.terms) + len(terms))
+        for i, a in enumerate(self.terms):
+            for j, b in enumerate(terms):
+                if a and b:
+                    product[i + j] += a * b
+        return Poly(product)
+
+    __radd__, __rmul__ = __add__, __mul__
+
+    def __sub__(self, other):
+        return self + other * -1
+
+    def __rsub__(self, other):
+        return self * -1 + other
+
+    def __truediv__(self, divisor):
+        return self * (1 / divisor)
+
+    def __pow__(self, exponent):
+        return math.prod([self] * int(exponent))
+
+    def __divmod__(self, divisor):
+        quotient, rest = Poly([]), self
+        while len(rest.terms) >= len(divisor.terms):
+            term = Poly([0] * (len(rest.terms) - len(divisor.terms)) + [rest.terms[-1] / divisor.terms[-1]])
+            quotient, rest = quotient + term, rest - term * divisor
+        return quotient, rest
+
+    @functools.cached_property
+    def whole_terms(self):
+        multiple = math.lcm(*(term.denominator for term in self.terms))
+        return [int(term * multiple) for term in self.terms]
+
+    def sign_at(self, t):
+        (above, below), total, scale = t.as_integer_ratio(), 0, 1
+        for term in reversed(self.whole_terms):
+            total, scale = total * above + term * scale, scale * below
+        return sign(total)
+
+
+def sign(value):
+    return (value > 0) - (value < 0)
+
+
+def signs_along(poly, stops):
+    """Returns the set of signs from each stop to the next, including both."""
+    if not poly.terms:
+        return [{0} for _ in stops[1:]]
+
+    chain = [poly, Poly([power * term for power, term in enumerate(poly.terms)][1:])]
+    while chain[-1].terms:
+        chain.append(divmod(chain[-2], chain[-1])[1] * -1)
+    chain = [divmod(link, chain[-2])[0] for link in chain[:-1]]  # This makes repeated roots simple.
+
+    @functools.cache
+    def changes(t):
+        signs = [s for link in chain if (s := link.sign_at(t))]
+        return sum(a != b for a, b in zip(signs, signs[1:]))
+
+    def between(a, b):
+        ends = {poly.sign_at(a), poly.sign_at(b)}
+        roots = changes(a) - changes(b) - (poly.sign_at(b) == 0)  # strictly between the two
+        if 0 not in ends and roots <= 1:
+            return ends | {0} if roots else ends
+        middle = (a + b) / 2
+        return between(a, middle) | between(middle, b) if roots else ends | {poly.sign_at(middle)}
+
+    return [between(min(a, b), max(a, b)) for a, b in zip(stops, stops[1:])]
 
 
 def read_png(name):
@@ -57,63 +181,76 @@ def read_png(name):
     return rows
 
 
-def read_plot(name):
+def read_plot(name, width, height):
     """Returns the pixels inside the border."""
     rows = read_png(name)
-    top = next(y for y, row in enumerate(rows) if row.count(BORDER) > SIZE // 2)
+    top, bottom = (y for y, row in enumerate(rows) if row.count(BORDER) > width // 2)
     left = rows[top].index(BORDER)
-    return [row[left + 1 : left + 1 + SIZE] for row in rows[top + 1 : top + 1 + SIZE]]
+    right = len(rows[top]) - 1 - rows[top][::-1].index(BORDER)
+    assert (right - left - 1, bottom - top - 1) == (width, height)
+    return [row[left + 1 : right] for row in rows[top + 1 : bottom]]
 
 
-def signs_by_pixel(polynomial, zeros):
+def signs_by_pixel(polynomial, points, x, y, size):
+    """Returns the rows, with the set of signs in each pixel."""
     source = re.sub(r"\d+", r"Fraction(\g<0>)", polynomial).replace("^", "**")
-    value = eval("lambda x, y: " + source)
-    pixel = (HIGH - LOW) / SIZE
-    offsets = [pixel * i / STEPS for i in range(SIZE * STEPS + 1)]
-    samples = [[value(LOW + dx, HIGH - dy) for dx in offsets] for dy in offsets]
+    typed = eval("lambda x, y: " + source)
 
-    signs = {}
-    for row in range(SIZE):
-        for column in range(SIZE):
-            lines = samples[STEPS * row : STEPS * (row + 1) + 1]
-            values = [v for line in lines for v in line[STEPS * column : STEPS * (column + 1) + 1]]
-            found = {(v > 0) - (v < 0) for v in values}
-            signs[row, column] = found | {0} if {-1, 1} <= found else found
+    def value(across, up):
+        return typed(x.value(across), y.value(up))
 
-    for x, y in zeros:
-        x, y = Fraction(x), Fraction(y)
-        assert value(x, y) == 0
-        signs[(HIGH - y) // pixel, (x - LOW) // pixel].add(0)
-    return signs
+    longer = max(x.length, y.length)
+    width, height = (math.ceil(size * max(axis.length / longer, Fraction(1, 4))) for axis in (x, y))
+    lefts = [x.low + (x.high - x.low) * i / width for i in range(width + 1)]
+    tops = [y.high - (y.high - y.low) * j / height for j in range(height + 1)]
+    t = Poly([Fraction(0), Fraction(1)])
+    level = [signs_along(value(t, top), lefts) for top in tops]
+    upright = [signs_along(value(left, t), tops) for left in lefts]
+
+    def signs_in(j, i):
+        found = level[j][i] | level[j + 1][i] | upright[i][j] | upright[i + 1][j]
+        for across, up in (map(Fraction, point) for point in points):
+            if lefts[i] <= across <= lefts[i + 1] and tops[j + 1] <= up <= tops[j]:
+                found.add(sign(value(across, up)))
+        return found | {0} if {-1, 1} <= found else found
+
+    return [[signs_in(j, i) for i in range(width)] for j in range(height)]
 
 
-def check(polynomial, symbol, signs):
-    span = f"{float(LOW)}..{float(HIGH)}"
-    options = ["--x-range", span, "--y-range", span, "--size", str(SIZE), "--pen", "1"]
+def check(polynomial, symbol, signs, x, y, size):
+    options = ["--x-range", x.span, "--y-range", y.span, "--size", str(size), "--pen", "1"]
     formula = f"{polynomial} {symbol} 0"
-    subprocess.run([os.environ["PROGRAM"], formula, *options], check=True, stdout=subprocess.DEVNULL)
-    figure, proof = read_plot("figure.png"), read_plot("proof.png")
+    report = subprocess.run([os.environ["PROGRAM"], formula, *options], check=True, capture_output=True, text=True)
+    figure, proof = (read_plot(name, len(signs[0]), len(signs)) for name in ("figure.png", "proof.png"))
 
-    needless_ink = 0
-    for (row, column), found in signs.items():
-        where = f"{formula}, at column {column} of row {row}"
-        satisfied = {RELATIONS[symbol](sign, 0) for sign in found}
-        color = figure[row][column]
-        if color in BACKGROUNDS:
-            assert True not in satisfied, f"a solution is blank: {where}"
-        elif color not in INKS:
-            assert False not in satisfied, f"wrongly shaded: {where}"
-        elif 0 not in found:
-            needless_ink += 1
+    counts = Counter()
+    for row, line in enumerate(signs):
+        for column, found in enumerate(line):
+            where = f"{formula} {options}, at column {column} of row {row}"
+            satisfied = {RELATIONS[symbol](each, 0) for each in found}
+            color, in_proof = figure[row][column], proof[row][column]
+            assert (in_proof in (PROOF_BOUNDARY, PROOF_UNSETTLED)) == (color in INKS), f"the pictures differ: {where}"
+            if color in BACKGROUNDS:
+                assert True not in satisfied, f"a solution is blank: {where}"
+            elif color not in INKS:
+                assert False not in satisfied, f"wrongly shaded: {where}"
+                counts["shaded"] += 1
+            elif in_proof == PROOF_BOUNDARY:
+                assert satisfied == {True, False}, f"a settled pixel isn't on the curve: {where}"
+                counts["on the curve"] += 1
+            else:
+                # That's only called for where the polynomial touches zero without changing sign.
+                assert 0 in found and found != {-1, 0, 1}, f"needlessly unsettled: {where}"
+                counts["unsettled"] += 1
 
-        in_proof = proof[row][column] in PROOF_DOUBTS | {PROOF_BOUNDARY}
-        assert in_proof == (color in INKS), f"the pictures differ: {where}"
-
-    # A curve can clip a pixel between its samples, but seldom does.
-    assert needless_ink <= 10, f"{formula} has {needless_ink} inked pixels with no known solution"
+    summary = ", ".join(f"{counts[kind]:,} {kind}" for kind in ("on the curve", "shaded", "unsettled", "overflowed"))
+    assert report.stdout.endswith(f"pixels: {summary}\n"), f"{formula} {options} should report {summary}"
 
 
-for polynomial, zeros in CASES:
-    signs = signs_by_pixel(polynomial, zeros)
-    for symbol in RELATIONS:
-        check(polynomial, symbol, signs)
+draw = random.Random(1)
+for unmoved, points in CASES:
+    for x, y, size in VIEWS + [drawn_view(draw) for _ in range(2)]:
+        polynomial = unmoved.replace("x", x.moved("x")).replace("y", y.moved("y"))
+        signs = signs_by_pixel(polynomial, points, x, y, size)
+        for symbol in RELATIONS:
+            check(polynomial, symbol, signs, x, y, size)
