@@ -13,13 +13,15 @@ const text_color: Color = 0x282828
 
 pub data Rectangle { left: Int, top: Int, width: Int, height: Int }
 
+type Weight = Int where it >= 1
+
 data Label { text: Text, left: Int, top: Int }
 
 pub type Frame {
   pub readonly width: Int,
   pub readonly height: Int,
   pub readonly plot: Rectangle,
-  weight: Int,  // how thick the lines are
+  weight: Weight,  // how thick the lines are
   lettering: Font,
   lines: List<(Rectangle, Color)> = [],  // Later ones cover earlier ones.
   labels: List<Label> = [],
@@ -91,13 +93,23 @@ fn Frame.add_labels(edit self, x_ticks: [Tick], y_ticks: [Tick], em: Int) {
   @add_label("y", origin(x_ticks) else 0, -2 * em)
 }
 
+// Says whether a line from `first` on has as many pixels before `pixel` as after it, or one more.
+spec fn is_centered(first: Int, thickness: Int, pixel: Int) -> Bool {
+  (before, after) = (pixel - first, first + thickness - 1 - pixel)
+  0 <= after <= before <= after + 1
+}
+
 // These three take the middle of what they add, counted from the plot's top left corner.
 fn Frame.add_vertical(edit self, x: Int, from: Int, to: Int, ink: Color) {
+  claim @lines.last() is some((line, _)) and is_centered(line.left, line.width, @plot.left + x)
+
   left = @plot.left + x - @weight / 2
   @lines.push((Rectangle { left, top: @plot.top + from, width: @weight, height: to - from }, ink))
 }
 
 fn Frame.add_horizontal(edit self, y: Int, from: Int, to: Int, ink: Color) {
+  claim @lines.last() is some((line, _)) and is_centered(line.top, line.height, @plot.top + y)
+
   top = @plot.top + y - @weight / 2
   @lines.push((Rectangle { left: @plot.left + from, top, width: to - from, height: @weight }, ink))
 }

@@ -1,10 +1,13 @@
 import ./model
-import ./view { Span }
+import ./ratio
+import ./view { Axis, Span }
 
-fn framed(x: Str, y: Str, size: view.PixelCount) -> Frame {
+fn fitted(x: Str, y: Str, size: view.PixelCount) -> View {
   (some(across), some(up)) = (Span.read(x), Span.read(y)) else panic("those aren't spans")
-  Frame.new(view.fit(across, up, size))
+  view.fit(across, up, size)
 }
+
+fn framed(x: Str, y: Str, size: view.PixelCount) -> Frame { Frame.new(fitted(x, y, size)) }
 
 fn Frame.color_at(self, x: Int, y: Int) -> Color {
   var row = List.filled(@width, Color(0))
@@ -64,4 +67,84 @@ test "everything fits in the picture, and no label touches the plot or another" 
   for at, cell in cells {
     expect not cell.overlaps(frame.plot) and not cells[..at].any(other => other.overlaps(cell))
   }
+}
+
+fn symbol(ink: Color) -> Str {
+  if ink == axis_color {
+    "A"
+  } else if ink == grid_color {
+    "g"
+  } else if ink == border_color {
+    "b"
+  } else if ink == color.white {
+    "."
+  } else {
+    "?"
+  }
+}
+
+fn Frame.across(self, y: Int, from: Int, to: Int) -> Text {
+  var row = List.filled(@width, Color(0))
+  @paint(@plot.top + y, edit row)
+  row[@plot.left + from..@plot.left + to].map(ink => symbol(ink)).join("")
+}
+
+fn Frame.down(self, x: Int, from: Int, to: Int) -> Text {
+  List.filled_by(to - from, i => symbol(@color_at(x, from + i))).join("")
+}
+
+test "thick axes and grid lines are centered on their values, and the border just touches the plot" {
+  (size, axis, grid, first_edge, last_edge) = each(
+    (1600, "..AA...", "..gg...", "..bb", "bb.."),
+    (2400, "..AAA..", "..ggg..", ".bbb", "bbb."),
+    (3200, ".AAAA..", ".gggg..", "bbbb", "bbbb"),
+  )
+
+  // The origin is a quarter of the way along each axis, and the line for 1 is halfway.
+  frame = framed("-1..3", "-3..1", view.PixelCount(size))
+  for (at, line) in [(size / 4, axis), (size / 2, grid)] {
+    expect frame.across(20, at - 3, at + 4) == line and frame.down(20, at - 3, at + 4) == line
+  }
+
+  expect frame.across(20, -4, 0) == first_edge and frame.down(20, -4, 0) == first_edge
+  expect frame.across(20, size, size + 4) == last_edge
+    and frame.down(20, size, size + 4) == last_edge
+}
+
+// The pixel that holds a label's value. The very end of the axis is in the last one.
+fn place_of(label: Label, axis: Axis) -> Int {
+  share = model.number(label.text).minus(axis.start).over(axis.end.minus(axis.start))
+  pixel = share.times(ratio.whole(axis.pixels)).floor().to_int() else panic("it's far out of view")
+  expect 0 <= pixel <= axis.pixels
+  min(pixel, axis.pixels - 1)
+}
+
+fn expect_numbers_in_place(area: View) {
+  frame = Frame.new(area)
+  (plot, weight) = (frame.plot, frame.weight)
+
+  // Just outside the border there's nothing but ticks. This is one, with its value in the middle.
+  tick = ".".repeat(weight - weight / 2) + "A".repeat(weight) + ".".repeat(weight / 2 + 1)
+  for label in frame.labels.filter(label => label.text != "x" and label.text != "y") {
+    cell = label.cell(frame.lettering)
+    if cell.left + cell.width <= plot.left and cell.top < plot.top + plot.height {
+      y = place_of(label, area.y)
+      expect cell.top + frame.lettering.middle == plot.top + y
+      expect frame.down(-weight - 1, y - weight, y + weight + 1) == tick
+    } else {
+      x = place_of(label, area.x)
+      expect cell.left + cell.width / 2 == plot.left + x
+      expect frame.across(plot.height + weight, x - weight, x + weight + 1) == tick
+    }
+  }
+}
+
+type Printable = Int where 1 <= it <= 4200
+
+test "each number and its tick stand where its value is" (x: Range, y: Range, size: Printable) {
+  expect_numbers_in_place(fitted(x.text(), y.text(), size))
+}
+
+test "the numbers stand where their values are at print sizes" {
+  expect_numbers_in_place(fitted("-1.3..2.9", "999.5..1002", each(1599, 1600, 2401, 4000, 8000)))
 }
