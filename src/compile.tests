@@ -81,4 +81,9 @@ test "overflow in a constant or in a step gives no bounds" {
   expect evaluate(compiled(text), 0, 0) is none
 }
 
+test "a coefficient that only overflows once the denominators are cleared gives no bounds" {
+  code = compiled("y = 1e9999x + 1e-9999")
+  expect code.steps.size > 1 and code.steps.has(:overflow) and evaluate(code, 0, 0) is none
+}
+
 expect compiled("y = x/(0.1 + 0.2 - 0.3)") fails DivisionByZero {}

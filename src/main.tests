@@ -39,6 +39,35 @@ test "the pictures go where they're told" with scenarios {
   })
 }
 
+fn counts(command: Str) -> Text {
+  run_command(command).stdout.cut_text("pixels: ").1?.trim() else ""
+}
+
+test "each range goes to its own axis, and is -5..5 unless it's given" with scenarios {
+  with_tool(() => {
+    expect counts("'x > 0.5' --size 10 --y-range 0..3").starts_with("3 on the curve, 12 shaded")
+    expect counts("'y > 0.5' --size 10 --x-range 0..3").starts_with("3 on the curve, 12 shaded")
+  })
+}
+
+test "the effort and the pen are the ones asked for" with scenarios {
+  with_tool(() => {
+    loop_plot = "'(x - 1.1)^2 + (y - 7/3)^2 = 1e-10' --size 10"
+    expect counts(loop_plot).starts_with("1 on the curve, 0 shaded, 0 unsettled")
+    expect counts("{loop_plot} --effort 8").starts_with("0 on the curve, 0 shaded, 1 unsettled")
+
+    for (option, width) in [("--pen 1", 1), ("--pen 5", 5), ("", 2)] {
+      expect run_command("'x = 2.25' --size 20 {option}").exit_code == 0
+      file = read_file_bytes("figure.png") else panic("it wasn't saved")
+      row = png_reader.decode(file)[35]
+
+      // An even pen has half a pixel's ink on each side, and gray has as much blue as red.
+      expect row.count(pixel => pixel == color.Hue.blue.color) == width - 1 + width % 2
+      expect row.count(pixel => pixel & 0xff > pixel >> 16) == width + 1 - width % 2
+    }
+  })
+}
+
 test "the proof copy never replaces the figure" with scenarios {
   with_tool(() => {
     expect run_command("'y = x' --size 9 -o ./proof.png")

@@ -64,6 +64,29 @@ test "no mark is lost, whatever is drawn with it" (drawn: Drawn, pen_width: pen.
   }
 }
 
+test "a pixel is only shaded if it's inside a region, and only black if it's on a curve" (
+  drawn: Drawn,
+) {
+  layers = drawn.map(((relation, marks)) => layer_of(relation, marks))
+  blank = pixels_of(figure([], surround(), 1))
+  shown = pixels_of(figure(layers, surround(), 1))
+  proof_pixels = pixels_of(proof_copy(layers, surround()))
+
+  // The highlighter is wider than this plot.
+  is_highlighted = layers.any(layer => layer.count(:unsettled) + layer.count(:overflow) > 0)
+  for at in 0..side * side {
+    marks = drawn.filter_map(((_, all)) => all.get(at) else none)
+    if marks.is_empty() { expect shown[at] == blank[at] }
+    if marks.any(mark => mark is :unsettled | :overflow) { continue }
+
+    expect (proof_pixels[at] == 0x303030) == marks.has(:boundary)
+    if marks.has(:boundary) { continue }
+
+    expect (proof_pixels[at] == 0xffe97a) == is_highlighted
+    if not is_highlighted { expect (proof_pixels[at] != blank[at]) == marks.has(:inside) }
+  }
+}
+
 test "an isolated point is drawn as a dot, unless the pen is the thinnest" {
   point = layer_of(:equal, [none, none, none, none, :unsettled])
   expect pixels_of(figure([point], surround(), 2)).count(pixel => pixel == 0x1a4fa3) == 9
