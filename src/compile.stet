@@ -130,7 +130,7 @@ fn Builder.derivative(edit self, value: Slot, variable: Variable) -> Slot {
 
   var slopes = List<Slot>()
   for at in 0..Int(value) + 1 {
-    invariant @extends(old self), slopes.size == at
+    // Each slope so far is its step's derivative.
     invariant every done in 0..at {
       @has(slopes[done], (old @meanings)[done].derivative(variable))
     }

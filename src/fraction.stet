@@ -90,11 +90,6 @@ pub proof fn square_is_between(a: Fraction, a_low: Int, a_high: Int, low: Int, h
   product_is_between(size, near, far, size, near, far, low, high)
 }
 
-pub proof fn same_number_is_transitive(a: Fraction, b: Fraction, c: Fraction) {
-  require a.is_same_number(b), b.is_same_number(c)
-  claim a.is_same_number(c)
-}
-
 pub proof fn same_number_is_between(a: Fraction, b: Fraction, low: Int, high: Int) {
   require a.is_same_number(b), a.is_between(low, high)
   claim b.is_between(low, high)

@@ -133,7 +133,6 @@ pub proof fn rises_by_least_slope(
   (start, end) = (from.refined(factor), to.refined(factor))
   prove end == start.moved(variable, distance * factor)
   refining_stays_inside(box, from, factor)
-  refining_stays_inside(box, to, factor)
   rises_step_by_step(f, slope, variable, box, start, distance * factor)
   refining_keeps_value(f, from, factor)
   refining_keeps_value(f, to, factor)
@@ -168,9 +167,6 @@ pub proof fn rises_by_greatest_slope(
     <= slope * distance * f.at(from).denominator
 
   negated: Polynomial = :difference(:constant(0), f)
-  prove every point: Position {
-    negated.derivative(variable).at(point) == f.derivative(variable).at(point).negated()
-  }
 
   rises_by_least_slope(negated, -slope, variable, box, from, distance)
 }

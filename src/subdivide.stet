@@ -131,10 +131,7 @@ fn Band.fill_tiles(edit self, edit rows: [List<Run>]) {
   proved require @width >= 0, rows.size <= tile_side
   claim every row, runs in rows { is_true_row(runs, goal, @top + row, @width) }
 
-  prove is_power_of_two(tile_side) by { unfold is_power_of_two(tile_side) 6 }
-  prove every row, runs in rows { is_true_row(runs, goal, @top + row, 0) }
   for column in 0..@width.ceil_div(tile_side) {
-    invariant @goal() == goal
     invariant every row, runs in rows {
       is_true_row(runs, goal, @top + row, min(column * tile_side, @width))
     }
@@ -174,15 +171,7 @@ fn Band.fill(edit self, block: Block, edit rows: [List<Run>]) {
   if left >= @width or row >= rows.size { return }
 
   if side == 1 {
-    prove is_power_of_two(units_per_pixel) by { unfold is_power_of_two(units_per_pixel) 21 }
-    prove block.box() == box_of_pixel(left, @top + row)
-    settled = @settle(block)
-    if settled is some(mark) {
-      add_run(edit rows[row], left, left + 1, mark)
-    } else {
-      proof blanks_extend_row(rows[row], goal, @top + row, left, left + 1)
-    }
-
+    if @settle(block) is some(mark) { add_run(edit rows[row], left, left + 1, mark) }
     return
   }
 
@@ -194,7 +183,6 @@ fn Band.fill(edit self, block: Block, edit rows: [List<Run>]) {
     :outside => {
       prove every at in row..bottom { is_true_row(rows[at], goal, @top + at, right) } by {
         pixels_share_verdict(goal, block.box(), @top + at, left, right)
-        blanks_extend_row(rows[at], goal, @top + at, left, right)
       }
     }
     :inside => for at in row..bottom {
@@ -262,12 +250,12 @@ fn Band.settle(edit self, pixel: Block) -> Mark? {
   @queue.push_back(pixel)
   while @queue.pop_front() is some(block) {
     invariant are_parts_of(pixel, @queue.items(), goal.f)
-    invariant seen.occur(goal.f, pixel.box())
     invariant is_accounted_for(pixel.box(), possible, @queue.items(), goal.f)
 
+    // A boundary rests on this.
+    invariant seen.occur(goal.f, pixel.box())
+
     spec rest = @queue.items()
-    prove are_parts_of(pixel, [block] + rest, goal.f)
-    prove ([block] + rest)[0] == block
     findings = @surveyor.survey(block) else return :overflow
     is_uncertain = findings.possible.verdict(relation) == :uncertain
     proof seen_in_part(goal.f, pixel.box(), seen, block.box(), findings.seen)
@@ -295,11 +283,6 @@ fn Band.settle(edit self, pixel: Block) -> Mark? {
       proof judging_loses_nothing(pixel.box(), possible, block, rest, findings.possible, goal.f)
       possible = possible.union(findings.possible)
     }
-  }
-
-  proof {
-    truth.verdict_is_true(goal, pixel.box(), possible)
-    truth.boundary_is_true(goal, pixel.box(), seen)
   }
 
   match possible.verdict(relation) {

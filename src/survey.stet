@@ -175,7 +175,6 @@ fn Surveyor.survey_monotonic(edit self, block: Block) -> Findings? {
   highest = try @value_at(high_point)
   proof {
     extremes_enclose(f, block, low_point, high_point, lowest, highest)
-    bounds_cover(f, block.box(), lowest, highest)
     certain_signs_occur(f, block.box(), low_point, lowest)
     certain_signs_occur(f, block.box(), high_point, highest)
   }
@@ -192,11 +191,7 @@ pub fn Surveyor.corner_signs(edit self, block: Block) -> Signs? {
 
   var seen = Signs {}
   for u in [block.u, block.u + block.side] {
-    invariant seen.occur(f, block.box())
-
     for v in [block.v, block.v + block.side] {
-      invariant seen.occur(f, block.box())
-
       bounds = try @value_at(Point { u, v })
       proof certain_signs_occur(f, block.box(), Point { u, v }, bounds)
       seen = seen.union(signs.certain(bounds))
@@ -217,7 +212,6 @@ spec fn box_of(u: Interval, v: Interval) -> Box {
 fn Surveyor.value_at(edit self, point: Point) -> Interval? {
   claim if result is some(bounds) { bounds.holds(@code.polynomial().at(point.position())) }
 
-  prove box_of(interval.exactly(point.u), interval.exactly(point.v)).has(point.position())
   @value_over(interval.exactly(point.u), interval.exactly(point.v))
 }
 

@@ -114,12 +114,6 @@ pub proof fn values_are_exact(code: Tape, count: Int, u: Interval, v: Interval, 
     u.holds(Polynomial.u.at(point)),
     v.holds(Polynomial.v.at(point))
   claim is_exact_run(code.steps[..count], u, v, code.values_at(point, count))
-
-  prove every at in 0..count {
-    is_exact(code.steps[at], at, u, v, code.values_at(point, count))
-  } by {
-    prove works_out(code.steps[at], code.meanings[at], code.meanings, at)
-  }
 }
 
 // Runs the steps from `first` on, whose operands are earlier steps. Returns false if one overflows.

@@ -134,8 +134,12 @@ proof fn product_is_nearly_linear(a: Stride, a_limit: Int, b: Stride, b_limit: I
   (a_change, b_change) = (scale * (a.next - a.here), scale * (b.next - b.here))
   product_is_within(a.here, a_limit, b.here, b_limit)
   product_is_within(a.next, a_limit, b.next, b_limit)
+
+  // The product's change has two terms.
   product_is_within(a_change, a_limit, b.next, b_limit)
   product_is_within(a.here, a_limit, b_change, b_limit)
+
+  // Its error has three.
   product_is_within(a_change, a_limit, b_change, b_limit)
   product_is_within(scale * (a_change - scale * a.rate), a_limit, b.here, b_limit)
   product_is_within(a.here, a_limit, scale * (b_change - scale * b.rate), b_limit)
@@ -201,19 +205,15 @@ proof fn rises_step_by_step(
   claim from.scale * from.scale * (f.at(to).numerator - f.at(from).numerator)
     >= steps * (slope * from.scale - bound(f, box.reach())) * f.at(from).denominator
 
-  if steps == 0 {
-    prove to == from
-    return
-  }
+  if steps == 0 { return }
 
   before = from.moved(variable, steps - 1)
-  prove before.moved(variable, 1) == to
   rises_step_by_step(f, slope, variable, box, from, steps - 1)
   rises_in_one_step(f, slope, variable, box, before)
   denominator_depends_on_scale(f, from, before)
 }
 
-pub proof fn refining_stays_inside(box: Box, point: Position, factor: Int) {
+proof fn refining_stays_inside(box: Box, point: Position, factor: Int) {
   require factor > 0, box.has(point)
   claim box.has(point.refined(factor))
 }

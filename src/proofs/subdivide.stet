@@ -30,8 +30,6 @@ spec fn is_accounted_for(box: Box, possible: Signs, waiting: [Block], f: Polynom
 proof fn seen_in_part(f: Polynomial, whole: Box, seen: Signs, part: Box, more: Signs) {
   require whole.contains(part), seen.occur(f, whole), more.occur(f, part)
   claim seen.union(more).occur(f, whole)
-
-  polynomial.contains_its_points(whole, part)
 }
 
 proof fn splitting_loses_nothing(
@@ -49,9 +47,6 @@ proof fn splitting_loses_nothing(
   require surveyed.quarters() returns _, surveyed.quarters() == quarters
   claim are_parts_of(pixel, rest + quarters, f)
   claim is_accounted_for(pixel.box(), possible, rest + quarters, f)
-
-  prove ([first] + rest)[0] == first
-  prove surveyed.side % 2 == 0, is_power_of_two(surveyed.side / 2)
 }
 
 proof fn judging_loses_nothing(
@@ -103,15 +98,7 @@ proof fn pixels_share_verdict(goal: Condition, box: Box, row: Int, start: Int, e
   claim every column in start..end {
     (if goal.holds_nowhere_in(box) { goal.holds_nowhere_in(box_of_pixel(column, row)) })
       and (if goal.holds_all_over(box) { goal.holds_all_over(box_of_pixel(column, row)) })
-  } by {
-    polynomial.contains_its_points(box, box_of_pixel(column, row))
   }
-}
-
-proof fn blanks_extend_row(runs: [Run], goal: Condition, row: Int, start: Int, end: Int) {
-  require start <= end, is_true_row(runs, goal, row, start)
-  require every column in start..end { goal.holds_nowhere_in(box_of_pixel(column, row)) }
-  claim is_true_row(runs, goal, row, end)
 }
 
 proof fn true_row_does_no_harm(runs: [Run], goal: Condition, row: Int, width: Int) {

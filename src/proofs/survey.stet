@@ -50,7 +50,6 @@ proof fn slope_is_enclosed(
   prove every point: Position {
     if box.has(point) { registers[slot].holds(f.derivative(variable).at(point)) }
   } by {
-    prove registers[slot].holds(code.values_at(point, count)[slot])
     fraction.same_number_is_between(
       code.meanings[slot].at(point),
       f.derivative(variable).at(point),
@@ -84,7 +83,6 @@ proof fn follows_trend(
   claim if uphill >= 0 { change >= 0 }
   claim if uphill <= 0 { change <= 0 }
 
-  prove to.moved(variable, -distance) == from
   start = if distance >= 0 { from } else { to }
   if direction == :rising {
     polynomial.rises_by_least_slope(f, 0, variable, box, start, max(distance, -distance))
@@ -194,7 +192,6 @@ proof fn move_is_enclosed(
 
   claim change.holds(f.change(from, to))
 
-  prove to.moved(variable, -distance) == from
   start = if distance >= 0 { from } else { to }
   polynomial.rises_by_least_slope(f, slope.least(), variable, box, start, max(distance, -distance))
   polynomial.rises_by_greatest_slope(
@@ -294,11 +291,8 @@ proof fn slopes_enclose(
     } by {
       way = route(anchor, point)
       route_is_sound(f, box, anchor, at_anchor, point)
-      prove u_offsets.least() == box.left - anchor.u, u_offsets.greatest() == box.right - anchor.u
       prove v_offsets.least() == box.top - anchor.v, v_offsets.greatest() == box.bottom - anchor.v
-      prove way.start.scale == point.scale, way.turn.scale == point.scale
       prove u_offsets.holds(Fraction { numerator: way.across, denominator: point.scale })
-      prove v_offsets.holds(Fraction { numerator: way.down, denominator: point.scale })
       move_is_enclosed(f, :u, box, way.start, way.across, slope_u, u_offsets, across)
       move_is_enclosed(f, :v, box, way.turn, way.down, slope_v, v_offsets, down)
       changes_add_up(f.at(way.start), f.at(way.turn), f.at(point), at_anchor, across, down, bounds)
