@@ -4,7 +4,9 @@ import ./polynomial { Box, Polynomial, Position }
 import ./signs { Signs }
 import ./survey { Block, Surveyor }
 import ./tape { Tape }
-import ./truth { Condition }
+import ./truth {
+  Condition, box_of_pixel, is_true_mark, is_true_row, misses_nothing, shades_only_solutions,
+}
 import ./view { View, units_per_pixel }
 
 part proofs/subdivide
@@ -15,15 +17,6 @@ pub table Mark | is_settled: Bool {
   boundary     | true  // It has a point of the curve, or points on both sides of the region's edge.
   unsettled    | false  // It may or may not hold a solution.
   overflow     | false  // The same, because the arithmetic overflowed.
-}
-
-pub spec fn is_true_mark(mark: Mark?, goal: Condition, box: Box) -> Bool {
-  match mark {
-    none => goal.holds_nowhere_in(box)
-    some(:inside) => goal.holds_all_over(box)
-    some(:boundary) => goal.has_boundary_in(box)
-    some(:unsettled) | some(:overflow) => true
-  }
 }
 
 // The pixels of a row from `start` up to, but not including, `end`.
@@ -37,52 +30,6 @@ pub type Effort = Int where it >= 1
 
 // The side of the largest blocks, in pixels. Each band of them is one job for a core.
 const tile_side = 32
-
-pub spec fn box_of_pixel(column: Int, row: Int) -> Box {
-  Box {
-    left: column * units_per_pixel,
-    right: (column + 1) * units_per_pixel,
-    top: row * units_per_pixel,
-    bottom: (row + 1) * units_per_pixel,
-  }
-}
-
-// The runs are in order, their marks are true, and they leave no solution blank before `end`.
-pub spec fn is_true_row(runs: [Run], goal: Condition, row: Int, end: Int) -> Bool {
-  opaque
-  (every run in runs { run.start < run.end <= end })
-    and (every at in 1..runs.size { runs[at - 1].end <= runs[at].start })
-    and (every run in runs { run.is_true(goal, row) })
-    and every column in 0..end {
-      is_marked(runs, column) or goal.holds_nowhere_in(box_of_pixel(column, row))
-    }
-}
-
-pub spec fn is_marked(runs: [Run], column: Int) -> Bool {
-  any run in runs { run.start <= column < run.end }
-}
-
-pub spec fn Run.is_true(self, goal: Condition, row: Int) -> Bool {
-  every column in Int(@start)..Int(@end) { is_true_mark(@mark, goal, box_of_pixel(column, row)) }
-}
-
-pub spec fn misses_nothing(runs: [Run], goal: Condition, row: Int, width: Int) -> Bool {
-  every column in 0..width {
-    every point: Position {
-      if box_of_pixel(column, row).has(point) and goal.holds_at(point) { is_marked(runs, column) }
-    }
-  }
-}
-
-pub spec fn shades_only_solutions(runs: [Run], goal: Condition, row: Int) -> Bool {
-  every run in runs {
-    every column in Int(run.start)..Int(run.end) {
-      every point: Position {
-        if run.mark == :inside and box_of_pixel(column, row).has(point) { goal.holds_at(point) }
-      }
-    }
-  }
-}
 
 pub fn plot(code: Tape, relation: Relation, area: View, effort: Effort) -> Layer {
   spec goal = Condition { f: code.polynomial(), relation }
