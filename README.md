@@ -30,15 +30,23 @@ It exits with 0 even if pixels are unsettled, with 2 for a bad formula or option
 On four cores, the first example takes about 10 ms, and a shaded circle at the largest size, 65,535 pixels a side, about 6 s and 370 MB. The slow case is a formula that no block can settle, such as `(x+y)^2 < x^2+2xy+y^2`. It spends the whole effort on every pixel, which takes about half a minute.
 
 ## What's proved
-- Adding, multiplying and squaring intervals only ever rounds outward, or else reports overflow (src/interval.stet).
-- A formula is compiled to a run of such steps. Unless the run reports overflow, each step's true value is within its bounds at every rational point of the block, given that the constants' bounds are right (src/tape.stet).
-- The signs that are read from bounds include every sign within them. A set of signs is judged "outside" only if none of them satisfies the relation, and "inside" only if all do (src/signs.stet).
+A formula is compiled to a polynomial with whole coefficients, and each pixel is then given a mark. The proofs run from that polynomial to the marks, for every view, size and effort. They're the claims on `plot` in src/subdivide.stet, in the terms of src/truth.stet, and they cover runs that finish.
+- A pixel that contains a solution is never left without a mark.
+- A pixel is only marked as shaded if every point of it, edges included, satisfies the formula.
+- A pixel that's marked as on an equation's curve has a point where the polynomial is at most zero, and one where it's at least zero. One on a region's edge has a point that satisfies the inequality, and one that doesn't. So every other inked pixel is marked as unsettled or overflowed.
+- All three hold however the arithmetic overflows. A pixel is marked as overflowed just when bounding it, a part of it or one of its corners overflowed.
+
+On the way, it's proved that intervals and constants are only rounded outward, that the compiled slopes are the polynomial's derivatives, that narrowing by them loses no value, and that a block's quarters cover it.
+
+Stet's claims can only name rational points, so one last step is an argument on paper. Where the proofs rule out zero, they keep the polynomial at least 1 away from it. A polynomial is continuous, so the first two then hold at irrational points too, and the third gives a real solution.
+
+Apart from those, it's proved that a grid line, axis or tick of any thickness is centered on the pixel that it's given, to within half a pixel (src/frame.stet).
 
 ## What's only tested
-The rules in NOTES.md also rest on these parts, so none of them is proved from end to end.
-- Parsing, clearing denominators, rounding constants and taking derivatives.
-- Narrowing the bounds by slopes, finding points that show a curve is there, splitting blocks, and marking overflow.
-- That the bounds are narrow, and that overflow is only reported for huge numbers.
-- Painting, the axes and the PNG files.
+The proofs stop short of what's typed and of what's saved, so none of the rules in NOTES.md is proved from end to end.
+- **Before the polynomial:** reading the options and the formula, fitting the view, and clearing denominators. So it's only tested that the polynomial has the formula's sign at each point of the view.
+- **After the marks:** painting them, the printed counts, and the PNG files.
+- **The axes:** choosing the numbers, finding their pixels, and placing the labels.
+- **That pixels get settled.** Marking every pixel as unsettled would satisfy the proofs. It's only tested that the bounds are narrow, and that overflow takes huge numbers.
 
-Generated formulas are compared with exact fractions (src/model.tests), and test/reference.py checks the built program's pictures with Python's own arithmetic and zlib.
+Generated formulas are compared with exact fractions (src/model.tests), in generated views that are oblong, stretched, tiny or far from the origin. test/reference.py checks each pixel of the built program's pictures in such views, with Python's own arithmetic and zlib, and allows no wrong or needless pixel. It needs Python 3.9 or later.
