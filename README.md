@@ -33,8 +33,8 @@ On four cores, the first example takes about 10 ms, and a shaded circle at the l
 A formula is compiled to a polynomial with whole coefficients, and each pixel is then given a mark. The proofs run from that polynomial to the marks, for every view, size and effort. They're the claims on `plot` in src/subdivide.stet, in the terms of src/truth.stet, and they cover runs that finish.
 - A pixel that contains a solution is never left without a mark.
 - A pixel is only marked as shaded if every point of it, edges included, satisfies the formula.
-- A pixel that's marked as on an equation's curve has a point where the polynomial is at most zero, and one where it's at least zero. One on a region's edge has a point that satisfies the inequality, and one that doesn't. So every other inked pixel is marked as unsettled or overflowed.
-- All three hold however the arithmetic overflows. A pixel is marked as overflowed just when bounding it, a part of it or one of its corners overflowed.
+- A pixel that's marked as on an equation's curve has a point where the polynomial is at most zero, and one where it's at least zero. One on a region's edge has a point that satisfies the inequality, and one that doesn't.
+- All three hold however the arithmetic overflows. `settle`, which splits one pixel, reports overflow just when bounding the pixel, a part of it or a corner overflowed.
 
 On the way, it's proved that intervals and constants are only rounded outward, that the compiled slopes are the polynomial's derivatives, that narrowing by them loses no value, and that a block's quarters cover it.
 
@@ -47,6 +47,6 @@ The proofs stop short of what's typed and of what's saved, so none of the rules 
 - **Before the polynomial:** reading the options and the formula, fitting the view, and clearing denominators. So it's only tested that the polynomial has the formula's sign at each point of the view.
 - **After the marks:** painting them, the printed counts, and the PNG files.
 - **The axes:** choosing the numbers, finding their pixels, and placing the labels.
-- **That pixels get settled.** Marking every pixel as unsettled would satisfy the proofs. It's only tested that the bounds are narrow, and that overflow takes huge numbers.
+- **That pixels get settled.** Marking every pixel as unsettled would satisfy the proofs. It's only tested that the bounds are narrow, that overflow takes huge numbers, and that an overflowed pixel is told from an unsettled one in the pictures.
 
 Generated formulas are compared with exact fractions (src/model.tests), in generated views that are oblong, stretched, tiny or far from the origin. test/reference.py checks each pixel of the built program's pictures in such views, with Python's own arithmetic and zlib, and allows no wrong or needless pixel. It needs Python 3.9 or later.
