@@ -87,3 +87,7 @@ test "a coefficient that only overflows once the denominators are cleared gives 
 }
 
 expect compiled("y = x/(0.1 + 0.2 - 0.3)") fails DivisionByZero {}
+
+test "division by zero is refused, even after a constant that overflows" {
+  expect compiled("y = 10^99999 + x/0") fails DivisionByZero {}
+}
