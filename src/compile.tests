@@ -91,3 +91,40 @@ expect compiled("y = x/(0.1 + 0.2 - 0.3)") fails DivisionByZero {}
 test "division by zero is refused, even after a constant that overflows" {
   expect compiled("y = 10^99999 + x/0") fails DivisionByZero {}
 }
+
+// Each of these wraps a formula in something that overflows, divides, or both.
+table Hazard    | before: Str     | after: Str             | divides_by_zero: Bool {
+  huge_first    | "10^99999 + "   | ""                     | false
+  huge_last     | ""              | " - 7^99999"           | false
+  huge_factor   | "0.1^99999("    | ")"                    | false
+  huge_sum      | "(1/3^30000 + " | "+ 1/5^20000)"         | false
+  huge_divisor  | "("             | ")/(10^99999 - 1)"     | false
+  huge_power    | "(3 + 3("       | "))^99999"             | false
+  zeroth_power  | "("             | ")^0"                  | false
+  plain_divisor | "("             | ")/(0.3 - 0.1)"        | false
+  zero_first    | "x/0 + "        | ""                     | true
+  zero_last     | "("             | ")/(0.1 + 0.2 - 0.3)"  | true
+  zero_in_huge  | "("             | ")/(10^99999 + 1/0^2)" | true
+}
+
+type Hazards = List<Hazard> where it.size <= 5
+
+test "a formula is refused just if it divides by zero, whatever else overflows" (
+  left: Hazards,
+  right: Hazards,
+  view_overflows: Bool,
+) {
+  sides = [left, right].map(hazards => {
+    var text = "x"
+    for hazard in hazards { text = "{hazard.before}{text}{hazard.after}" }
+    text
+  })
+
+  source = formula.parse(sides.join(" = "))
+  area = model.square_view("1e-9999", if view_overflows { "1e9999" } else { "2e-9999" }, 20)
+  if (left + right).any(hazard => hazard.divides_by_zero) {
+    expect compile(source, area) fails DivisionByZero {}
+  } else {
+    _ = compile(source, area)
+  }
+}
