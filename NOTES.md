@@ -14,7 +14,7 @@
 
 ## Other rules
 - A pixel includes its edges, so a solution on the line between two pixels inks both.
-- A number overflows at 65,536 bits, after denominators are cleared. At the default size, that's around degree 2,300. A constant that overflows makes the whole formula uncertain, even if a later part of it divides by zero.
+- A number overflows at 65,536 bits, after denominators are cleared. At the default size, that's around degree 2,300. A constant that overflows makes the whole formula uncertain. Division by zero is still refused, unless it's the divisor that overflows, as in `x/(10^99999 - 10^99999)`.
 - Terms that cancel are still worked out, so `x + y^3300 - y^3300` can overflow.
 - Bounds keep 62 significant bits, so a view that's narrower than about 1e-15 of its distance from the origin comes out unsettled.
 - `1/2x` is half of x, `-x^2` is `-(x^2)`, and `0^0` is 1. `x2`, `x^2^3` and `0 < x < 1` are refused.

@@ -11,19 +11,17 @@ import ./tape { Slot, Step, Tape }
 import ./view { Axis, View }
 
 pub type DivisionByZero {}
-type Overflow {}
 
 pub fn compile(source: Formula, area: View) -> Tape {
-  build_tape(source, area) catch Overflow {} {
-    Tape.new([:overflow], 0, 0, 0, proof_only([:constant(0)]))
-  }
+  build_tape(source, area) else Tape.new([:overflow], 0, 0, 0, proof_only([:constant(0)]))
 }
 
-fn build_tape(source: Formula, area: View) -> Tape {
+// Returns none if a constant overflows.
+fn build_tape(source: Formula, area: View) -> Tape? {
   var builder = Builder.new()
   x = builder.coordinate(:u, area.x)
   y = builder.coordinate(:v, area.y)
-  difference = builder.term(:sum([source.left, :negated(source.right)]), x, y)
+  difference = try builder.term(:sum([source.left, :negated(source.right)]), x, y)
   value =
     builder.multiply(builder.constant(Integer.from_int(difference.factor.sign())), difference.slot)
   slope_u = builder.derivative(value, :u)
@@ -211,12 +209,11 @@ fn Builder.slope_of(edit self, at: Size, variable: Variable, slopes: [Slot]) -> 
 // An exact fraction times the value of a slot. A constant has the slot `one`.
 data Term { factor: Ratio, slot: Slot }
 
-fn within_range(take factor: Ratio) -> Ratio {
-  if factor.bit_length() > interval.max_bits { fail Overflow {} }
-  factor
+fn within_range(take factor: Ratio) -> Ratio? {
+  if factor.bit_length() > interval.max_bits { none } else { factor }
 }
 
-fn Builder.coordinate(edit self, variable: Variable, axis: Axis) -> Term {
+fn Builder.coordinate(edit self, variable: Variable, axis: Axis) -> Term? {
   slot = match variable {
     :u => @slot_of(:u, proof_only(:u))
     :v => @slot_of(:v, proof_only(:v))
@@ -225,56 +222,63 @@ fn Builder.coordinate(edit self, variable: Variable, axis: Axis) -> Term {
   @sum([Term { factor: axis.unit(), slot }, Term { factor: axis.start, slot: one }])
 }
 
-fn Builder.term(edit self, expr: Expr, x: Term, y: Term) -> Term {
+// Returns none if a factor overflows. It still visits every part, so that no division by zero is
+// missed.
+fn Builder.term(edit self, expr: Expr, x: Term?, y: Term?) -> Term? {
   match expr {
     :number(n) => Term { factor: n, slot: one }
     :x => copy x
     :y => copy y
-    :sum(parts) => @sum(parts.map(part => @term(part, x, y)))
+    :sum(parts) => @sum(try @terms(parts, x, y))
     :product(parts) => {
       var product = Term { factor: ratio.whole(1), slot: one }
-      for part in parts { product = @product(product, @term(part, x, y)) }
+      for term in try @terms(parts, x, y) { product = try @product(product, term) }
       product
     }
     :negated(inner) => {
-      term = @term(inner, x, y)
+      term = try @term(inner, x, y)
       Term { ..term, factor: term.factor.negated() }
     }
     :reciprocal(inner) => {
-      divisor = @term(inner, x, y)
+      divisor = try @term(inner, x, y)
       if divisor.slot != one { panic("the parser only allows a constant as a divisor") }
       if divisor.factor.sign() == 0 { fail DivisionByZero {} }
       Term { factor: ratio.whole(1).over(divisor.factor), slot: one }
     }
-    :power(base, exponent) => @power(@term(base, x, y), exponent)
+    :power(base, exponent) => @power(try @term(base, x, y), exponent)
   }
 }
 
-fn Builder.product(edit self, a: Term, b: Term) -> Term {
-  Term { factor: within_range(a.factor.times(b.factor)), slot: @multiply(a.slot, b.slot) }
+fn Builder.terms(edit self, parts: [Expr], x: Term?, y: Term?) -> List<Term>? {
+  terms = parts.filter_map(part => @term(part, x, y))
+  if terms.size == parts.size { terms } else { none }
+}
+
+fn Builder.product(edit self, a: Term, b: Term) -> Term? {
+  Term { factor: try within_range(a.factor.times(b.factor)), slot: @multiply(a.slot, b.slot) }
 }
 
 // An even power ends with a squaring, so its bounds are never negative.
-fn Builder.power(edit self, base: Term, exponent: formula.Exponent) -> Term {
+fn Builder.power(edit self, base: Term, exponent: formula.Exponent) -> Term? {
   if exponent == 0 { return Term { factor: ratio.whole(1), slot: one } }
-  root = @power(base, exponent / 2)
-  square = @product(root, root)
+  root = try @power(base, exponent / 2)
+  square = try @product(root, root)
   if exponent % 2 == 0 { square } else { @product(square, base) }
 }
 
 // Collects like terms, and takes out a common factor that leaves whole coefficients.
-fn Builder.sum(edit self, terms: [Term]) -> Term {
+fn Builder.sum(edit self, terms: [Term]) -> Term? {
   var factors = Map<Slot, Ratio>()
   for term in terms {
     edit factor = factors.get_or_insert(term.slot, ratio.whole(0))
-    factor = within_range(factor.plus(term.factor))
+    factor = try within_range(factor.plus(term.factor))
   }
 
   factors.retain((_, factor) => factor.sign() != 0)
   if factors.is_empty() { return Term { factor: ratio.whole(0), slot: one } }
 
   var common = ratio.whole(0)
-  for _, factor in factors { common = within_range(common.common_measure(factor)) }
+  for _, factor in factors { common = try within_range(common.common_measure(factor)) }
 
   // The first coefficient is made positive, so that a lone term needs no step.
   if factors.values()[0].sign() < 0 { common = common.negated() }
