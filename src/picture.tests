@@ -49,6 +49,12 @@ test "the proof copy tells the marks apart" {
     == [0x303030, 0xe00000, 0x9000d0, 0xffe97a]
 }
 
+test "a curve shows in the proof copy where many regions overlap" {
+  regions = List.filled(16, layer_of(:at_most, [:inside, :inside]))
+  expect pixels_of(proof_copy(regions + [layer_of(:equal, [:boundary])], surround()))[..3]
+    == [0x303030, 0xe8e8e8, 0xffffff]
+}
+
 type Drawn = List<(Relation, List<Mark?>)> where it.size <= 8
 
 test "no mark is lost, whatever is drawn with it" (drawn: Drawn, pen_width: pen.Width) {
