@@ -19,8 +19,9 @@ fn layer_of(relation: Relation, marks: [Mark?]) -> Layer {
   Layer { relation, rows }
 }
 
-fn pixels_of(file: [u8]) -> List<Int> {
-  plot = surround().plot
+fn pixels_of(file: [u8]) -> List<Int> { pixels_within(surround().plot, file) }
+
+fn pixels_within(plot: frame.Rectangle, file: [u8]) -> List<Int> {
   png_reader.decode(file)[plot.top..plot.top + side]
     .flat_map(row => copy row[plot.left..plot.left + side])
 }
@@ -90,6 +91,43 @@ test "a pixel is only shaded if it's inside a region, and only black if it's on 
 
     expect (proof_pixels[at] == 0xffe97a) == is_highlighted
     if not is_highlighted { expect (proof_pixels[at] != blank[at]) == marks.has(:inside) }
+  }
+}
+
+type Copies = Int where 1 <= it <= 30
+
+test "the proof copy has the colors that README.md gives, however many formulas overlap" (
+  drawn: Drawn,
+  copies: Copies,
+) {
+  layers = drawn.flat_map(((relation, marks)) => List.filled(copies, layer_of(relation, marks)))
+  is_highlighted = layers.any(layer => layer.count(:unsettled) + layer.count(:overflow) > 0)
+
+  // The axes cross in the middle of this plot.
+  crossed = Frame.new(model.square_view("-1", "1", side))
+  shown = pixels_within(crossed.plot, proof_copy(layers, crossed))
+  for at in 0..side * side {
+    marks = drawn.filter_map(((_, all)) => all.get(at) else none)
+    (blank, shaded) = if at % side == 1 or at / side == 1 {
+      (0x686868, 0x5e5e5e)
+    } else {
+      (0xffffff, 0xe8e8e8)
+    }
+
+    expect shown[at]
+      == if marks.has(:unsettled) {
+        0xe00000
+      } else if marks.has(:overflow) {
+        0x9000d0
+      } else if marks.has(:boundary) {
+        0x303030
+      } else if is_highlighted {
+        0xffe97a
+      } else if marks.has(:inside) {
+        shaded
+      } else {
+        blank
+      }
   }
 }
 
