@@ -40,7 +40,7 @@ const proof_overflow: Color = 0x9000d0
 pub fn proof_copy(layers: [Layer], surround: Frame) -> List<u8> {
   (fine_pen, highlighter) = (Pen.new(1), Pen.new(13))
   render(surround, (y, edit row) => {
-    for layer in layers { shade(layer, proof_shade, y, edit row) }
+    shade_evenly(layers, proof_shade, y, edit row)
     for layer in layers {
       highlighter.draw(layer, mark => not mark.is_settled, proof_highlight, y, edit row)
     }
@@ -63,10 +63,23 @@ const proof_inks: List<(subdivide.Mark, Color)> = [
 fn shade(layer: Layer, tint: Color, y: Int, edit row: [Color]) {
   for run in layer.rows[y] {
     if run.mark != :inside { continue }
-    for edit pixel in row[run.start..run.end] {
-      pixel = if pixel == white { tint } else { color.filter(pixel, tint) }
+    for edit pixel in row[run.start..run.end] { pixel = tinted(pixel, tint) }
+  }
+}
+
+// An overlap is no darker than one region, since enough of them would be as dark as a curve.
+fn shade_evenly(layers: [Layer], tint: Color, y: Int, edit row: [Color]) {
+  blank = copy row
+  for layer in layers {
+    for run in layer.rows[y] {
+      if run.mark != :inside { continue }
+      for x in Int(run.start)..Int(run.end) { row[x] = tinted(blank[x], tint) }
     }
   }
+}
+
+inline fn tinted(pixel: Color, tint: Color) -> Color {
+  if pixel == white { tint } else { color.filter(pixel, tint) }
 }
 
 // `paint` is given the plot's part of each of its rows, with the grid and the axes already there.
