@@ -30,6 +30,10 @@ test "each number is centered on its tick" {
   expect up.top + frame.lettering.middle == frame.plot.top + 100
 }
 
+test "a stretched axis has more numbers than 0" {
+  expect framed("-5..5", "-0.9..0.9", 800).labels.count(label => label.text.contains("0.")) == 2
+}
+
 test "there's no axis if the origin is out of view" {
   frame = Frame.new(model.square_view("1", "2", 60))
   expect not Int(60).any_below(i => frame.color_at(i, i) == axis_color)
