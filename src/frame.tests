@@ -149,6 +149,21 @@ test "each number and its tick stand where its value is" (x: Range, y: Range, si
   expect_numbers_in_place(fitted(x.text(), y.text(), size))
 }
 
+type Legible = Int where 640 <= it <= 2500
+
+// Its numbers have at most five characters.
+data ShortRange { start: i8, length: u8 }
+
+fn ShortRange.text(self) -> Text { "{@start}e-2..{Int(@start) + @length + 1}e-2" }
+
+// It takes two numbers to show a scale. Only the x axis needs more room for longer ones.
+test "each axis has at least two numbers" (x: ShortRange, y: Range, size: Legible) {
+  frame = framed(x.text(), y.text(), size)
+  numbers = frame.labels.filter(label => label.text != "x" and label.text != "y")
+  expect numbers.count(label => label.top >= frame.plot.top + frame.plot.height) >= 2
+  expect numbers.count(label => label.top < frame.plot.top + frame.plot.height) >= 2
+}
+
 test "the numbers stand where their values are at print sizes" {
   expect_numbers_in_place(fitted("-1.3..2.9", "999.5..1002", each(1599, 1600, 2401, 4000, 8000)))
 }
