@@ -21,6 +21,7 @@
 - The power of ten after an `e` is at most 9,999 either way, and parentheses nest fewer than 500 deep.
 - An equation that's proved true all over a block, such as `x = x`, is shaded there.
 - `--size` counts the plot without its margins. Both axes have the same scale, to within a pixel, but the shorter side is stretched to at least a quarter of the longer.
+- An axis is numbered in steps of 1, 2 or 5 times a power of ten. If that gives fewer than two numbers, it has one near each end, and 0, as far as there's room.
 - Ink is drawn as a dot if it fits in 2 by 2 pixels, has no more near it, and doesn't touch the plot's edge. It may be unsettled, which the proof copy shows.
 - Later formulas are inked over earlier ones, and the colors repeat after six. No shading covers ink.
 - The figure is saved first, and each file is replaced whole. If the proof copy can't be saved, or names the same file, the new figure stays and the run fails.

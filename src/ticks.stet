@@ -5,19 +5,21 @@ import ./view { Axis }
 
 pub data Tick { pixel: Int, label: Text }
 
-// Steps by 1, 2 or 5 times a power of ten. `gap_for` says how many pixels apart a label needs the
-// ticks to be, and the step is the least that leaves that room.
+// `gap_for` says how many pixels apart a label needs the ticks to be.
 pub fn choose(axis: Axis, gap_for: fn(Str) -> Int) -> List<Tick> {
-  (low, high) = if axis.start.is_below(axis.end) {
-    (axis.start, axis.end)
-  } else {
-    (axis.end, axis.start)
-  }
+  stepped = evenly_spaced(axis, gap_for)
+  if stepped.size >= 2 { return stepped }
 
+  // It takes two numbers to show the scale.
+  outer = near_ends(axis, gap_for)
+  if outer.size >= 2 { outer } else { stepped }
+}
+
+// Steps by 1, 2 or 5 times a power of ten. The step is the least that leaves room for the labels.
+fn evenly_spaced(axis: Axis, gap_for: fn(Str) -> Int) -> List<Tick> {
+  (low, high) = bounds_of(axis)
   per_pixel = high.minus(low).over(ratio.whole(axis.pixels))
-
-  // This power of ten is less than a pixel.
-  var exponent = per_pixel.numerator.decimal().size - per_pixel.denominator.decimal().size - 1
+  var exponent = order_of(per_pixel)
   loop {
     for digit in [1, 2, 5] {
       step = ratio.whole(digit).times(ratio.power_of_ten(exponent))
@@ -25,22 +27,50 @@ pub fn choose(axis: Axis, gap_for: fn(Str) -> Int) -> List<Tick> {
       if gap.is_below(ratio.whole(gap_for("0"))) { continue }
 
       multiples = integers_between(low.over(step), high.over(step))
-      labels = write_all(multiples.map(n => n.mul_int(digit)), exponent)
-      if labels.any(label => gap.is_below(ratio.whole(gap_for(label)))) { continue }
-
-      return List.filled_by(labels.size, i => Tick {
-        pixel: pixel_of(axis, ratio.of_integer(multiples[i]).times(step)),
-        label: labels[i],
-      })
+      marked = ticks_at(axis, multiples.map(n => n.mul_int(digit)), exponent)
+      if marked.all(tick => not gap.is_below(ratio.whole(gap_for(tick.label)))) { return marked }
     }
 
     exponent += 1
   }
 }
 
+// Marks 0 if it's in view, and a number within a tenth of the axis from each end if there's room.
+fn near_ends(axis: Axis, gap_for: fn(Str) -> Int) -> List<Tick> {
+  (low, high) = bounds_of(axis)
+  exponent = order_of(high.minus(low)) - 1
+  step = ratio.power_of_ten(exponent)
+  multiples = integers_between(low.over(step), high.over(step))
+  numbers = multiples.filter(n => n == multiples[0] or n.is_zero() or n == multiples.last())
+  marked = ticks_at(axis, numbers, exponent)
+  kept = marked[numbers.find_where(n => n.is_zero()) else 0]
+  marked.filter(tick => {
+    tick == kept or 2 * (tick.pixel - kept.pixel).abs() >= gap_for(tick.label) + gap_for(kept.label)
+  })
+}
+
+fn bounds_of(axis: Axis) -> (Ratio, Ratio) {
+  if axis.start.is_below(axis.end) { (axis.start, axis.end) } else { (axis.end, axis.start) }
+}
+
+// Returns the exponent of the greatest power of ten that's at most `length`.
+fn order_of(length: Ratio) -> Int {
+  exponent = length.numerator.decimal().size - length.denominator.decimal().size
+  if length.is_below(ratio.power_of_ten(exponent)) { exponent - 1 } else { exponent }
+}
+
+// Marks each number times 10^exponent.
+fn ticks_at(axis: Axis, numbers: [Integer], exponent: Int) -> List<Tick> {
+  (labels, unit) = (write_all(numbers, exponent), ratio.power_of_ten(exponent))
+  List.filled_by(numbers.size, i => Tick {
+    pixel: pixel_of(axis, ratio.of_integer(numbers[i]).times(unit)),
+    label: labels[i],
+  })
+}
+
 fn integers_between(low: Ratio, high: Ratio) -> List<Integer> {
   first = low.ceiling()
-  span = high.floor().sub(first).to_int() else panic("there's at most one tick for each pixel")
+  span = high.floor().sub(first).to_int() else panic("a step is a fair part of the axis")
   List.filled_by(span + 1, i => first.add_int(i))
 }
 

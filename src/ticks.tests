@@ -15,6 +15,12 @@ test "ticks are round numbers, as close as there's room for" {
   expect listed(axis("1.1", "1.2", 10), _ => 50) == ""
 }
 
+test "if even steps give only one number or none, the ends are marked" {
+  expect listed(axis("0.9", "-0.9", 200), _ => 60) == "-0.9@199 0@100 0.9@0"
+  expect listed(axis("-0.13", "0.97", 110), _ => 60) == "0@13 0.9@103"
+  expect listed(axis("1.101", "1.119", 180), _ => 150) == "1.101@0 1.119@179"
+}
+
 test "long labels are spread out" {
   expect listed(axis("1.0001", "1.0005", 200), label => 10 * label.size) == "1.0002@50 1.0004@150"
 }
