@@ -285,7 +285,7 @@ fn Builder.sum(edit self, terms: [Term]) -> Term? {
 
   var total = zero
   for slot, factor in factors {
-    coefficient = factor.over(common).numerator
+    coefficient = factor.over(common).to_integer() else panic("the common factor divides each one")
     part = @multiply(@constant(coefficient.abs()), slot)
     total = if coefficient.negative { @subtract(total, part) } else { @add(total, part) }
   }

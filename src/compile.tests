@@ -81,6 +81,21 @@ test "overflow in a constant or in a step gives no bounds" {
   expect evaluate(compiled(text), 0, 0) is none
 }
 
+test "a constant that overflows is never dropped, wherever it's worked out" {
+  text = each(
+    "y = 10^19000 * 10^19000 x",    // a product
+    "y = x/3^30000 + x/5^20000",    // like terms
+    "y = x/3^30000 + y^2/5^20000",  // a common denominator
+    "y = x/10^20000",               // a divisor
+  )
+  expect evaluate(compiled(text), 0, 0) is none
+}
+
+test "a view whose numbers overflow gives no bounds" {
+  source = formula.parse(each("x = 1", "y = 1"))
+  expect evaluate(compile(source, model.square_view("1e-9999", "1e9999", 20)), 0, 0) is none
+}
+
 test "a coefficient that only overflows once the denominators are cleared gives no bounds" {
   code = compiled("y = 1e9999x + 1e-9999")
   expect code.steps.size > 1 and code.steps.has(:overflow) and evaluate(code, 0, 0) is none

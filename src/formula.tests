@@ -40,6 +40,48 @@ test "what isn't a polynomial is refused" {
   expect refusal("y = 2z") == "6: expected a number, x, y or ("
 }
 
+test "a divisor is refused wherever it has an x or a y" {
+  variable = each("x", "y")
+  part = each(
+    variable,
+    "2{variable}",
+    "{variable}*2",
+    "1 - {variable}",
+    "{variable} + 1",
+    "{variable}/2",
+  )
+  divisor = each("({part})", "-({part})", "({part})^2", "(3(1 + ({part})^3))")
+  expect refusal("y = 1/{divisor}") == "7: a polynomial can't be divided by x or y"
+}
+
+type Digit = Int where 0 <= it <= 9
+
+// The model of a formula reads its numbers with this parser, so here they're built digit by digit.
+test "a number has the value of all its digits" (
+  units: List<Digit>,
+  decimals: List<Digit>,
+  zeros: u8,
+  exponent: i8,
+  has_plus: Bool,
+) {
+  after_point = List.filled(Int(zeros), Digit(0)) + decimals + [Digit(7)]
+  (ten, tenth) = (ratio.whole(10), ratio.whole(1).over(ratio.whole(10)))
+  var value = ratio.whole(0), place = ratio.whole(1)
+  for digit in units { value = value.times(ten).plus(ratio.whole(digit)) }
+  for digit in after_point {
+    place = place.times(tenth)
+    value = value.plus(place.times(ratio.whole(digit)))
+  }
+
+  for _ in 0..Int(exponent).abs() {
+    value = value.times(if exponent < 0 { tenth } else { ten })
+  }
+
+  written = [units, after_point].map(digits => digits.map(digit => "{digit}").join("")).join(".")
+  sign = if has_plus and exponent >= 0 { "+" } else { "" }
+  expect left_of("{written}e{sign}{exponent}") == :number(value)
+}
+
 test "a slip is refused, and not guessed at" {
   expect refusal("") == "1: expected a number, x, y or ("
   expect refusal("x + y") == "6: expected an operator, or one of = < <= > >="

@@ -29,6 +29,11 @@ pub fn Ratio.floor(self) -> Integer { floor_quotient(@numerator, @denominator) }
 pub fn Ratio.ceiling(self) -> Integer { @negated().floor().neg() }
 pub fn Ratio.is_below(self, other: Ratio) -> Bool { @minus(other).sign() < 0 }
 
+// Returns none unless it's a whole number.
+pub fn Ratio.to_integer(self) -> Integer? {
+  if @denominator == Integer.from_int(1) { @numerator } else { none }
+}
+
 // The size of the longer of its two parts.
 pub fn Ratio.bit_length(self) -> Int {
   max(@numerator.magnitude.bit_length(), @denominator.magnitude.bit_length())

@@ -12,6 +12,7 @@ test "arithmetic follows the school rules" (a: i16, b: Denominator, c: i16, d: D
 
 expect fraction(-6, -4) == fraction(3, 2)
 expect fraction(-7, 2).ceiling().to_int() == -3
+expect fraction(-6, 2).to_integer()?.to_int() == -3 and fraction(7, 2).to_integer() is none
 expect fraction(1, 3).is_below(fraction(1, 2)) and not whole(1).is_below(whole(1))
 expect fraction(3, 4).common_measure(fraction(-9, 10)) == fraction(3, 20)
 
