@@ -35,8 +35,32 @@ test "a stretched axis has more numbers than 0" {
 }
 
 test "there's no axis if the origin is out of view" {
-  frame = Frame.new(model.square_view("1", "2", 60))
-  expect not Int(60).any_below(i => frame.color_at(i, i) == axis_color)
+  (low, high) = each(("1", "2"), ("0.1", "0.9"), ("-20", "-0.01"))
+  frame = Frame.new(model.square_view(low, high, each(60, 200)))
+  expect not frame.plot.width.any_below(i => frame.color_at(i, i) == axis_color)
+}
+
+test "each axis has its name at its far end" {
+  frame = framed("-1..3", "-3..1", 400)
+  x = frame.labels.first_where(label => label.text == "x") else panic("x isn't named")
+  y = frame.labels.first_where(label => label.text == "y") else panic("y isn't named")
+  expect x.left > frame.plot.left + 400 and y.top < frame.plot.top
+  expect x.top < frame.plot.top + 100 < x.top + frame.lettering.height
+  expect y.left < frame.plot.left + 100 < y.left + frame.lettering.width_of("y")
+}
+
+test "each label is painted whole, where it was placed" {
+  frame = framed("-1.5..2", "-3e-9..1e-9", each(400, 900))
+  var row = List.filled(frame.width, Color(0))
+  for label in frame.labels {
+    cell = label.cell(frame.lettering)
+    for y in 0..cell.height {
+      var wanted = List.filled(cell.width, color.white)
+      frame.lettering.draw(label.text, text_color, y, edit wanted)
+      frame.paint(cell.top + y, edit row)
+      expect row[cell.left..cell.left + cell.width] == wanted
+    }
+  }
 }
 
 fn Label.cell(self, lettering: Font) -> Rectangle {
