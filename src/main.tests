@@ -39,6 +39,20 @@ test "the pictures go where they're told" with scenarios {
   })
 }
 
+test "every formula is in both pictures, wherever it comes in the list" with scenarios {
+  at = each(0..7)
+  formulas = List.filled_by(7, i => if i == at { "(x-4.1)^2+(y-0.1)^2=0" } else { "0=1" })
+  with_tool(() => {
+    expect run_command("{formulas.join(" ")} --size 20 --y-range -1..1").exit_code == 0
+    file = read_file_bytes("figure.png") else panic("it wasn't saved")
+
+    // It's drawn as a dot, and not just as its one pixel.
+    ink = Int(color.hue_of_formula(at).color)
+    expect png_reader.decode(file).sum(row => row.count(pixel => pixel == ink)) > 9
+    expect colors_in("proof.png").has(0xe00000)
+  })
+}
+
 fn counts(command: Str) -> Text {
   run_command(command).stdout.cut_text("pixels: ").1?.trim() else ""
 }

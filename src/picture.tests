@@ -136,3 +136,12 @@ test "an isolated point is drawn as a dot, unless the pen is the thinnest" {
   expect pixels_of(figure([point], surround(), 2)).count(pixel => pixel == 0x1a4fa3) == 9
   expect pixels_of(figure([point], surround(), 1)).count(pixel => pixel != 0xffffff) == 1
 }
+
+test "each formula has its own ink and its own dots, and only a strict edge is pale" {
+  (index, relation) = (each(0..8), each(Relation.all))
+  point = layer_of(relation, [none, none, none, none, :boundary])
+  layers = List.filled(index, layer_of(:equal, [])) + [point]
+  hue = color.Hue.all[index % 6].color
+  ink = if relation is :less | :greater { color.mix(white, hue, strict_edge_opacity) } else { hue }
+  expect pixels_of(figure(layers, surround(), 2)) == List.filled(side * side, Int(ink))
+}
