@@ -2,7 +2,10 @@
 
 ## Open questions
 - SPEC.md names no file format and no syntax. The pictures are PNG files, and README.md gives the syntax.
-- SPEC.md doesn't say how the figure shows a pixel that couldn't be settled. It may hold a solution, so it's inked like the curve, and only the proof copy tells the two apart.
+- SPEC.md doesn't say how the figure shows a pixel that couldn't be settled. It may hold a solution, so it's inked like the curve, and only the proof copy tells the two apart. So a formula that overflows everywhere hides the ones before it, and the run still exits with 0. Should such a run fail?
+- Should an isolated point on the plot's edge be a dot? `y^2 = x^2(x - 1)` with `--x-range 0..3` inks its pixels at the origin, but they're easy to miss beside the axis. A dot there would also go on any curve that only grazes the view.
+- Should the two files be replaced together? A run that fails or is killed between them leaves the new figure beside the old proof copy. Removing the old proof copy first would avoid that, but a failed run would then lose it.
+- Should the figure stop darkening where regions overlap? The darkest part shows where all the inequalities hold, but it's dark gray at about 6 regions, and at 16 it's black and hides the axes.
 
 ## Rules that must always hold
 1. A pixel that contains a true solution is never left blank, however thin the loop or lonely the point.
@@ -24,4 +27,6 @@
 - An axis is numbered in steps of 1, 2 or 5 times a power of ten. If that gives fewer than two numbers, it has one near each end, and 0, as far as there's room.
 - Ink is drawn as a dot if it fits in 2 by 2 pixels, has no more near it, and doesn't touch the plot's edge. It may be unsettled, which the proof copy shows.
 - Later formulas are inked over earlier ones, and the colors repeat after six. No shading covers ink.
+- `--effort` has no upper limit. A pixel that can't be settled takes about 33 bytes for each block that it tries, on each core.
+- The counts go to standard output, so with `-o /dev/stdout` they follow the picture's bytes.
 - The figure is saved first, and each file is replaced whole. If the proof copy can't be saved, or names the same file, the new figure stays and the run fails.

@@ -24,7 +24,7 @@ Formulas have `x`, `y`, numbers such as `0.25` or `1e-6`, `+ - * ^`, parentheses
 
 Unsettled pixels are normal where a formula touches zero without changing sign, as at an isolated point. If there's a band of them, raise `--effort`, or give the formula in factored form.
 
-It exits with 0 even if pixels are unsettled, with 2 for a bad formula or option, and with 3 if a picture can't be saved.
+It exits with 0 even if pixels are unsettled, with 2 for a bad formula or option, with 3 if a picture can't be saved, and with 101 if the counts can't be printed.
 
 ## Speed
 On four cores, the first example takes about 10 ms, and a shaded circle at the largest size, 65,535 pixels a side, about 6 s and 370 MB. The slow case is a formula that no block can settle, such as `(x+y)^2 < x^2+2xy+y^2`. It spends the whole effort on every pixel, which takes about half a minute.
@@ -34,7 +34,7 @@ A formula is compiled to a polynomial with whole coefficients, and each pixel is
 - A pixel that contains a solution is never left without a mark.
 - A pixel is only marked as shaded if every point of it, edges included, satisfies the formula.
 - A pixel that's marked as on an equation's curve has a point where the polynomial is at most zero, and one where it's at least zero. One on a region's edge has a point that satisfies the inequality, and one that doesn't.
-- All three hold however the arithmetic overflows. `settle`, which splits one pixel, reports overflow just when bounding the pixel, a part of it or a corner overflowed.
+- All three hold however the arithmetic overflows. `settle`, which splits one pixel, reports overflow just when it got no bounds for the pixel, a part of it or a corner. It gets none if a step of the polynomial or its slopes overflows.
 
 On the way, it's proved that intervals and constants are only rounded outward, that the compiled slopes are the polynomial's derivatives, that narrowing by them loses no value, and that a block's quarters cover it.
 
@@ -46,7 +46,7 @@ Apart from those, it's proved that a grid line, axis or tick of any thickness is
 The proofs stop short of what's typed and of what's saved, so none of the rules in NOTES.md is proved from end to end.
 - **Before the polynomial:** reading the options and the formula, fitting the view, and clearing denominators. So it's only tested that the polynomial has the formula's sign at each point of the view.
 - **After the marks:** painting them, the printed counts, and the PNG files.
-- **The axes:** choosing the numbers, finding their pixels, and placing the labels.
-- **That pixels get settled.** Marking every pixel as unsettled would satisfy the proofs. It's only tested that the bounds are narrow, that overflow takes huge numbers, and that an overflowed pixel is told from an unsettled one in the pictures.
+- **The axes:** choosing the numbers, finding their pixels, and placing and painting the labels.
+- **That pixels get settled.** Marking every pixel as unsettled would satisfy the proofs. It's only tested that the bounds are narrow, that overflow takes huge numbers, that it's reported when it comes in narrowing by the slopes, and that an overflowed pixel is told from an unsettled one in the pictures.
 
 Generated formulas are compared with exact fractions (src/model.tests), in generated views that are oblong, stretched, tiny or far from the origin. test/reference.py checks each pixel of the built program's pictures in such views, with Python's own arithmetic and zlib, and allows no wrong or needless pixel. It needs Python 3.9 or later.
