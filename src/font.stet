@@ -135,7 +135,7 @@ pub fn Font.width_of(self, text: Str) -> Int {
 
 // Paints row `y` of the text's cells, from the start of `row`.
 pub fn Font.draw(self, text: Str, ink: Color, y: Int, edit row: [Color]) {
-  require can_write(text)
+  require can_write(text), @width_of(text) <= row.size
 
   var left = 0
   for character in text.bytes {
