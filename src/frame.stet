@@ -119,13 +119,16 @@ fn Frame.add_label(edit self, text: Str, x: Int, y: Int) {
   @labels.push(Label { text, left, top: @plot.top + y - @lettering.middle })
 }
 
-// Paints the whole of the picture's row `y`.
-pub fn Frame.paint(self, y: Int, edit row: [Color]) {
+// Paints the whole of the picture's row `y`, without its text.
+pub fn Frame.paint_lines(self, y: Int, edit row: [Color]) {
   row.fill(color.white)
   for (line, ink) in @lines {
     if line.top <= y < line.top + line.height { row[line.left..line.left + line.width].fill(ink) }
   }
+}
 
+// Writes the numbers and the names of the axes over what's in the picture's row `y`.
+pub fn Frame.paint_labels(self, y: Int, edit row: [Color]) {
   for label in @labels {
     if label.top <= y < label.top + @lettering.height {
       @lettering.draw(label.text, text_color, y - label.top, edit row[label.left..])

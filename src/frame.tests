@@ -9,6 +9,11 @@ fn fitted(x: Str, y: Str, size: view.PixelCount) -> View {
 
 fn framed(x: Str, y: Str, size: view.PixelCount) -> Frame { Frame.new(fitted(x, y, size)) }
 
+fn Frame.paint(self, y: Int, edit row: [Color]) {
+  @paint_lines(y, edit row)
+  @paint_labels(y, edit row)
+}
+
 fn Frame.color_at(self, x: Int, y: Int) -> Color {
   var row = List.filled(@width, Color(0))
   @paint(@plot.top + y, edit row)

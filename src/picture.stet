@@ -86,9 +86,11 @@ inline fn tinted(pixel: Color, tint: Color) -> Color {
 fn render(surround: Frame, paint: pure fn(Int, edit [Color])) -> List<u8> {
   plot = surround.plot
   png.encode(surround.width, surround.height, (y, edit row) => {
-    surround.paint(y, edit row)
+    surround.paint_lines(y, edit row)
     if plot.top <= y < plot.top + plot.height {
       paint(y - plot.top, edit row[plot.left..plot.left + plot.width])
     }
+
+    surround.paint_labels(y, edit row)
   })
 }
