@@ -53,6 +53,98 @@ test "every formula is in both pictures, wherever it comes in the list" with sce
   })
 }
 
+// Cuts out the figure's square of pixels around one of them. Blue ink is #, and a trace of it is +.
+fn blue_around(x: Int, y: Int) -> Text {
+  file = read_file_bytes("figure.png") else panic("it wasn't saved")
+  png_reader.decode(file)[y - 4..y + 5]
+    .map(row => {
+      row[x - 4..x + 5]
+        .map(pixel => {
+          if pixel == color.Hue.blue.color {
+            "#"
+          } else if pixel & 0xff > pixel >> 16 {
+            "+"
+          } else {
+            "."
+          }
+        })
+        .join("")
+    })
+    .join("\n")
+}
+
+fn plot_of(x: Str, y: Str, size: view.PixelCount) -> frame.Rectangle {
+  (some(across), some(up)) = (Span.read(x), Span.read(y)) else panic("those aren't spans")
+  Frame.new(view.fit(across, up, size)).plot
+}
+
+fn report(text: Str, on_the_curve: Int) -> CommandResult {
+  CommandResult {
+    stdout: "blue: {text}\n  pixels: {on_the_curve} on the curve, 0 shaded, 0 unsettled, 0 overflowed\n",
+  }
+}
+
+const dot_on_one_pixel = """
+  .........
+  ...+++...
+  ..+###+..
+  .+#####+.
+  .+#####+.
+  .+#####+.
+  ..+###+..
+  ...+++...
+  .........
+  """
+
+test "an isolated point in the plot's corner is a whole dot" with scenarios {
+  with_tool(() => {
+    expect run_command("x^2+y^2=0 --x-range 0..4 --y-range 0..4") == report("x^2+y^2=0", 1)
+    plot = plot_of("0..4", "0..4", 800)
+    expect blue_around(plot.left, plot.top + 799) == dot_on_one_pixel
+  })
+}
+
+test "an isolated point on the plot's edge is a whole dot" with scenarios {
+  with_tool(() => {
+    expect run_command("'y^2 = x^2(x - 1)' --x-range 0..3 --size 200")
+      == report("y^2 = x^2(x - 1)", 254)
+
+    // The origin is on the line between two rows.
+    plot = plot_of("0..3", "-5..5", 200)
+    expect blue_around(plot.left, plot.top + 100) == """
+      ...+++...
+      ..+###+..
+      .+#####+.
+      .+#####+.
+      .+#####+.
+      .+#####+.
+      ..+###+..
+      ...+++...
+      .........
+      """
+  })
+}
+
+test "a curve that only grazes the view is a whole dot" with scenarios {
+  with_tool(() => {
+    expect run_command("x+y=10") == report("x+y=10", 1)
+    plot = plot_of("-5..5", "-5..5", 800)
+    expect blue_around(plot.left + 799, plot.top) == dot_on_one_pixel
+  })
+}
+
+test "a dot may be larger than the whole picture" with scenarios {
+  with_tool(() => {
+    expect run_command("x^2+y^2=0 --x-range 0..4 --y-range 0..4 --size 10 --pen 255")
+      == report("x^2+y^2=0", 1)
+
+    // Nothing is left of the paper or the lines, but the text is there.
+    colors = colors_in("figure.png")
+    expect colors.has_all(Set.of([Int(color.Hue.blue.color), 0x282828]))
+    expect colors.all(shade => shade >> 16 <= 0x28)
+  })
+}
+
 fn counts(command: Str) -> Text {
   run_command(command).stdout.cut_text("pixels: ").1?.trim() else ""
 }
