@@ -2,6 +2,7 @@ import ./formula { Relation }
 import ./model
 import ./png_reader
 import ./subdivide { Mark, Run }
+import ./view
 
 const side = 3
 
@@ -144,4 +145,124 @@ test "each formula has its own ink and its own dots, and only a strict edge is p
   hue = color.Hue.all[index % 6].color
   ink = if relation is :less | :greater { color.mix(white, hue, strict_edge_opacity) } else { hue }
   expect pixels_of(figure(layers, surround(), 2)) == List.filled(side * side, Int(ink))
+}
+
+type Across = Int where 1 <= it <= 12
+
+// A speck fits in 2 by 2 pixels, and the others are longer. `hole` is a speck with shading around
+// it.
+table Shape | width: Int | height: Int {
+  point     | 1          | 1
+  wide      | 2          | 1
+  tall      | 1          | 2
+  square    | 2          | 2
+  hole      | 1          | 1
+  level     | 3          | 1
+  upright   | 2          | 3
+}
+
+// One formula's ink, which is cut off where it leaves the plot.
+data Blot { shape: Shape, x: u8, y: u8, relation: Relation, mark: Mark } where mark != :inside
+
+fn Blot.pixels(self, plot: frame.Rectangle) -> List<(Int, Int)> {
+  (left, top) = (Int(@x) % plot.width, Int(@y) % plot.height)
+  List
+    .filled_by(@shape.width * @shape.height, i => (left + i % @shape.width, top + i / @shape.width))
+    .filter(((x, y)) => x < plot.width and y < plot.height)
+}
+
+fn Blot.layer(self, plot: frame.Rectangle) -> Layer {
+  inked = @pixels(plot)
+  var rows = List.filled(plot.height, List<Run>())
+  for y in 0..plot.height {
+    for x in 0..plot.width {
+      mark: Mark = if inked.has((x, y)) {
+        @mark
+      } else if @shape == :hole {
+        :inside
+      } else {
+        continue
+      }
+
+      rows[y].push(Run { start: u16(x), end: u16(x + 1), mark })
+    }
+  }
+
+  Layer { relation: @relation, rows }
+}
+
+// How much of a pixel is covered by round stamps of this width on each of `centers`.
+fn stamped(centers: [(Int, Int)], width: Int, x: Int, y: Int) -> u8 {
+  nearest = centers.map(((u, v)) => (u - x).pow(2) + (v - y).pow(2)).min() else return 0
+  u8((255.0 * (F64(width + 1) / 2.0 - F64(nearest).sqrt())).to_int_clamped(0, 255))
+}
+
+// Works out each pixel of the whole picture by itself, margins and all.
+fn expect_plain_figure(blots: [Blot], around: Frame, pen_width: pen.Width) {
+  plot = around.plot
+  inked = blots.map(blot => blot.pixels(plot))
+  shown = png_reader.decode(figure(blots.map(blot => blot.layer(plot)), around, pen_width))
+  expect shown.size == around.height
+
+  var row = List.filled(around.width, white)
+  for top in 0..around.height {
+    around.paint_lines(top, edit row)
+    for left, edit pixel in row {
+      (x, y) = (left - plot.left, top - plot.top)
+      is_in_plot = 0 <= x < plot.width and 0 <= y < plot.height
+      for at, blot in blots {
+        if is_in_plot and blot.shape == :hole and not inked[at].has((x, y)) {
+          pixel = color.filter(pixel, color.mix(white, color.Hue.all[at].color, shade_opacity))
+        }
+      }
+
+      for at, pixels in inked {
+        hue = color.Hue.all[at].color
+        is_strict = blots[at].relation is :less | :greater
+        ink = if is_strict { color.mix(white, hue, strict_edge_opacity) } else { hue }
+        if is_in_plot {
+          pixel = color.mix(pixel, ink, stamped(pixels, pen_width, x, y))
+        }
+
+        if pixels.all(((u, v)) => u - pixels[0].0 < 2 and v - pixels[0].1 < 2) {
+          pixel = color.mix(pixel, ink, stamped(pixels, 5 * pen_width - 4, x, y))
+        }
+      }
+    }
+
+    around.paint_labels(top, edit row)
+    expect shown[top] == row.map(pixel => Int(pixel))
+  }
+}
+
+// The axes and their numbers are at this plot's left and bottom edges.
+fn first_quadrant(width: Across, height: Across) -> Frame {
+  Frame.new(view.View {
+    x: model.square_view("0", "4", width).x,
+    y: model.square_view("0", "4", height).y,
+  })
+}
+
+type Blots = List<Blot> where it.size <= 4
+
+test "dots are whole and lie under the text, while curves and shading stop at the plot's edge" (
+  blots: Blots,
+  width: Across,
+  height: Across,
+  pen_width: pen.Width,
+) {
+  expect_plain_figure(blots, first_quadrant(width, height), pen_width)
+}
+
+test "ink is drawn the same way in the middle, on each edge and in each corner" {
+  (x, y) = (each(0, 5, 11), each(0, 4, 8))
+  blot = Blot {
+    shape: each(:square, :hole, :level),
+    x: u8(x),
+    y: u8(y),
+    relation: :at_most,
+    mark: :boundary,
+  }
+
+  expect_plain_figure([blot], first_quadrant(12, 9), each(1, 2, 7))
 }

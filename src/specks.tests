@@ -23,3 +23,24 @@ test "curves aren't specks, even where little of them is in view" {
   expect speck_pixels(each("x^2 + y^2 = 0.02", "y = x + 0.01", "x = 0.01", "x + y = 3.99", "x < 9"))
     == 0
 }
+
+type Side = Int where 1 <= it <= 7
+type Scattered = List<(u8, u8, subdivide.Mark)> where it.size <= 6
+
+// Moves the marks right and down by `margin`, and leaves as much room on their other sides.
+fn layer_of(marks: Scattered, side: Side, margin: Int) -> Layer {
+  var rows = List.filled(side + 2 * margin, List<Run>())
+  for at in 0..side * side {
+    (x, y) = (at % side, at / side)
+    (_, _, mark) = marks.first_where(((u, v, _)) => u % side == x and v % side == y) else continue
+    rows[y + margin].push(Run { start: u16(x + margin), end: u16(x + margin + 1), mark })
+  }
+
+  Layer { relation: :equal, rows }
+}
+
+test "the same marks are specks at the edge as in the middle" (marks: Scattered, side: Side) {
+  in_middle = of(layer_of(marks, side, 5), side + 10).rows[5..5 + side]
+    .map(runs => runs.map(run => Run { ..run, start: run.start - 5, end: run.end - 5 }))
+  expect of(layer_of(marks, side, 0), side).rows == in_middle
+}
