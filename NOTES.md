@@ -3,7 +3,6 @@
 ## Open questions
 - SPEC.md names no file format and no syntax. The pictures are PNG files, and README.md gives the syntax.
 - SPEC.md doesn't say how the figure shows a pixel that couldn't be settled. It may hold a solution, so it's inked like the curve, and only the proof copy tells the two apart. So a formula that overflows everywhere hides the ones before it, and the run still exits with 0. Should such a run fail?
-- Should an isolated point on the plot's edge be a dot? `y^2 = x^2(x - 1)` with `--x-range 0..3` inks its pixels at the origin, but they're easy to miss beside the axis. A dot there would also go on any curve that only grazes the view.
 - Should the two files be replaced together? A run that fails or is killed between them leaves the new figure beside the old proof copy. Removing the old proof copy first would avoid that, but a failed run would then lose it.
 - Should the figure stop darkening where regions overlap? The darkest part shows where all the inequalities hold, but it's dark gray at about 6 regions, and at 16 it's black and hides the axes.
 
@@ -14,6 +13,8 @@
 4. The proof copy shows every pixel that wasn't settled. Any other pixel on a curve really has a solution in it.
 5. What's drawn is what I typed: 0.1 is exactly a tenth, and a formula that isn't a polynomial is refused.
 6. The numbers on the axes stand where those values really are.
+7. An isolated point that's in view is a whole dot wherever it lies, with any pen wider than 1.
+8. A dot never hides a number on an axis.
 
 ## Other rules
 - A pixel includes its edges, so a solution on the line between two pixels inks both.
@@ -25,7 +26,8 @@
 - An equation that's proved true all over a block, such as `x = x`, is shaded there.
 - `--size` counts the plot without its margins. Both axes have the same scale, to within a pixel, but the shorter side is stretched to at least a quarter of the longer.
 - An axis is numbered in steps of 1, 2 or 5 times a power of ten. If that gives fewer than two numbers, it has one near each end, and 0, as far as there's room.
-- Ink is drawn as a dot if it fits in 2 by 2 pixels, has no more near it, and doesn't touch the plot's edge. It may be unsettled, which the proof copy shows.
+- Ink is drawn as a dot if it fits in 2 by 2 pixels and its formula has no more within 2 pixels of it. It may be unsettled, which the proof copy shows. A point that's as close as that to its own curve, or whose unsettled pixels don't fit, as in `x^2 - 2xy + y^2 + x^4 = 0`, doesn't count as isolated, and is inked like a curve.
+- A dot covers the border, the axes and the ticks, and only the edge of the whole picture cuts it. The numbers and the names of the axes are drawn over it. Curves and shading stop at the plot's edge.
 - Later formulas are inked over earlier ones, and the colors repeat after six. No shading covers ink.
 - `--effort` has no upper limit. A pixel that can't be settled takes about 33 bytes for each block that it tries, on each core.
 - The counts go to standard output, so with `-o /dev/stdout` they follow the picture's bytes.

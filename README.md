@@ -22,6 +22,8 @@ Each run saves two PNG files, and prints how many pixels of each kind every form
 
 Formulas have `x`, `y`, numbers such as `0.25` or `1e-6`, `+ - * ^`, parentheses, division by a constant, and one of `= < <= > >=`. The `*` can be left out, as in `2xy`. Each formula gets its own color, and a strict inequality's edge is paler. `--pen 1` inks just the pixels in the table. A wider pen spreads onto their neighbors, and draws isolated points as dots. `--help` lists all the options.
 
+A dot is whole even on the plot's edge or in a corner, where it reaches into the margin. A curve that only grazes the view, within 2 by 2 pixels, gets a dot too, as `x+y=10` does in the top right corner of the default view. A wider range shows whether such a dot is an isolated point or part of a curve.
+
 Unsettled pixels are normal where a formula touches zero without changing sign, as at an isolated point. If there's a band of them, raise `--effort`, or give the formula in factored form.
 
 It exits with 0 even if pixels are unsettled, with 2 for a bad formula or option, with 3 if a picture can't be saved, and with 101 if the counts can't be printed.

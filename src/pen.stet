@@ -22,7 +22,8 @@ pub fn Pen.new(width: Int) -> Pen {
   }
 }
 
-// Paints row `y` of the lines through those of the layer's pixels whose marks are `chosen`.
+// Paints row `y` of the lines through those of the layer's pixels whose marks are `chosen`. The
+// layer's first column is at `left` in `row`, and `y` may be above or below the layer.
 pub fn Pen.draw(
   self,
   layer: Layer,
@@ -30,6 +31,7 @@ pub fn Pen.draw(
   ink: Color,
   y: Int,
   edit row: [Color],
+  left: Int = 0,
 ) {
   reach = @opacities.size - 1
   var coverage = List.filled(row.size, u8(0)), first = row.size, end = 0
@@ -37,9 +39,10 @@ pub fn Pen.draw(
     profile = @opacities[(source - y).abs()]
     for run in layer.rows[source] {
       if not chosen(run.mark) { continue }
-      cover(edit coverage, run.start, run.end, profile)
-      first = min(first, max(Int(run.start) - reach, 0))
-      end = max(end, min(Int(run.end) + reach, row.size))
+      (from, to) = (left + run.start, left + run.end)
+      cover(edit coverage, from, to, profile)
+      first = min(first, max(from - reach, 0))
+      end = max(end, min(to + reach, row.size))
     }
   }
 

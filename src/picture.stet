@@ -1,6 +1,6 @@
 // Paints the layers as a figure for the book, or as a proof copy for its author.
 import ./color { white }
-import ./frame { Frame }
+import ./frame { Frame, Rectangle }
 import ./pen { Pen }
 import ./png { Color }
 import ./specks
@@ -15,17 +15,25 @@ const strict_edge_opacity = 140
 pub fn figure(layers: [Layer], surround: Frame, pen_width: pen.Width) -> List<u8> {
   // The thinnest pen adds nothing to any pixel, and the others make dots several times their width.
   (line_pen, dot_pen) = (Pen.new(pen_width), Pen.new(5 * pen_width - 4))
-  dots = layers.map(layer => specks.of(layer, surround.plot.width))
+  dots = layers.map(layer => specks.of(layer))
+  plot = surround.plot
   render(surround, (y, edit row) => {
-    for index, layer in layers {
-      shade(layer, color.mix(white, color.hue_of_formula(index).color, shade_opacity), y, edit row)
-    }
+    within(plot, y, edit row, (edit inner) => {
+      for index, layer in layers {
+        tint = color.mix(white, color.hue_of_formula(index).color, shade_opacity)
+        shade(layer, tint, y, edit inner)
+      }
+    })
 
     for index, layer in layers {
       opacity = if layer.relation.if_zero { u8(255) } else { strict_edge_opacity }
       ink = color.mix(white, color.hue_of_formula(index).color, opacity)
-      line_pen.draw(layer, mark => mark != :inside, ink, y, edit row)
-      dot_pen.draw(dots[index], _ => true, ink, y, edit row)
+      within(plot, y, edit row, (edit inner) => {
+        line_pen.draw(layer, mark => mark != :inside, ink, y, edit inner)
+      })
+
+      // Only dots reach into the margins.
+      dot_pen.draw(dots[index], _ => true, ink, y, edit row, left: plot.left)
     }
   })
 }
@@ -40,17 +48,19 @@ const proof_overflow: Color = 0x9000d0
 pub fn proof_copy(layers: [Layer], surround: Frame) -> List<u8> {
   (fine_pen, highlighter) = (Pen.new(1), Pen.new(13))
   render(surround, (y, edit row) => {
-    shade_evenly(layers, proof_shade, y, edit row)
-    for layer in layers {
-      highlighter.draw(layer, mark => not mark.is_settled, proof_highlight, y, edit row)
-    }
-
-    // What's unsettled comes last, so that another formula's curve can't hide it.
-    for (shown, ink) in proof_inks {
+    within(surround.plot, y, edit row, (edit inner) => {
+      shade_evenly(layers, proof_shade, y, edit inner)
       for layer in layers {
-        fine_pen.draw(layer, mark => mark == shown, ink, y, edit row)
+        highlighter.draw(layer, mark => not mark.is_settled, proof_highlight, y, edit inner)
       }
-    }
+
+      // What's unsettled comes last, so that another formula's curve can't hide it.
+      for (shown, ink) in proof_inks {
+        for layer in layers {
+          fine_pen.draw(layer, mark => mark == shown, ink, y, edit inner)
+        }
+      }
+    })
   })
 }
 
@@ -82,15 +92,17 @@ inline fn tinted(pixel: Color, tint: Color) -> Color {
   if pixel == white { tint } else { color.filter(pixel, tint) }
 }
 
-// `paint` is given the plot's part of each of its rows, with the grid and the axes already there.
+// `paint` is given each row of the whole picture, and its number counted from the plot's top. The
+// grid and the axes are already there, and the text goes over what it paints.
 fn render(surround: Frame, paint: pure fn(Int, edit [Color])) -> List<u8> {
-  plot = surround.plot
   png.encode(surround.width, surround.height, (y, edit row) => {
     surround.paint_lines(y, edit row)
-    if plot.top <= y < plot.top + plot.height {
-      paint(y - plot.top, edit row[plot.left..plot.left + plot.width])
-    }
-
+    paint(y - surround.plot.top, edit row)
     surround.paint_labels(y, edit row)
   })
+}
+
+// `paint` is given the plot's part of a row from `render`, if it has one.
+fn within(plot: Rectangle, y: Int, edit row: [Color], paint: fn(edit [Color])) {
+  if 0 <= y < plot.height { paint(edit row[plot.left..plot.left + plot.width]) }
 }

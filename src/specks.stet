@@ -4,17 +4,17 @@ import ./subdivide { Layer, Run }
 // A point on the corner of a pixel is in four of them.
 const max_side = 2
 
-// Keeps the ink that fits in 2 by 2 pixels, with no more around it. What touches the picture's edge
-// is left out, since it may be part of a curve that's out of view.
-pub fn of(layer: Layer, width: Int) -> Layer {
+// Keeps the ink that fits in 2 by 2 pixels, with no more around it. At the plot's edge, that may be
+// all that's in view of a curve.
+pub fn of(layer: Layer) -> Layer {
   rows = List.filled_by(layer.rows.size, y => {
-    layer.rows[y].filter(run => run.mark != :inside and is_speck(layer, width, run, y))
+    layer.rows[y].filter(run => run.mark != :inside and is_speck(layer, run, y))
   })
 
   Layer { relation: layer.relation, rows }
 }
 
-fn is_speck(layer: Layer, width: Int, run: Run, y: Int) -> Bool {
+fn is_speck(layer: Layer, run: Run, y: Int) -> Bool {
   var left = Int(run.start), right = Int(run.end), top = y, bottom = y + 1
   (from, to) = (left - max_side, right + max_side)
   for row in max(y - max_side, 0)..min(y + max_side + 1, layer.rows.size) {
@@ -28,5 +28,5 @@ fn is_speck(layer: Layer, width: Int, run: Run, y: Int) -> Bool {
     }
   }
 
-  0 < left and right < width and 0 < top and bottom < layer.rows.size
+  true
 }

@@ -4,7 +4,7 @@ import ./model
 
 fn speck_pixels(text: Str) -> Int {
   (source, area) = (formula.parse(text), model.square_view("-2", "2", 40))
-  found = of(subdivide.plot(compile.compile(source, area), source.relation, area, 64), 40)
+  found = of(subdivide.plot(compile.compile(source, area), source.relation, area, 64))
   subdivide.Mark.all.sum(mark => found.count(mark))
 }
 
@@ -14,13 +14,18 @@ test "points, holes and tiny loops are specks" {
   expect speck_pixels("(x - 1/3)^2 + (y - 1/7)^2 = {each("0", "1e-6")}") == 1
 }
 
-test "ink at any edge of the picture isn't a speck" {
+test "a point at any edge of the plot is a speck" {
   (x, y) = each(("1.99", "0.33"), ("-1.99", "0.33"), ("0.33", "1.99"), ("0.33", "-1.99"))
-  expect speck_pixels("(x - {x})^2 + (y - {y})^2 = 0") == 0
+  expect speck_pixels("(x - {x})^2 + (y - {y})^2 = 0") == 1
 }
 
-test "curves aren't specks, even where little of them is in view" {
-  expect speck_pixels(each("x^2 + y^2 = 0.02", "y = x + 0.01", "x = 0.01", "x + y = 3.99", "x < 9"))
+test "a curve is a speck if what's in view of it fits in 2 by 2 pixels" {
+  expect speck_pixels("x + y = 3.99") == 1
+  expect speck_pixels("x + y = 3.81") == 3
+}
+
+test "longer curves aren't specks, even where little of them is in view" {
+  expect speck_pixels(each("x^2 + y^2 = 0.02", "y = x + 0.01", "x = 0.01", "x + y = 3.79", "x < 9"))
     == 0
 }
 
@@ -40,7 +45,7 @@ fn layer_of(marks: Scattered, side: Side, margin: Int) -> Layer {
 }
 
 test "the same marks are specks at the edge as in the middle" (marks: Scattered, side: Side) {
-  in_middle = of(layer_of(marks, side, 5), side + 10).rows[5..5 + side]
+  in_middle = of(layer_of(marks, side, 5)).rows[5..5 + side]
     .map(runs => runs.map(run => Run { ..run, start: run.start - 5, end: run.end - 5 }))
-  expect of(layer_of(marks, side, 0), side).rows == in_middle
+  expect of(layer_of(marks, side, 0)).rows == in_middle
 }

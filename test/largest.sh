@@ -2,8 +2,11 @@
 # Draws the largest picture that's allowed, and a formula with thousands of terms.
 set -eu
 
-# The line is on the edge between two rows, and everything below it is shaded.
-"$PROGRAM" 'y <= 0' --size 65535 --x-range 0..65535 --y-range -8192..8192 > out
+# The line is on the edge between two rows, and everything below it is shaded. The point is in the
+# last column, so its dot reaches into the margin.
+"$PROGRAM" 'y <= 0' '(x - 65535)^2 + (y - 8192)^2 = 0' --pen 255 \
+  --size 65535 --x-range 0..65535 --y-range -8192..8192 > out
+grep -qF ' 1 on the curve, 0 shaded, 0 unsettled, 0 overflowed' out
 grep -qF '65,535 on the curve, 536,862,720 shaded, 0 unsettled, 0 overflowed' out
 
 terms=$(seq 3000 | awk '{ printf "+x^%dy^%d/%d", $1 % 40, $1 % 7, $1 }')
