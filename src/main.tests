@@ -203,6 +203,34 @@ test "a bad option is refused by its name" with scenarios {
   })
 }
 
+fn no_such_option(argument: Str) -> CommandResult {
+  refusal("\"{argument}\": there's no such option (see --help)")
+}
+
+test "a mistyped option is refused, and isn't drawn" with scenarios {
+  with_tool(() => {
+    expect run_command("y=x --x=1") == no_such_option("--x=1")
+    expect run_command("y=x --szie 100") == no_such_option("--szie")
+    expect read_file_bytes("figure.png") is none and read_file_bytes("proof.png") is none
+  })
+}
+
+test "a formula may begin with one minus sign, and have two elsewhere" with scenarios {
+  with_tool(() => {
+    expect run_command("-x=1 '- -x=1' y=--x --size=100") == CommandResult {
+      stdout: """
+        blue: -x=1
+          pixels: 200 on the curve, 0 shaded, 0 unsettled, 0 overflowed
+        red: - -x=1
+          pixels: 200 on the curve, 0 shaded, 0 unsettled, 0 overflowed
+        green: y=--x
+          pixels: 298 on the curve, 0 shaded, 0 unsettled, 0 overflowed
+
+        """,
+    }
+  })
+}
+
 test "a picture that can't be saved is reported" with scenarios {
   with_tool(() => {
     expect run_command("'y = x' --size 9 --proof missing/a.png") == CommandResult {
