@@ -1,5 +1,5 @@
 // These tests run the real main on a simulated machine.
-import server/scenarios { CommandResult, read_file_bytes, run_command }
+import server/scenarios { CommandResult, read_file, read_file_bytes, run_command, write_file }
 import ./png_reader
 
 fn with_tool(scene: fn()) { scenarios.run(main, autostart: false, scene) }
@@ -212,6 +212,46 @@ test "a mistyped option is refused, and isn't drawn" with scenarios {
     expect run_command("y=x --x=1") == no_such_option("--x=1")
     expect run_command("y=x --szie 100") == no_such_option("--szie")
     expect read_file_bytes("figure.png") is none and read_file_bytes("proof.png") is none
+  })
+}
+
+// No option's name can be made of these, but formulas can.
+table Piece | typed: Str {
+  equation  | "x=1"
+  region    | "y<x"
+  minus     | "-"
+  space     | " "
+  value     | "=100"
+  shortened | "x-rang"
+  capital   | "Size"
+}
+
+type Mistyped = List<Piece> where 1 <= it.size <= 4
+
+// What else may be on the command line, including formulas that are refused for other reasons.
+table Other  | typed: Str {
+  formula    | "y=x"
+  negative   | "-x=1"
+  option     | "--size 9"
+  stray      | "0..3"
+  impossible | "y=x/0"
+}
+
+type Others = List<Other> where it.size <= 3
+
+test "anything else that begins with two minus signs is refused by name, and replaces nothing" (
+  before: Others,
+  is_after_options: Bool,
+  pieces: Mistyped,
+  after: Others,
+) with scenarios {
+  mistyped = "--{pieces.map(piece => piece.typed).join("")}"
+  (start, end) = (before.map(word => word.typed).join(" "), after.map(word => word.typed).join(" "))
+  with_tool(() => {
+    for name in ["figure.png", "proof.png"] { write_file(name, "earlier") }
+    expect run_command("{start} {if is_after_options { "--" } else { "" }} '{mistyped}' {end}")
+      == no_such_option(mistyped)
+    expect read_file("figure.png") == "earlier" and read_file("proof.png") == "earlier"
   })
 }
 
