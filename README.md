@@ -20,7 +20,7 @@ Each run saves two PNG files, and prints how many pixels of each kind every form
 | couldn't be settled | inked | red, highlighted in yellow |
 | overflowed | inked | purple, highlighted in yellow |
 
-Formulas have `x`, `y`, numbers such as `0.25` or `1e-6`, `+ - * ^`, parentheses, division by a constant, and one of `= < <= > >=`. The `*` can be left out, as in `2xy`. Each formula gets its own color, and a strict inequality's edge is paler. `--pen 1` inks just the pixels in the table. A wider pen spreads onto their neighbors, and draws isolated points as dots. `--help` lists all the options.
+Formulas have `x`, `y`, numbers such as `0.25` or `1e-6`, `+ - * ^`, parentheses, division by a constant, and one of `= < <= > >=`. The `*` can be left out, as in `2xy`. A formula may begin with one minus sign, but an argument that begins with two has to be an option. Each formula gets its own color, and a strict inequality's edge is paler. `--pen 1` inks just the pixels in the table. A wider pen spreads onto their neighbors, and draws isolated points as dots. `--help` lists all the options.
 
 A dot is whole even on the plot's edge or in a corner, where it reaches into the margin. A curve that only grazes the view, within 2 by 2 pixels, gets a dot too, as `x+y=10` does in the top right corner of the default view. A wider range shows whether such a dot is an isolated point or part of a curve.
 

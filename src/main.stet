@@ -34,7 +34,7 @@ Options is cli.Cli {
   proof_copy as "--proof"
 }
 
-// A formula may begin with a minus sign.
+// A formula may begin with a minus sign, so a mistyped option ends up here too.
 type Formulas = List<cli.AnyText> where it.size > 0
 
 fn default_span() -> Span { Span.read("-5..5") else panic("that's a span") }
@@ -56,6 +56,9 @@ fn main() -> u8 {
 fn run(options: Options) {
   area = view.fit(options.x, options.y, options.size)
   texts = options.formulas.map(argument => argument.text())
+  if texts.first_where(text => text.starts_with("--")) is some(mistyped) {
+    fail Failure.bad_input("\"{mistyped}\": there's no such option (see --help)")
+  }
 
   // A mistake in the last formula is reported before any time goes into the first.
   compiled = texts.map(text => prepare(text, area))
