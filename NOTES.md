@@ -1,11 +1,5 @@
 # Notes
 
-## Open questions
-- SPEC.md names no file format and no syntax. The pictures are PNG files, and README.md gives the syntax.
-- SPEC.md doesn't say how the figure shows a pixel that couldn't be settled. It may hold a solution, so it's inked like the curve, and only the proof copy tells the two apart. So a formula that overflows everywhere hides the ones before it, and the run still exits with 0. Should such a run fail?
-- Should the two files be replaced together? A run that fails or is killed between them leaves the new figure beside the old proof copy. Removing the old proof copy first would avoid that, but a failed run would then lose it.
-- Should the figure stop darkening where regions overlap? The darkest part shows where all the inequalities hold, but it's dark gray at about 6 regions, and at 16 it's black and hides the axes.
-
 ## Rules that must always hold
 1. A pixel that contains a true solution is never left blank, however thin the loop or lonely the point.
 2. A pixel is shaded only if every point of it satisfies the inequality.
@@ -30,6 +24,7 @@
 - Ink is drawn as a dot if it fits in 2 by 2 pixels and its formula has no more within 2 pixels of it. It may be unsettled, which the proof copy shows. A point that's as close as that to its own curve, or whose unsettled pixels don't fit, as in `x^2 - 2xy + y^2 + x^4 = 0`, doesn't count as isolated, and is inked like a curve.
 - A dot covers the border, the axes and the ticks, and only the edge of the whole picture cuts it. The numbers and the names of the axes are drawn over it. Curves and shading stop at the plot's edge.
 - Later formulas are inked over earlier ones, and the colors repeat after six. No shading covers ink.
+- Separate formulas darken the figure where their regions overlap. It's dark gray at about 6 regions, and at 16 it's black and hides the axes.
 - `--effort` has no upper limit. A pixel that can't be settled takes about 33 bytes for each block that it tries, on each core.
 - The counts go to standard output, so with `-o /dev/stdout` they follow the picture's bytes.
-- The figure is saved first, and each file is replaced whole. If the proof copy can't be saved, or names the same file, the new figure stays and the run fails.
+- The two files are replaced one after the other, the figure first, and each whole. If the proof copy can't be saved, or names the same file, the new figure stays and the run fails. A run that fails or is killed between them leaves the new figure beside the old proof copy.

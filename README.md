@@ -26,7 +26,9 @@ A dot is whole even on the plot's edge or in a corner, where it reaches into the
 
 Unsettled pixels are normal where a formula touches zero without changing sign, as at an isolated point. If there's a band of them, raise `--effort`, or give the formula in factored form.
 
-It exits with 0 even if pixels are unsettled, with 2 for a bad formula or option, with 3 if a picture can't be saved, and with 101 if the counts can't be printed.
+The figure inks a pixel that's unsettled or overflowed, since it may hold a solution, so a formula that overflows everywhere hides the ones before it. The counts and the proof copy are the only warning.
+
+It exits with 0 even if every pixel is unsettled or overflowed, with 2 for a bad formula or option, with 3 if a picture can't be saved, and with 101 if the counts can't be printed.
 
 ## Speed
 On four cores, the first example takes about 10 ms, and a shaded circle at the largest size, 65,535 pixels a side, about 6 s and 370 MB. The slow case is a formula that no block can settle, such as `(x+y)^2 < x^2+2xy+y^2`. It spends the whole effort on every pixel, which takes about half a minute.
@@ -47,8 +49,8 @@ Apart from those, it's proved that a grid line, axis or tick of any thickness is
 ## What's only tested
 The proofs stop short of what's typed and of what's saved, so none of the rules in NOTES.md is proved from end to end.
 - **Before the polynomial:** reading the options and the formula, fitting the view, and clearing denominators. So it's only tested that the polynomial has the formula's sign at each point of the view.
-- **After the marks:** painting them, the printed counts, and the PNG files.
+- **After the marks:** painting them, finding and drawing the dots, the printed counts, and the PNG files.
 - **The axes:** choosing the numbers, finding their pixels, and placing and painting the labels.
 - **That pixels get settled.** Marking every pixel as unsettled would satisfy the proofs. It's only tested that the bounds are narrow, that overflow takes huge numbers, that it's reported when it comes in narrowing by the slopes, and that an overflowed pixel is told from an unsettled one in the pictures.
 
-Generated formulas are compared with exact fractions (src/model.tests), in generated views that are oblong, stretched, tiny or far from the origin. test/reference.py checks each pixel of the built program's pictures in such views, with Python's own arithmetic and zlib, and allows no wrong or needless pixel. It needs Python 3.9 or later.
+Generated formulas are compared with exact fractions (src/model.tests), in generated views that are oblong, stretched, tiny or far from the origin. test/reference.py checks each pixel of the built program's pictures in such views, with Python's own arithmetic and zlib, and allows no wrong or needless pixel. It needs Python 3.9 or later. Whole figures, with their dots and margins, are compared with a plain model for generated marks and pens (src/picture.tests).

@@ -31,6 +31,24 @@ test "it saves both pictures, and reports on each formula" with scenarios {
   })
 }
 
+test "a formula that overflows everywhere is inked over the others, and the run succeeds"
+    with scenarios {
+  with_tool(() => {
+    expect run_command("--size 100 y=x 'y = 10^99999 x'") == CommandResult {
+      stdout: """
+        blue: y=x
+          pixels: 298 on the curve, 0 shaded, 0 unsettled, 0 overflowed
+        red: y = 10^99999 x
+          pixels: 0 on the curve, 0 shaded, 0 unsettled, 10,000 overflowed
+
+        """,
+    }
+
+    colors = colors_in("figure.png")
+    expect colors.has(color.Hue.red.color) and not colors.has(color.Hue.blue.color)
+  })
+}
+
 test "the pictures go where they're told" with scenarios {
   with_tool(() => {
     expect run_command("'y = x' --size 9 -o a.png --proof b.png").exit_code == 0
