@@ -227,8 +227,8 @@ fn no_such_option(argument: Str) -> CommandResult {
 
 test "a mistyped option is refused, and isn't drawn" with scenarios {
   with_tool(() => {
-    expect run_command("y=x --x=1") == no_such_option("--x=1")
-    expect run_command("y=x --szie 100") == no_such_option("--szie")
+    expect run_command("'y = x' --x=1") == no_such_option("--x=1")
+    expect run_command("'y = x' --szie 100") == no_such_option("--szie")
     expect read_file_bytes("figure.png") is none and read_file_bytes("proof.png") is none
   })
 }
@@ -248,11 +248,11 @@ type Mistyped = List<Piece> where 1 <= it.size <= 4
 
 // What else may be on the command line, including formulas that are refused for other reasons.
 table Other  | typed: Str {
-  formula    | "y=x"
+  formula    | "'y = x'"
   negative   | "-x=1"
   option     | "--size 9"
   stray      | "0..3"
-  impossible | "y=x/0"
+  impossible | "'y = x/0'"
 }
 
 type Others = List<Other> where it.size <= 3
