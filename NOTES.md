@@ -1,24 +1,34 @@
 # Notes
 
+## Open questions
+- Should `y = x or y = 10^99999 x` count the line's pixels as on the curve? They have a solution, but `y = x` isn't true all over them, so it doesn't decide them. They're counted as overflowed.
+- Should `y = x or x > 0` show the line inside the region? Every point there is a solution, so it's shaded evenly, and the line is only inked outside it.
+
 ## Rules that must always hold
 1. A pixel that contains a true solution is never left blank, however thin the loop or lonely the point.
-2. A pixel is shaded only if every point of it satisfies the inequality.
-3. Overflow makes a block uncertain. It never blanks a block, shades it or counts as a solution.
-4. The proof copy shows every pixel that wasn't settled. Any other pixel on a curve really has a solution in it.
+2. A pixel is shaded only if every point of it satisfies the whole formula.
+3. Overflow makes a comparison unknown in a block. It never blanks a block, shades it or counts as a solution.
+4. The proof copy shows every pixel that wasn't settled. Any other pixel on a curve really has a solution in it: one and the same point satisfies the whole formula.
 5. What's drawn is what I typed: 0.1 is exactly a tenth, and a formula that isn't a polynomial is refused.
 6. The numbers on the axes stand where those values really are.
 7. An isolated point that's in view is a whole dot wherever it lies, with any pen wider than 1.
 8. A dot never hides a number on an axis.
+9. Joining costs a formula with one comparison nothing: not a pixel, a count, its speed or a proof.
 
 ## Other rules
 - A pixel includes its edges, so a solution on the line between two pixels inks both.
-- A number overflows at 65,536 bits, after denominators are cleared. At the default size, that's around degree 2,300. A constant that overflows makes the whole formula uncertain. Division by zero is still refused, unless it's the divisor that overflows, as in `x/(10^99999 - 10^99999)`.
+- A number overflows at 65,536 bits, after denominators are cleared. At the default size, that's around degree 2,300. A constant that overflows makes its whole comparison unknown. Division by zero is still refused, unless it's the divisor that overflows, as in `x/(10^99999 - 10^99999)`.
 - Terms that cancel are still worked out, so `x + y^3300 - y^3300` can overflow.
 - Bounds keep 62 significant bits, so a view that's narrower than about 1e-15 of its distance from the origin comes out unsettled.
-- `1/2x` is half of x, `-x^2` is `-(x^2)`, and `0^0` is 1. `x2`, `x^2^3` and `0 < x < 1` are refused.
+- `1/2x` is half of x, `-x^2` is `-(x^2)`, and `0^0` is 1. `x2` and `x^2^3` are refused.
+- `and` and `or` need no spaces around them, and a lone comparison may be in parentheses.
 - An argument that begins with two minus signs and isn't an option is refused by name, even after `--`, and before any formula is read. `- -x=1` and `y=--x` are formulas.
-- The power of ten after an `e` is at most 9,999 either way, and parentheses nest fewer than 500 deep.
+- The power of ten after an `e` is at most 9,999 either way, and parentheses nest fewer than 500 deep. Those around comparisons are counted apart from those in arithmetic.
 - An equation that's proved true all over a block, such as `x = x`, is shaded there.
+- In a pixel, each comparison gets the whole `--effort` by itself. If several are still in doubt, they get it again together, and once more to choose between pale and full ink.
+- Where several comparisons are in doubt, a pixel is only on the curve if it also has a point that's no solution, even if one is an equation. So a seam, as in `x <= 1/3 or x >= 1/3`, is unsettled, and inked.
+- A comparison that overflows in a pixel is unknown all over that pixel. The others may decide it together, as in `0.04 <= x <= 0.03 and y < 10^99999 x`.
+- Ink is pale only if the lines of all but strict comparisons are ruled out as the edge in that pixel. So it's full if a strict line and another are too close for `--effort` to part them. That goes for unsettled and overflowed pixels too, and a wide pen draws full ink over pale.
 - `--size` counts the plot without its margins. Both axes have the same scale, to within a pixel, but the shorter side is stretched to at least a quarter of the longer.
 - An axis is numbered in steps of 1, 2 or 5 times a power of ten. If that gives fewer than two numbers, it has one near each end, and 0, as far as there's room.
 - Ink is drawn as a dot if it fits in 2 by 2 pixels and its formula has no more within 2 pixels of it. It may be unsettled, which the proof copy shows. A point that's as close as that to its own curve, or whose unsettled pixels don't fit, as in `x^2 - 2xy + y^2 + x^4 = 0`, doesn't count as isolated, and is inked like a curve.
