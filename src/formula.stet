@@ -23,6 +23,8 @@ pub table Relation | if_negative: Bool | if_zero: Bool | if_positive: Bool {
   at_least         | false             | true          | true
 }
 
+pub fn Relation.is_strict(self) -> Bool { not @if_zero }
+
 pub data Formula { left: Expr, relation: Relation, right: Expr }
 
 const digits = ascii_set("0123456789")

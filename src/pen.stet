@@ -1,7 +1,7 @@
 // Draws marked pixels with a round pen. Each gets the full color, and its neighbors get some.
 import ./color
 import ./png { Color }
-import ./subdivide { Layer, Mark }
+import ./subdivide { Layer, Run }
 
 pub type Width = Int where 1 <= it <= 255
 
@@ -22,12 +22,12 @@ pub fn Pen.new(width: Int) -> Pen {
   }
 }
 
-// Paints row `y` of the lines through those of the layer's pixels whose marks are `chosen`. The
+// Paints row `y` of the lines through those of the layer's runs that are `chosen`. The
 // layer's first column is at `left` in `row`, and `y` may be above or below the layer.
 pub fn Pen.draw(
   self,
   layer: Layer,
-  chosen: fn(Mark) -> Bool,
+  chosen: fn(Run) -> Bool,
   ink: Color,
   y: Int,
   edit row: [Color],
@@ -38,7 +38,7 @@ pub fn Pen.draw(
   for source in max(y - reach, 0)..min(y + reach + 1, layer.rows.size) {
     profile = @opacities[(source - y).abs()]
     for run in layer.rows[source] {
-      if not chosen(run.mark) { continue }
+      if not chosen(run) { continue }
       (from, to) = (left + run.start, left + run.end)
       cover(edit coverage, from, to, profile)
       first = min(first, max(from - reach, 0))

@@ -2,11 +2,11 @@ import ./subdivide { Run }
 
 // Draws one black pixel on a white square of five, and returns how dark each pixel is.
 fn dot(width: Width, x: u16, y: Int) -> List<List<Int>> {
-  var layer = Layer { relation: :equal, rows: List.filled(5, List<Run>()) }
+  var layer = Layer { rows: List.filled(5, List<Run>()) }
   layer.rows[y].push(Run { start: x, end: x + 1, mark: :boundary })
   List.filled_by(5, at => {
     var row = List.filled(5, color.white)
-    Pen.new(width).draw(layer, mark => mark == :boundary, 0, at, edit row)
+    Pen.new(width).draw(layer, run => run.mark == :boundary, 0, at, edit row)
     row.map(pixel => 255 - Int(pixel & 0xff))
   })
 }

@@ -4,7 +4,7 @@ import ./frame { Frame, Rectangle }
 import ./pen { Pen }
 import ./png { Color }
 import ./specks
-import ./subdivide { Layer }
+import ./subdivide { Layer, Run }
 
 const shade_opacity = 52
 
@@ -16,6 +16,7 @@ pub fn figure(layers: [Layer], surround: Frame, pen_width: pen.Width) -> List<u8
   // The thinnest pen adds nothing to any pixel, and the others make dots several times their width.
   (line_pen, dot_pen) = (Pen.new(pen_width), Pen.new(5 * pen_width - 4))
   dots = layers.map(layer => specks.of(layer))
+  edge_kinds = layers.map(layer => edge_kinds_of(layer))
   plot = surround.plot
   render(surround, (y, edit row) => {
     within(plot, y, edit row, (edit inner) => {
@@ -26,16 +27,28 @@ pub fn figure(layers: [Layer], surround: Frame, pen_width: pen.Width) -> List<u8
     })
 
     for index, layer in layers {
-      opacity = if layer.relation.if_zero { u8(255) } else { strict_edge_opacity }
-      ink = color.mix(white, color.hue_of_formula(index).color, opacity)
-      within(plot, y, edit row, (edit inner) => {
-        line_pen.draw(layer, mark => mark != :inside, ink, y, edit inner)
-      })
+      hue = color.hue_of_formula(index).color
+      for is_strict in edge_kinds[index] {
+        ink = if is_strict { color.mix(white, hue, strict_edge_opacity) } else { hue }
+        within(plot, y, edit row, (edit inner) => {
+          line_pen.draw(layer, run => has_ink(run, is_strict), ink, y, edit inner)
+        })
 
-      // Only dots reach into the margins.
-      dot_pen.draw(dots[index], _ => true, ink, y, edit row, left: plot.left)
+        // Only dots reach into the margins.
+        dot_pen.draw(dots[index], run => has_ink(run, is_strict), ink, y, edit row, left: plot.left)
+      }
     }
   })
+}
+
+fn has_ink(run: Run, is_strict: Bool) -> Bool { run.mark != :inside and run.is_strict == is_strict }
+
+// Lists the values of `is_strict` that the layer's ink has. Pale ink is first, to go under the
+// full.
+fn edge_kinds_of(layer: Layer) -> List<Bool> {
+  [true, false].filter(
+    is_strict => layer.rows.any(runs => runs.any(run => has_ink(run, is_strict)))
+  )
 }
 
 const proof_shade: Color = 0xe8e8e8
@@ -51,13 +64,13 @@ pub fn proof_copy(layers: [Layer], surround: Frame) -> List<u8> {
     within(surround.plot, y, edit row, (edit inner) => {
       shade_evenly(layers, proof_shade, y, edit inner)
       for layer in layers {
-        highlighter.draw(layer, mark => not mark.is_settled, proof_highlight, y, edit inner)
+        highlighter.draw(layer, run => not run.mark.is_settled, proof_highlight, y, edit inner)
       }
 
       // What's unsettled comes last, so that another formula's curve can't hide it.
       for (shown, ink) in proof_inks {
         for layer in layers {
-          fine_pen.draw(layer, mark => mark == shown, ink, y, edit inner)
+          fine_pen.draw(layer, run => run.mark == shown, ink, y, edit inner)
         }
       }
     })

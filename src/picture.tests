@@ -9,15 +9,18 @@ const side = 3
 // No grid line crosses this plot.
 fn surround() -> Frame { Frame.new(model.square_view("1", "2", side)) }
 
+fn run_at(x: Int, mark: Mark, relation: Relation) -> Run {
+  Run { start: u16(x), end: u16(x + 1), mark, is_strict: mark != :inside and relation.is_strict() }
+}
+
 // `marks` has the first pixels of the picture, row by row.
 fn layer_of(relation: Relation, marks: [Mark?]) -> Layer {
   var rows = List.filled(side, List<Run>())
   for at, marked in marks.first_items(side * side) {
-    x = u16(at % side)
-    if marked is some(mark) { rows[at / side].push(Run { start: x, end: x + 1, mark }) }
+    if marked is some(mark) { rows[at / side].push(run_at(at % side, mark, relation)) }
   }
 
-  Layer { relation, rows }
+  Layer { rows }
 }
 
 fn pixels_of(file: [u8]) -> List<Int> { pixels_within(surround().plot, file) }
@@ -34,6 +37,14 @@ test "the figure shades what's inside, and inks all else that's marked" {
     == [0xffffff, 0xd0dbec, 0x1a4fa3, 0x1a4fa3, 0x1a4fa3]
   expect pixels_of(figure([layer_of(:less, one_of_each)], surround(), 1))[..5]
     == [0xffffff, 0xd0dbec, 0x819ecc, 0x819ecc, 0x819ecc]
+}
+
+test "one formula has both inks, and a wide pen never pales a full pixel" {
+  (pale, full) = (0x819ecc, 0x1a4fa3)
+  var layer = layer_of(:less, [:boundary])
+  layer.rows[0].extend([run_at(1, :boundary, :at_most), run_at(2, :boundary, :less)])
+  expect pixels_of(figure([layer], surround(), 1))[..3] == [pale, full, pale]
+  expect pixels_of(figure([layer], surround(), each(2, 3, 9)))[1] == full
 }
 
 test "regions overlap, and a later one doesn't cover a curve" {
@@ -184,11 +195,11 @@ fn Blot.layer(self, plot: frame.Rectangle) -> Layer {
         continue
       }
 
-      rows[y].push(Run { start: u16(x), end: u16(x + 1), mark })
+      rows[y].push(run_at(x, mark, @relation))
     }
   }
 
-  Layer { relation: @relation, rows }
+  Layer { rows }
 }
 
 // How much of a pixel is covered by round stamps of this width on each of `centers`.

@@ -11,7 +11,7 @@ pub fn of(layer: Layer) -> Layer {
     layer.rows[y].filter(run => run.mark != :inside and is_speck(layer, run, y))
   })
 
-  Layer { relation: layer.relation, rows }
+  Layer { rows }
 }
 
 fn is_speck(layer: Layer, run: Run, y: Int) -> Bool {

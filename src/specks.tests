@@ -41,7 +41,7 @@ fn layer_of(marks: Scattered, side: Side, margin: Int) -> Layer {
     rows[y + margin].push(Run { start: u16(x + margin), end: u16(x + margin + 1), mark })
   }
 
-  Layer { relation: :equal, rows }
+  Layer { rows }
 }
 
 test "the same marks are specks at the edge as in the middle" (marks: Scattered, side: Side) {

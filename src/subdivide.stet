@@ -19,11 +19,12 @@ pub table Mark | is_settled: Bool {
   overflow     | false  // The same, because the arithmetic overflowed.
 }
 
-// The pixels of a row from `start` up to, but not including, `end`.
-pub data Run { start: u16, end: u16, mark: Mark }
+// The pixels of a row from `start` up to, but not including, `end`. `is_strict` says that any edge
+// in them comes from a strict comparison, and is false for pixels that are inside.
+pub data Run { start: u16, end: u16, mark: Mark, is_strict: Bool = false }
 
 // One formula's marks. Each row has its runs in order.
-pub data Layer { relation: Relation, rows: List<List<Run>> }
+pub data Layer { rows: List<List<Run>> }
 
 // How many blocks may be tried within one pixel.
 pub type Effort = Int where it >= 1
@@ -33,7 +34,7 @@ const tile_side = 32
 
 pub fn plot(code: Tape, relation: Relation, area: View, effort: Effort) -> Layer {
   spec goal = Condition { f: code.polynomial(), relation }
-  claim result.relation == relation, result.rows.size == area.y.pixels
+  claim result.rows.size == area.y.pixels
   claim every row, runs in result.rows { is_true_row(runs, goal, row, area.x.pixels) }
 
   // A pixel that contains a solution is never left blank.
@@ -57,7 +58,7 @@ pub fn plot(code: Tape, relation: Relation, area: View, effort: Effort) -> Layer
     true_row_does_no_harm(runs, goal, row, width)
   }
 
-  Layer { relation, rows }
+  Layer { rows }
 }
 
 type Band {
@@ -118,7 +119,16 @@ fn Band.fill(edit self, block: Block, edit rows: [List<Run>]) {
   if left >= @width or row >= rows.size { return }
 
   if side == 1 {
-    if @settle(block) is some(mark) { add_run(edit rows[row], left, left + 1, mark) }
+    if @settle(block) is some(mark) {
+      add_run(
+        edit rows[row],
+        left,
+        left + 1,
+        mark,
+        mark != :inside and @surveyor.relation.is_strict(),
+      )
+    }
+
     return
   }
 
@@ -142,7 +152,7 @@ fn Band.fill(edit self, block: Block, edit rows: [List<Run>]) {
       }
 
       proof pixels_share_verdict(goal, block.box(), @top + at, left, right)
-      add_run(edit rows[at], left, right, :inside)
+      add_run(edit rows[at], left, right, :inside, false)
     }
     :uncertain => {
       whole = findings?.block else block
@@ -164,7 +174,7 @@ fn Band.fill(edit self, block: Block, edit rows: [List<Run>]) {
   }
 }
 
-fn add_run(edit runs: List<Run>, start: Int, end: Int, mark: Mark) {
+fn add_run(edit runs: List<Run>, start: Int, end: Int, mark: Mark, is_strict: Bool) {
   proved require 0 <= start < end
   claim every goal: Condition {
     every row: Int {
@@ -175,10 +185,13 @@ fn add_run(edit runs: List<Run>, start: Int, end: Int, mark: Mark) {
     }
   }
 
-  if edit runs.last() is some(last) and last.end == start and last.mark == mark {
+  if edit runs.last() is some(last)
+      and last.end == start
+      and last.mark == mark
+      and last.is_strict == is_strict {
     last.end = u16(end)
   } else {
-    runs.push(Run { start: u16(start), end: u16(end), mark })
+    runs.push(Run { start: u16(start), end: u16(end), mark, is_strict })
   }
 }
 

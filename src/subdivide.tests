@@ -40,6 +40,15 @@ test "an edge between two pixels belongs to both" {
   expect sketch("x <= 0.5") == "+++#. ".repeat(5).trim()
 }
 
+test "all the ink of a strict comparison is strict, and nothing else is" {
+  (relation, side) = (each("=", "<", "<=", ">", ">="), each("x - y", "(x - 1/3)^2", "x^99999"))
+  for runs in plotted("{side} {relation} 0", model.square_view("-2.5", "2.5", 5)).rows {
+    for run in runs {
+      expect run.is_strict == (run.mark != :inside and relation is "<" | ">")
+    }
+  }
+}
+
 test "an isolated point is kept, and is settled if it's on the grid" {
   expect sketch("(x - 1)^2 + (y - 2)^2 = 0") == "...#. ..... ..... ..... ....."
   expect sketch("(x - 1.1)^2 + (y - 7/3)^2 = 0") == "...?. ..... ..... ..... ....."
