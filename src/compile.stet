@@ -1,9 +1,9 @@
-// Turns a formula into a tape, whose u and v count grid units from the view's top left corner.
+// Turns a comparison into a tape, whose u and v count grid units from the view's top left corner.
 //
-// Denominators are cleared exactly, so the tape works in integers. Its value is the formula's
+// Denominators are cleared exactly, so the tape works in integers. Its value is the comparison's
 // `left - right` times some positive number, and only its sign means anything.
 import big { Integer }
-import ./formula { Expr, Formula }
+import ./formula { Expr, Comparison }
 import ./interval
 import ./polynomial { Polynomial, Variable }
 import ./ratio { Ratio }
@@ -12,12 +12,12 @@ import ./view { Axis, View }
 
 pub type DivisionByZero {}
 
-pub fn compile(source: Formula, area: View) -> Tape {
+pub fn compile(source: Comparison, area: View) -> Tape {
   build_tape(source, area) else Tape.new([:overflow], 0, 0, 0, proof_only([:constant(0)]))
 }
 
 // Returns none if a constant overflows.
-fn build_tape(source: Formula, area: View) -> Tape? {
+fn build_tape(source: Comparison, area: View) -> Tape? {
   var builder = Builder.new()
   x = builder.coordinate(:u, area.x)
   y = builder.coordinate(:v, area.y)

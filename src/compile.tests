@@ -12,7 +12,7 @@ fn evaluate(code: Tape, u: Int, v: Int) -> [Interval; 3]? {
 }
 
 fn compiled(text: Str) -> Tape {
-  compile(formula.parse(text), model.square_view("-1", "1", 20))
+  compile(model.comparison(text), model.square_view("-1", "1", 20))
 }
 
 test "the tape's bounds allow the formula's true sign" (
@@ -21,7 +21,7 @@ test "the tape's bounds allow the formula's true sign" (
   u: u32,
   v: u32,
 ) {
-  source = formula.parse("{model.polynomial(left)} = {model.polynomial(right)}")
+  source = model.comparison("{model.polynomial(left)} = {model.polynomial(right)}")
   area = model.square_view("-1.7", "2.3", 3000)
   x = model.along(area.x, u, view.units_per_pixel)
   y = model.along(area.y, v, view.units_per_pixel)
@@ -34,7 +34,7 @@ test "the tape's bounds allow the formula's true sign, whatever the view" (
   across: u16,
   down: u16,
 ) {
-  (source, area) = (formula.parse("{scene.polynomial()} = 0"), scene.view())
+  (source, area) = (model.comparison("{scene.polynomial()} = 0"), scene.view())
 
   // Multiplying by a large prime spreads small numbers all over the view.
   u = Int(across) * 1_000_003 % (area.x.pixels * view.units_per_pixel + 1)
@@ -61,7 +61,7 @@ test "the slopes are the partial derivatives" {
     y: Axis { start: ratio.whole(0), end: side.negated(), pixels: 1 },
   }
 
-  code = compile(formula.parse("x^3 y - 5(x + y)^2 = 7"), area)
+  code = compile(model.comparison("x^3 y - 5(x + y)^2 = 7"), area)
   expect evaluate(code, 2, -3)
     == [interval.exactly(-108), interval.exactly(-14), interval.exactly(42)]
 }
@@ -71,7 +71,7 @@ test "constants that round alike aren't taken for the same one" {
   text = "(x - 1e30 - 1)(x - 1e30 - 3) = 0"
   area = model.square_view("1000000000000000000000000000002", "1000000000000000000000000000003", 1)
   [value, _, _] =
-    evaluate(compile(formula.parse(text), area), 0, 0) else panic("it doesn't overflow")
+    evaluate(compile(model.comparison(text), area), 0, 0) else panic("it doesn't overflow")
   expect value.low < 0
 }
 
@@ -92,7 +92,7 @@ test "a constant that overflows is never dropped, wherever it's worked out" {
 }
 
 test "a view whose numbers overflow gives no bounds" {
-  source = formula.parse(each("x = 1", "y = 1"))
+  source = model.comparison(each("x = 1", "y = 1"))
   expect evaluate(compile(source, model.square_view("1e-9999", "1e9999", 20)), 0, 0) is none
 }
 
@@ -135,7 +135,7 @@ test "a formula is refused just if it divides by zero, whatever else overflows" 
     text
   })
 
-  source = formula.parse(sides.join(" = "))
+  source = model.comparison(sides.join(" = "))
   area = model.square_view("1e-9999", if view_overflows { "1e9999" } else { "2e-9999" }, 20)
   if (left + right).any(hazard => hazard.divides_by_zero) {
     expect compile(source, area) fails DivisionByZero {}

@@ -25,18 +25,18 @@ pub table Relation | if_negative: Bool | if_zero: Bool | if_positive: Bool {
 
 pub fn Relation.is_strict(self) -> Bool { not @if_zero }
 
-pub data Formula { left: Expr, relation: Relation, right: Expr }
+pub data Comparison { left: Expr, relation: Relation, right: Expr }
 
 const digits = ascii_set("0123456789")
 const digits_and_point = ascii_set("0123456789.")
 
-pub fn parse(text: Str) -> Formula {
+pub fn parse(text: Str) -> Comparison {
   var input = scan.new(text)
   left = parse_side(edit input)
   relation =
     parse_relation(edit input) else fail input.error("expected an operator, or one of = < <= > >=")
   right = parse_side(edit input)
-  if input.skip_to_token() is none { return Formula { left, relation, right } }
+  if input.skip_to_token() is none { return Comparison { left, relation, right } }
 
   at = input.offset()
   if parse_relation(edit input) is none { fail input.error("expected an operator") }

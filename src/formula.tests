@@ -2,7 +2,7 @@ fn left_of(text: Str) -> Expr { parse("{text} = 0").left }
 fn number(n: Int) -> Expr { :number(ratio.whole(n)) }
 
 test "a formula is read into a tree" {
-  expect parse(" 2x^3 - y/4 <= 1 ") == Formula {
+  expect parse(" 2x^3 - y/4 <= 1 ") == Comparison {
     left: :sum([
       :product([number(2), :power(:x, 3)]),
       :product([:negated(:y), :reciprocal(number(4))]),

@@ -1,9 +1,11 @@
 // A slow and plain account of formulas in exact fractions, for other tests to compare with.
-import ./formula { Expr, Formula }
+import ./formula { Expr, Comparison }
 import ./ratio { Ratio }
 import ./view { Axis, View }
 
 pub fn number(text: Str) -> Ratio { ratio.parse(text) else panic("{text} isn't a number") }
+
+pub fn comparison(text: Str) -> Comparison { formula.parse(text) }
 
 pub fn square_view(low: Str, high: Str, pixels: view.PixelCount) -> View {
   View {
@@ -38,7 +40,7 @@ fn value(expr: Expr, x: Ratio, y: Ratio) -> Ratio {
 }
 
 // The sign of the left side minus the right side.
-pub fn sign_at(source: Formula, x: Ratio, y: Ratio) -> Int {
+pub fn sign_at(source: Comparison, x: Ratio, y: Ratio) -> Int {
   value(source.left, x, y).minus(value(source.right, x, y)).sign()
 }
 
@@ -125,6 +127,6 @@ pub fn Scene.polynomial(self) -> Text {
 }
 
 // The sign at a point that's counted in `parts` of a pixel from the view's top left corner.
-pub fn sign_in_view(source: Formula, area: View, across: Int, down: Int, parts: Int) -> Int {
+pub fn sign_in_view(source: Comparison, area: View, across: Int, down: Int, parts: Int) -> Int {
   sign_at(source, along(area.x, across, parts), along(area.y, down, parts))
 }

@@ -1,10 +1,10 @@
 import ./compile
-import ./formula { Formula }
+import ./formula { Comparison }
 import ./model
 import ./view { Axis }
 
 fn plotted(text: Str, area: View, effort: Effort = 256) -> Layer {
-  source = formula.parse(text)
+  source = model.comparison(text)
   plot(compile.compile(source, area), source.relation, area, effort)
 }
 
@@ -107,7 +107,7 @@ test "overflow in narrowing by the slopes gives up the pixel" {
 // given its true trends by hand, and the survey only tries the two corners where the powers are 0.
 test "overflow at a corner gives up the pixel" {
   cancelled = "(x + y - 2097152)^3300 - (x + y - 2097152)^3300"
-  source = formula.parse("{cancelled} + (x + 1e30)^2 - (y + 1e30)^2 = 0")
+  source = model.comparison("{cancelled} + (x + 1e30)^2 - (y + 1e30)^2 = 0")
   code = compile.compile(source, unit_view())
   var band = Band { surveyor: Surveyor.new(code, :equal), top: 0, width: 1, effort: 1 }
   pixel = Block { u: 0, v: 0, side: units_per_pixel, along_u: :rising, along_v: :rising }
@@ -120,18 +120,18 @@ test "blocks that overhang the picture stay out of it" {
   expect layer.rows == List.filled(37, [Run { start: 0, end: 37, mark: :inside }].map(run => run))
 }
 
-table Comparison | text: Str | signs: [Int] {
-  equal          | "="       | [0]
-  less           | "<"       | [-1]
-  at_most        | "<="      | [-1, 0]
-  greater        | ">"       | [1]
-  at_least       | ">="      | [0, 1]
+table Operator | text: Str | signs: [Int] {
+  equal        | "="       | [0]
+  less         | "<"       | [-1]
+  at_most      | "<="      | [-1, 0]
+  greater      | ">"       | [1]
+  at_least     | ">="      | [0, 1]
 }
 
 type SmallEffort = Int where 1 <= it <= 40
 
 // Says whether a pixel with these signs has a point of the curve, or both sides of a region's edge.
-fn Comparison.is_boundary(self, present: Set<Int>) -> Bool {
+fn Operator.is_boundary(self, present: Set<Int>) -> Bool {
   if self == :equal {
     return present.has(0) or (present.has(-1) and present.has(1))
   }
@@ -141,13 +141,7 @@ fn Comparison.is_boundary(self, present: Set<Int>) -> Bool {
 
 // Looks for points that exact arithmetic shows to make a boundary. The surveyor only says where to
 // look, so a mistake of its own can make this miss a boundary, but never find a false one.
-fn has_boundary(
-  source: Formula,
-  comparison: Comparison,
-  area: View,
-  column: Int,
-  row: Int,
-) -> Bool {
+fn has_boundary(source: Comparison, operator: Operator, area: View, column: Int, row: Int) -> Bool {
   code = compile.compile(source, area)
   var guide = Surveyor.new(code, source.relation), present = Set<Int>(), blocks = Deque<Block>()
   blocks.push_back(Block {
@@ -164,7 +158,7 @@ fn has_boundary(
       }
     }
 
-    if comparison.is_boundary(present) { return true }
+    if operator.is_boundary(present) { return true }
     if guide.survey(block) is some(found)
         and found.possible.verdict(source.relation) == :uncertain {
       for quarter in found.block.quarters() { blocks.push_back(quarter) }
@@ -174,9 +168,9 @@ fn has_boundary(
   false
 }
 
-fn expect_true_marks(polynomial: Str, comparison: Comparison, area: View, effort: Effort) {
-  text = "{polynomial} {comparison.text} 0"
-  (source, layer) = (formula.parse(text), plotted(text, area, effort))
+fn expect_true_marks(polynomial: Str, operator: Operator, area: View, effort: Effort) {
+  text = "{polynomial} {operator.text} 0"
+  (source, layer) = (model.comparison(text), plotted(text, area, effort))
   samples = List.filled_by(3 * area.y.pixels + 1, j => {
     List.filled_by(3 * area.x.pixels + 1, i => model.sign_in_view(source, area, i, j, 3))
   })
@@ -192,11 +186,10 @@ fn expect_true_marks(polynomial: Str, comparison: Comparison, area: View, effort
 
       mark = layer.mark_at(column, row)
       expect mark != :overflow
-      if present.any(sign => comparison.signs.has(sign)) { expect mark is not none }
-      if mark == :inside { expect present.all(sign => comparison.signs.has(sign)) }
+      if present.any(sign => operator.signs.has(sign)) { expect mark is not none }
+      if mark == :inside { expect present.all(sign => operator.signs.has(sign)) }
       if mark == :boundary {
-        expect comparison.is_boundary(present)
-          or has_boundary(source, comparison, area, column, row)
+        expect operator.is_boundary(present) or has_boundary(source, operator, area, column, row)
       }
     }
   }
@@ -204,18 +197,18 @@ fn expect_true_marks(polynomial: Str, comparison: Comparison, area: View, effort
 
 test "no mark contradicts exact arithmetic" (
   moves: model.Moves,
-  comparison: Comparison,
+  operator: Operator,
   effort: SmallEffort,
 ) {
-  expect_true_marks(model.polynomial(moves), comparison, model.square_view("-1.5", "2", 7), effort)
+  expect_true_marks(model.polynomial(moves), operator, model.square_view("-1.5", "2", 7), effort)
 }
 
 test "no mark contradicts exact arithmetic, whatever the view" (
   scene: model.Scene,
-  comparison: Comparison,
+  operator: Operator,
   effort: SmallEffort,
 ) {
-  expect_true_marks(scene.polynomial(), comparison, scene.view(), effort)
+  expect_true_marks(scene.polynomial(), operator, scene.view(), effort)
 }
 
 test "an oblong picture of several tiles has true marks" {

@@ -6,7 +6,7 @@ const pixel = view.units_per_pixel
 
 // The view runs from -4 to 4, and a pixel is 1 wide.
 fn surveyed(text: Str, column: Int, row: Int) -> Findings? {
-  source = formula.parse(text)
+  source = model.comparison(text)
   code = compile.compile(source, model.square_view("-4", "4", 8))
   var surveyor = Surveyor.new(code, source.relation)
   surveyor.survey(Block { u: column * pixel, v: row * pixel, side: pixel })
@@ -25,7 +25,7 @@ test "every sign in a block is called possible, and every sign that's seen is th
 ) {
   text = "{model.polynomial(moves)} = 0"
   findings = surveyed(text, column, row) else panic("nothing this small overflows")
-  (source, area) = (formula.parse(text), model.square_view("-4", "4", 8))
+  (source, area) = (model.comparison(text), model.square_view("-4", "4", 8))
   var present = Set<Int>()
   for i in 0..=6 {
     for j in 0..=6 {
