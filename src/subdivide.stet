@@ -98,7 +98,7 @@ fn Band.fill_tiles(edit self, edit rows: [List<Run>]) {
 fn Band.fill(edit self, block: Block, edit rows: [List<Run>]) {
   spec goal = (old self).goal()
   spec pixels = pixels_of(block)
-  proved require block.has_true_trends(goal.f), is_whole_pixels(block), pixels.top >= @top
+  proved require is_whole_pixels(block), pixels.top >= @top
   proved require every at, runs in rows {
     if pixels.top <= @top + at < pixels.bottom {
       is_true_row(runs, goal, @top + at, min(pixels.left, @width))
@@ -119,7 +119,7 @@ fn Band.fill(edit self, block: Block, edit rows: [List<Run>]) {
   if left >= @width or row >= rows.size { return }
 
   if side == 1 {
-    if @settle(block) is some(mark) {
+    if @settle(@surveyor.with_trends(block)) is some(mark) {
       add_run(
         edit rows[row],
         left,
@@ -133,7 +133,7 @@ fn Band.fill(edit self, block: Block, edit rows: [List<Run>]) {
   }
 
   // The parts of a block that overflows may not overflow themselves.
-  findings = @surveyor.survey(block)
+  findings = @surveyor.survey(@surveyor.with_trends(block))
   proof if findings is some(found) { truth.verdict_is_true(goal, block.box(), found.possible) }
   (right, bottom) = (min(left + side, @width), min(row + side, rows.size))
   match findings?.possible.verdict(@surveyor.relation) else :uncertain {
@@ -155,9 +155,9 @@ fn Band.fill(edit self, block: Block, edit rows: [List<Run>]) {
       add_run(edit rows[at], left, right, :inside, false)
     }
     :uncertain => {
-      whole = findings?.block else block
-      quarters = whole.quarters()
-      proof quarters_are_whole_pixels(whole, quarters)
+      if findings is some(found) { @surveyor.remember_trends(found.block) }
+      quarters = block.quarters()
+      proof quarters_are_whole_pixels(block, quarters)
       for done, quarter in quarters {
         invariant @goal() == goal
         invariant every at, runs in rows {

@@ -94,10 +94,36 @@ pub type Surveyor {
   pub readonly code: read Tape,
   pub readonly relation: Relation,
   registers: List<Interval>,
+  remembered: Block = Block { u: 0, v: 0, side: 0 },
 }
+  claim @remembered.has_true_trends(@code.polynomial())
 
 pub fn Surveyor.new(code: Tape, relation: Relation) -> Surveyor {
   Surveyor { code, relation, registers: List.filled(code.steps.size, interval.zero) }
+}
+
+// Comparisons that share a block have different trends in it, so each one's surveyor keeps its own.
+// Only those of a monotonic block save any work.
+pub inline fn Surveyor.remember_trends(edit self, block: Block) {
+  proved require block.has_true_trends(@code.polynomial())
+
+  if block.is_monotonic() and not @remembered.contains(block) { @remembered = block }
+}
+
+// Returns the block with just the trends that are remembered for it.
+pub inline fn Surveyor.with_trends(self, block: Block) -> Block {
+  claim result.box() == block.box(), result.has_true_trends(@code.polynomial())
+
+  (u, v, side) = (block.u, block.v, block.side)
+  if not @remembered.contains(block) { return Block { u, v, side } }
+
+  part = Block { ..@remembered, u, v, side }
+  proof parts_keep_trends(@code.polynomial(), @remembered, part)
+  part
+}
+
+fn Block.contains(self, part: Block) -> Bool {
+  @u <= part.u <= @u + @side - part.side and @v <= part.v <= @v + @side - part.side
 }
 
 // Returns none if any of the arithmetic overflows.

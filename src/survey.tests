@@ -51,3 +51,17 @@ test "a block that only touches the curve is told from one that crosses it" {
 }
 
 expect surveyed("x^5000 = y", 7, 3) is none
+
+test "remembered trends go to a block's parts, and to no other block" {
+  code = compile.compile(model.comparison("x^2 + y^2 = 2"), model.square_view("-4", "4", 8))
+  var surveyor = Surveyor.new(code, :equal)
+  whole = Block { u: 4 * pixel, v: 2 * pixel, side: 2 * pixel }
+  findings = surveyor.survey(whole) else panic("nothing this small overflows")
+  surveyor.remember_trends(findings.block)
+
+  (column, row) = (each(3..=6), each(1..=4))
+  block = Block { u: column * pixel, v: row * pixel, side: pixel }
+  is_part = column is 4 | 5 and row is 2 | 3
+  expect surveyor.with_trends(block)
+    == if is_part { Block { ..block, along_u: :rising, along_v: :falling } } else { block }
+}
