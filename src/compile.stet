@@ -3,14 +3,27 @@
 // Denominators are cleared exactly, so the tape works in integers. Its value is the comparison's
 // `left - right` times some positive number, and only its sign means anything.
 import big { Integer }
-import ./formula { Expr, Comparison }
+import ./formula { Expr, Comparison, Formula, Relation }
 import ./interval
+import ./logic { Logic }
 import ./polynomial { Polynomial, Variable }
 import ./ratio { Ratio }
 import ./tape { Slot, Step, Tape }
 import ./view { Axis, View }
 
 pub type DivisionByZero {}
+
+// A comparison of a tape's value with zero.
+pub data Check { code: Tape, relation: Relation }
+
+// A formula, with a check in place of each comparison.
+pub data Compiled { checks: List<Check>, logic: Logic }
+
+pub fn compile_formula(source: Formula, area: View) -> Compiled {
+  checks =
+    source.comparisons.map(each => Check { code: compile(each, area), relation: each.relation })
+  Compiled { checks, logic: source.logic }
+}
 
 pub fn compile(source: Comparison, area: View) -> Tape {
   build_tape(source, area) else Tape.new([:overflow], 0, 0, 0, proof_only([:constant(0)]))

@@ -1,5 +1,6 @@
-// Formulas as people type them, such as `x^2 + 2y^2 <= 1`.
+// Formulas as people type them, such as `x^2 + 2y^2 <= 1 and y > 0`.
 import scan
+import ./logic { Joint, Logic }
 import ./ratio { Ratio }
 
 pub type Expr =
@@ -27,23 +28,45 @@ pub fn Relation.is_strict(self) -> Bool { not @if_zero }
 
 pub data Comparison { left: Expr, relation: Relation, right: Expr }
 
+pub data Formula { comparisons: List<Comparison>, logic: Logic }
+
 const digits = ascii_set("0123456789")
 const digits_and_point = ascii_set("0123456789.")
 
-pub fn parse(text: Str) -> Comparison {
-  var input = scan.new(text)
+pub fn parse(text: Str) -> Formula {
+  var input = scan.new(text), comparisons = List<Comparison>()
+  whole = parse_logic(edit input, edit comparisons)
+  if input.skip_to_token() is not none { fail input.error("expected an operator") }
+  Formula { comparisons, logic: whole }
+}
+
+fn parse_logic(edit input: scan.Scanner, edit comparisons: List<Comparison>) -> Logic {
+  var alternatives = List<Logic>()
+  loop {
+    var clauses: List<Logic> = [parse_clause(edit input, edit comparisons)]
+    while input.eat_token(Joint.both.word) {
+      clauses.push(parse_clause(edit input, edit comparisons))
+    }
+
+    alternatives.push(logic.join_all(:both, clauses))
+    if not input.eat_token(Joint.either.word) { return logic.join_all(:either, alternatives) }
+  }
+}
+
+fn parse_clause(edit input: scan.Scanner, edit comparisons: List<Comparison>) -> Logic {
   left = parse_side(edit input)
   relation =
     parse_relation(edit input) else fail input.error("expected an operator, or one of = < <= > >=")
-  right = parse_side(edit input)
-  if input.skip_to_token() is none { return Comparison { left, relation, right } }
+  comparisons.push(Comparison { left, relation, right: parse_side(edit input) })
 
   at = input.offset()
-  if parse_relation(edit input) is none { fail input.error("expected an operator") }
-  fail input.error_at(
-    at,
-    "a formula has only one comparison, so give the other as a second formula",
-  )
+  if parse_relation(edit input) is none { return :comparison(comparisons.size - 1) }
+  fail input.error_at(at, "a formula has only one comparison between each `and` or `or`")
+}
+
+fn is_at_joint(input: scan.Scanner) -> Bool {
+  var ahead = copy input
+  Joint.all.any(joint => ahead.eat_token(joint.word))
 }
 
 fn parse_relation(edit input: scan.Scanner) -> Relation? {
@@ -81,7 +104,8 @@ fn parse_product(edit input: scan.Scanner) -> Expr {
       }
 
       factors.push(:reciprocal(divisor))
-    } else if input.eat_token("*") or input.skip_to_token() is some('a'..='z' | 'A'..='Z' | '(') {
+    } else if input.eat_token("*")
+        or (input.skip_to_token() is some('a'..='z' | 'A'..='Z' | '(') and not is_at_joint(input)) {
       factors.push(parse_factor(edit input))
     } else {
       return if factors.size == 1 { factors.remove(0) } else { :product(factors) }

@@ -1,8 +1,8 @@
-fn left_of(text: Str) -> Expr { parse("{text} = 0").left }
+fn left_of(text: Str) -> Expr { parse("{text} = 0").comparisons[0].left }
 fn number(n: Int) -> Expr { :number(ratio.whole(n)) }
 
 test "a formula is read into a tree" {
-  expect parse(" 2x^3 - y/4 <= 1 ") == Comparison {
+  expect parse(" 2x^3 - y/4 <= 1 ").comparisons[0] == Comparison {
     left: :sum([
       :product([number(2), :power(:x, 3)]),
       :product([:negated(:y), :reciprocal(number(4))]),
@@ -13,7 +13,8 @@ test "a formula is read into a tree" {
 }
 
 test "each relation is read" {
-  relations = ["=", "<", "<=", "≤", ">", ">=", "≥"].map(symbol => parse("x{symbol}y").relation)
+  relations =
+    ["=", "<", "<=", "≤", ">", ">=", "≥"].map(symbol => parse("x{symbol}y").comparisons[0].relation)
   expect relations == [:equal, :less, :at_most, :at_most, :greater, :at_least, :at_least]
 }
 
@@ -24,6 +25,27 @@ test "operators bind as they do in a textbook" {
   expect left_of("(x + 1)(y + 1)") == left_of("(x + 1) * (y + 1)")
   expect left_of("x - -y") == left_of("x + y")
   expect left_of("1e2x") == left_of("100x")
+}
+
+// Shows how the comparisons are joined, with each as its position.
+fn shape(text: Str) -> Text { shape_of(parse(text).logic) }
+
+fn shape_of(part: Logic) -> Text {
+  match part {
+    :comparison(at) => "{at}"
+    :joined(joint, a, b) => "({shape_of(a)} {joint.word} {shape_of(b)})"
+    else => panic("the parser decides nothing")
+  }
+}
+
+test "`and` binds tighter than `or`" {
+  expect shape("x > 0") == "0"
+  expect shape("x > 0 and y > 0 or x = y") == "((0 and 1) or 2)"
+  expect shape("x > 0 or y > 0 and x = y") == "(0 or (1 and 2))"
+}
+
+test "`and` and `or` end a product" {
+  expect parse("y<2xand(x)>1ory=x") == parse("y < 2x and x > 1 or y = x")
 }
 
 fn refusal(text: Str) -> Text {
@@ -92,6 +114,15 @@ test "a slip is refused, and not guessed at" {
   expect refusal("y = {each("1.2.3", "2e", "1e10000")}").starts_with("5: expected a number such as")
   expect refusal("y = x^99999999999999999999") == "7: this exponent is too large"
   expect refusal("(".repeat(10_000)) == "501: too many nested parentheses"
+}
+
+test "`and` and `or` need a comparison on each side, and are in lower case" {
+  expect refusal("x > 0 and") == "10: expected a number, x, y or ("
+  expect refusal("or x > 0") == "1: expected a number, x, y or ("
+  expect refusal("x > 0 and or y > 0") == "11: expected a number, x, y or ("
+  expect refusal("x and y > 0") == "3: expected an operator, or one of = < <= > >="
+  expect refusal("x = 1 or 2") == "11: expected an operator, or one of = < <= > >="
+  expect refusal("x > 0 {each("AND", "Or", "not")} y > 0") == "7: expected a number, x, y or ("
 }
 
 test "a damaged formula is read or refused" (position: u8, inserted: Text) {

@@ -10,7 +10,6 @@ import ./frame { Frame }
 import ./pen
 import ./picture
 import ./subdivide { Layer }
-import ./tape
 import ./view { Span, View }
 
 // Draws polynomial equations and inequalities in x and y, such as "x^2 + y^2 <= 1", and never
@@ -62,7 +61,7 @@ fn run(options: Options) {
 
   // A mistake in the last formula is reported before any time goes into the first.
   compiled = texts.map(text => prepare(text, area))
-  layers = compiled.map(((code, relation)) => subdivide.plot(code, relation, area, options.effort))
+  layers = compiled.map(code => subdivide.plot(code, area, options.effort))
 
   surround = Frame.new(area)
   figure = picture.figure(layers, surround, options.pen else max(options.size / 400, 2))
@@ -75,16 +74,14 @@ fn run(options: Options) {
   }
 }
 
-fn prepare(text: Str, area: View) -> (tape.Tape, formula.Relation) {
+fn prepare(text: Str, area: View) -> compile.Compiled {
   source = formula.parse(text) catch scan.ParseError(e) {
     fail Failure.bad_input("\"{text}\", column {e.column}: {e.message}")
   }
 
-  code = compile.compile(source, area) catch DivisionByZero {} {
+  compile.compile_formula(source, area) catch DivisionByZero {} {
     fail Failure.bad_input("\"{text}\": division by zero")
   }
-
-  (code, source.relation)
 }
 
 fn save(options: Options, figure: [u8], proof_copy: [u8]) {

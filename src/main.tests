@@ -209,6 +209,10 @@ test "a bad formula is named, and nothing is saved" with scenarios {
     expect run_command("'y = x' y=1/x")
       == refusal("\"y=1/x\", column 5: a polynomial can't be divided by x or y")
     expect run_command("'y = x/0'") == refusal("\"y = x/0\": division by zero")
+    for text in ["0 = 0 or y = x/0", "y = 10^99999 and x/0 > 1", "1/0 < x and 0 = 1"] {
+      expect run_command("'{text}'") == refusal("\"{text}\": division by zero")
+    }
+
     expect read_file_bytes("figure.png") is none
   })
 }

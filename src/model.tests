@@ -5,7 +5,7 @@ import ./view { Axis, View }
 
 pub fn number(text: Str) -> Ratio { ratio.parse(text) else panic("{text} isn't a number") }
 
-pub fn comparison(text: Str) -> Comparison { formula.parse(text) }
+pub fn comparison(text: Str) -> Comparison { formula.parse(text).comparisons[0] }
 
 pub fn square_view(low: Str, high: Str, pixels: view.PixelCount) -> View {
   View {

@@ -4,7 +4,7 @@ import ./model
 
 fn speck_pixels(text: Str) -> Int {
   (source, area) = (formula.parse(text), model.square_view("-2", "2", 40))
-  found = of(subdivide.plot(compile.compile(source, area), source.relation, area, 64))
+  found = of(subdivide.plot(compile.compile_formula(source, area), area, 64))
   subdivide.Mark.all.sum(mark => found.count(mark))
 }
 

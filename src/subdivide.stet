@@ -1,15 +1,16 @@
 // Decides what each pixel holds, by splitting the blocks that their bounds leave in doubt.
-import ./formula { Relation }
+import ./compile { Compiled }
+import ./logic { Joint, Logic }
 import ./polynomial { Box, Polynomial, Position }
 import ./signs { Signs }
 import ./survey { Block, Surveyor }
-import ./tape { Tape }
 import ./truth {
-  Condition, box_of_pixel, is_true_mark, is_true_row, misses_nothing, shades_only_solutions,
+  Condition, Statement, box_of_pixel, is_true_mark, is_true_row, meaning, misses_nothing,
+  shades_only_solutions,
 }
 import ./view { View, units_per_pixel }
 
-part proofs/subdivide
+part joined, proofs/subdivide
 
 // What's known of a pixel. One that has no mark is proved to hold no solution.
 pub table Mark | is_settled: Bool {
@@ -32,8 +33,8 @@ pub type Effort = Int where it >= 1
 // The side of the largest blocks, in pixels. Each band of them is one job for a core.
 const tile_side = 32
 
-pub fn plot(code: Tape, relation: Relation, area: View, effort: Effort) -> Layer {
-  spec goal = Condition { f: code.polynomial(), relation }
+pub fn plot(formula: Compiled, area: View, effort: Effort) -> Layer {
+  spec goal = meaning(formula.logic, truth.conditions_of(formula.checks))
   claim result.rows.size == area.y.pixels
   claim every row, runs in result.rows { is_true_row(runs, goal, row, area.x.pixels) }
 
@@ -48,8 +49,9 @@ pub fn plot(code: Tape, relation: Relation, area: View, effort: Effort) -> Layer
   rows.parallel_chunks(tile_side, (top, edit band_rows) => {
     invariant every row in 0..min(top, height) { is_true_row(rows[row], goal, row, width) }
 
-    var band = Band { surveyor: Surveyor.new(code, relation), top, width, effort }
-    band.fill_tiles(edit band_rows)
+    surveyors = formula.checks.map(check => Surveyor.new(check.code, check.relation))
+    var band = Band { surveyors, top, width, effort }
+    band.fill_tiles(formula.logic, edit band_rows)
   })
 
   prove every row, runs in rows {
@@ -62,19 +64,21 @@ pub fn plot(code: Tape, relation: Relation, area: View, effort: Effort) -> Layer
 }
 
 type Band {
-  surveyor: Surveyor,
+  surveyors: List<Surveyor>,  // one for each comparison
   top: Int,
   width: Int,
   effort: Effort,
   queue: Deque<Block> = Deque(),
 }
 
-spec fn Band.goal(self) -> Condition {
-  Condition { f: @surveyor.code.polynomial(), relation: @surveyor.relation }
+spec fn Band.conditions(self) -> [Condition] { @surveyors.map(surveyor => condition_of(surveyor)) }
+
+spec fn condition_of(surveyor: Surveyor) -> Condition {
+  Condition { f: surveyor.code.polynomial(), relation: surveyor.relation }
 }
 
-fn Band.fill_tiles(edit self, edit rows: [List<Run>]) {
-  spec goal = (old self).goal()
+fn Band.fill_tiles(edit self, whole: Logic, edit rows: [List<Run>]) {
+  spec goal = meaning(whole, (old self).conditions())
   require every runs in rows { runs.is_empty() }
   proved require @width >= 0, rows.size <= tile_side
   claim every row, runs in rows { is_true_row(runs, goal, @top + row, @width) }
@@ -90,13 +94,19 @@ fn Band.fill_tiles(edit self, edit rows: [List<Run>]) {
       side: tile_side * units_per_pixel,
     }
 
-    @fill(tile, edit rows)
+    @fill(whole, tile, edit rows, proof_only(goal))
   }
 }
 
-// Quarters come left before right, so each row gets its runs in order.
-fn Band.fill(edit self, block: Block, edit rows: [List<Run>]) {
-  spec goal = (old self).goal()
+// Quarters come left before right, so each row gets its runs in order. `whole` is what's left of
+// the formula in this block.
+fn Band.fill(
+  edit self,
+  whole: Logic,
+  block: Block,
+  edit rows: [List<Run>],
+  goal: ProofOnly<Statement>,
+) {
   spec pixels = pixels_of(block)
   proved require is_whole_pixels(block), pixels.top >= @top
   proved require every at, runs in rows {
@@ -105,7 +115,7 @@ fn Band.fill(edit self, block: Block, edit rows: [List<Run>]) {
     }
   }
 
-  claim @goal() == goal
+  claim @conditions() == (old self).conditions()
   claim every at, runs in rows {
     if pixels.top <= @top + at < pixels.bottom {
       is_true_row(runs, goal, @top + at, min(pixels.right, @width))
@@ -119,30 +129,23 @@ fn Band.fill(edit self, block: Block, edit rows: [List<Run>]) {
   if left >= @width or row >= rows.size { return }
 
   if side == 1 {
-    if @settle(@surveyor.with_trends(block)) is some(mark) {
-      add_run(
-        edit rows[row],
-        left,
-        left + 1,
-        mark,
-        mark != :inside and @surveyor.relation.is_strict(),
-      )
+    ruling = @settle_each(whole, block)
+    if ruling.mark is some(mark) {
+      add_run(edit rows[row], left, left + 1, mark, mark != :inside and @is_all_strict(ruling.rest))
     }
 
     return
   }
 
-  // The parts of a block that overflows may not overflow themselves.
-  findings = @surveyor.survey(@surveyor.with_trends(block))
-  proof if findings is some(found) { truth.verdict_is_true(goal, block.box(), found.possible) }
+  rest = @narrow(whole, block)
   (right, bottom) = (min(left + side, @width), min(row + side, rows.size))
-  match findings?.possible.verdict(@surveyor.relation) else :uncertain {
-    :outside => {
+  match rest {
+    :known(false) => {
       prove every at in row..bottom { is_true_row(rows[at], goal, @top + at, right) } by {
         pixels_share_verdict(goal, block.box(), @top + at, left, right)
       }
     }
-    :inside => for at in row..bottom {
+    :known(true) => for at in row..bottom {
       invariant every other, runs in rows {
         if row <= other < at {
           is_true_row(runs, goal, @top + other, right)
@@ -154,12 +157,11 @@ fn Band.fill(edit self, block: Block, edit rows: [List<Run>]) {
       proof pixels_share_verdict(goal, block.box(), @top + at, left, right)
       add_run(edit rows[at], left, right, :inside, false)
     }
-    :uncertain => {
-      if findings is some(found) { @surveyor.remember_trends(found.block) }
+    else => {
       quarters = block.quarters()
       proof quarters_are_whole_pixels(block, quarters)
       for done, quarter in quarters {
-        invariant @goal() == goal
+        invariant @conditions() == (old self).conditions()
         invariant every at, runs in rows {
           if row <= at < row + side {
             is_true_row(runs, goal, @top + at, min(left + width_done(done, side, at - row), @width))
@@ -168,7 +170,7 @@ fn Band.fill(edit self, block: Block, edit rows: [List<Run>]) {
           }
         }
 
-        @fill(quarter, edit rows)
+        @fill(rest, quarter, edit rows, goal)
       }
     }
   }
@@ -176,7 +178,7 @@ fn Band.fill(edit self, block: Block, edit rows: [List<Run>]) {
 
 fn add_run(edit runs: List<Run>, start: Int, end: Int, mark: Mark, is_strict: Bool) {
   proved require 0 <= start < end
-  claim every goal: Condition {
+  claim every goal: Statement {
     every row: Int {
       if is_true_row(old runs, goal, row, start)
           and (every column in start..end { is_true_mark(mark, goal, box_of_pixel(column, row)) }) {
@@ -195,35 +197,40 @@ fn add_run(edit runs: List<Run>, start: Int, end: Int, mark: Mark, is_strict: Bo
   }
 }
 
-// Splits a pixel, largest parts first, until it's settled or the effort is spent. Returns none if
-// it holds no solution.
-fn Band.settle(edit self, pixel: Block) -> Mark? {
-  spec goal = (old self).goal()
+// Splits a pixel, largest parts first, until it's settled for one comparison or the effort is
+// spent. Returns none if it holds no solution.
+fn settle(
+  edit surveyor: Surveyor,
+  pixel: Block,
+  effort: Effort,
+  edit queue: Deque<Block>,
+) -> Mark? {
+  spec goal = condition_of(old surveyor)
   proved require pixel.has_true_trends(goal.f), is_power_of_two(pixel.side)
-  claim is_true_mark(result, goal, pixel.box())
+  claim is_true_mark(result, :single(goal), pixel.box())
   claim (result == :overflow)
     == (survey.Surveyor.survey returned none or survey.Surveyor.corner_signs returned none)
 
-  relation = @surveyor.relation
-  var possible = Signs {}, seen = Signs {}, effort_left = @effort - 1
-  @queue.clear()
-  @queue.push_back(pixel)
-  while @queue.pop_front() is some(block) {
-    invariant are_parts_of(pixel, @queue.items(), goal.f)
-    invariant is_accounted_for(pixel.box(), possible, @queue.items(), goal.f)
+  relation = surveyor.relation
+  var possible = Signs {}, seen = Signs {}, effort_left = effort - 1
+  queue.clear()
+  queue.push_back(pixel)
+  while queue.pop_front() is some(block) {
+    invariant are_parts_of(pixel, queue.items(), goal.f)
+    invariant is_accounted_for(pixel.box(), possible, queue.items(), goal.f)
 
     // A boundary rests on this.
     invariant seen.occur(goal.f, pixel.box())
 
-    spec rest = @queue.items()
-    findings = @surveyor.survey(block) else return :overflow
+    spec rest = queue.items()
+    findings = surveyor.survey(block) else return :overflow
     is_uncertain = findings.possible.verdict(relation) == :uncertain
     proof seen_in_part(goal.f, pixel.box(), seen, block.box(), findings.seen)
     seen = seen.union(findings.seen)
 
     // Splitting never lands on a crossing or a cusp that's exactly at the pixel's corner.
     if is_uncertain and block.side == pixel.side and not seen.prove_boundary(relation) {
-      seen = seen.union(@surveyor.corner_signs(pixel) else return :overflow)
+      seen = seen.union(surveyor.corner_signs(pixel) else return :overflow)
     }
 
     proof truth.boundary_is_true(goal, pixel.box(), seen)
@@ -233,9 +240,9 @@ fn Band.settle(edit self, pixel: Block) -> Mark? {
       effort_left -= 4
       quarters = findings.block.quarters()
       for at, quarter in quarters {
-        invariant @queue.items() == rest + quarters[..at]
+        invariant queue.items() == rest + quarters[..at]
 
-        @queue.push_back(quarter)
+        queue.push_back(quarter)
       }
 
       proof splitting_loses_nothing(pixel, possible, block, rest, findings.block, quarters, goal.f)

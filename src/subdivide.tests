@@ -4,8 +4,7 @@ import ./model
 import ./view { Axis }
 
 fn plotted(text: Str, area: View, effort: Effort = 256) -> Layer {
-  source = model.comparison(text)
-  plot(compile.compile(source, area), source.relation, area, effort)
+  plot(compile.compile_formula(formula.parse(text), area), area, effort)
 }
 
 fn Layer.mark_at(self, column: Int, row: Int) -> Mark? {
@@ -109,10 +108,10 @@ test "overflow at a corner gives up the pixel" {
   cancelled = "(x + y - 2097152)^3300 - (x + y - 2097152)^3300"
   source = model.comparison("{cancelled} + (x + 1e30)^2 - (y + 1e30)^2 = 0")
   code = compile.compile(source, unit_view())
-  var band = Band { surveyor: Surveyor.new(code, :equal), top: 0, width: 1, effort: 1 }
+  var surveyor = Surveyor.new(code, :equal), queue = Deque<Block>()
   pixel = Block { u: 0, v: 0, side: units_per_pixel, along_u: :rising, along_v: :rising }
-  expect band.surveyor.survey(pixel) is not none
-  expect band.settle(pixel) == :overflow
+  expect surveyor.survey(pixel) is not none
+  expect settle(edit surveyor, pixel, 1, edit queue) == :overflow
 }
 
 test "blocks that overhang the picture stay out of it" {
@@ -218,4 +217,44 @@ test "an oblong picture of several tiles has true marks" {
   }
 
   expect_true_marks("(x - 1e6)^2/11 + (1e9y)^3 - 1", :at_most, area, 40)
+}
+
+test "a joined formula's lines are only inked where they're part of it or of its edge" {
+  expect sketch("x > -1 and y > -1") == ".#+++ .#+++ .#+++ .?### ....."
+  expect sketch("x > 1 or y > 1") == "+++++ ###?+ ...#+ ...#+ ...#+"
+  expect sketch("y = 0 and x > 0") == "..... ..... ..?## ..... ....."
+  expect sketch("y = 0 or x > 0") == "..#++ ..#++ ##?++ ..#++ ..#++"
+}
+
+test "a comparison that overflows is unknown, on either side" {
+  (a, b) = each(("x > 1", "y < x^99999"), ("y = 10^99999 x", "x > 1"))
+  expect sketch("{a} and {b}") == "...!! ".repeat(5).trim()
+  expect sketch("{a} or {b}") == "!!!!+ ".repeat(5).trim()
+}
+
+test "where one of two comparisons is decided, the other is settled as it would be alone" (
+  moves: [model.Moves; 2],
+  operators: [Operator; 2],
+  is_and: Bool,
+  effort: SmallEffort,
+) {
+  area = model.square_view("-1.5", "2", 7)
+  texts = [0, 1].map(at => "{model.polynomial(moves[at])} {operators[at].text} 0")
+  alone = texts.map(text => plotted(text, area, effort))
+  together = plotted(texts.join(if is_and { " and " } else { " or " }), area, effort)
+  for row in 0..7 {
+    for column in 0..7 {
+      marks = alone.map(layer => layer.mark_at(column, row))
+      mark = together.mark_at(column, row)
+      for at in [0, 1] {
+        if marks[at] is none {
+          expect mark == if is_and { none } else { marks[1 - at] }
+        }
+
+        if marks[at] == :inside {
+          expect mark == if is_and { marks[1 - at] } else { :inside }
+        }
+      }
+    }
+  }
 }

@@ -92,7 +92,7 @@ proof fn quarters_are_whole_pixels(block: Block, quarters: [Block]) {
   prove is_power_of_two(half), block.side / 2 == half * units_per_pixel
 }
 
-proof fn pixels_share_verdict(goal: Condition, box: Box, row: Int, start: Int, end: Int) {
+proof fn pixels_share_verdict(goal: Statement, box: Box, row: Int, start: Int, end: Int) {
   require box.left <= start * units_per_pixel, end * units_per_pixel <= box.right
   require box.top <= row * units_per_pixel, (row + 1) * units_per_pixel <= box.bottom
   claim every column in start..end {
@@ -101,7 +101,7 @@ proof fn pixels_share_verdict(goal: Condition, box: Box, row: Int, start: Int, e
   }
 }
 
-proof fn true_row_does_no_harm(runs: [Run], goal: Condition, row: Int, width: Int) {
+proof fn true_row_does_no_harm(runs: [Run], goal: Statement, row: Int, width: Int) {
   require is_true_row(runs, goal, row, width)
   claim misses_nothing(runs, goal, row, width), shades_only_solutions(runs, goal, row)
 }
