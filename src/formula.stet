@@ -30,17 +30,23 @@ pub data Comparison { left: Expr, relation: Relation, right: Expr }
 
 pub data Formula { comparisons: List<Comparison>, logic: Logic }
 
+const max_nesting = 500
 const digits = ascii_set("0123456789")
 const digits_and_point = ascii_set("0123456789.")
 
 pub fn parse(text: Str) -> Formula {
   var input = scan.new(text), comparisons = List<Comparison>()
-  whole = parse_logic(edit input, edit comparisons)
+  whole = parse_logic(edit input, edit comparisons) catch TooDeep { .. } {
+    fail input.error("too many nested parentheses")
+  }
+
   if input.skip_to_token() is not none { fail input.error("expected an operator") }
   Formula { comparisons, logic: whole }
 }
 
 fn parse_logic(edit input: scan.Scanner, edit comparisons: List<Comparison>) -> Logic {
+  max_depth max_nesting
+
   var alternatives = List<Logic>()
   loop {
     var clauses: List<Logic> = [parse_clause(edit input, edit comparisons)]
@@ -54,14 +60,51 @@ fn parse_logic(edit input: scan.Scanner, edit comparisons: List<Comparison>) -> 
 }
 
 fn parse_clause(edit input: scan.Scanner, edit comparisons: List<Comparison>) -> Logic {
-  left = parse_side(edit input)
-  relation =
-    parse_relation(edit input) else fail input.error("expected an operator, or one of = < <= > >=")
-  comparisons.push(Comparison { left, relation, right: parse_side(edit input) })
+  if not is_at_group(input) { return parse_chain(edit input, edit comparisons) }
 
-  at = input.offset()
-  if parse_relation(edit input) is none { return :comparison(comparisons.size - 1) }
-  fail input.error_at(at, "a formula has only one comparison between each `and` or `or`")
+  input.expect_token("(")
+  inner = parse_logic(edit input, edit comparisons)
+  if not input.eat_token(")") { fail input.error("expected an operator or )") }
+  if input.skip_to_token() is none | some(')') or is_at_joint(input) { return inner }
+  fail input.error("a comparison isn't a number, so expected `and` or `or`")
+}
+
+// Parentheses group comparisons if there's one anywhere inside them, and otherwise arithmetic.
+fn is_at_group(input: scan.Scanner) -> Bool {
+  var ahead = copy input, depth = 1
+  if not ahead.eat_token("(") { return false }
+  while depth > 0 {
+    if parse_relation(edit ahead) is not none { return true }
+    next = ahead.next() else break
+    if next == '(' { depth += 1 } else if next == ')' { depth -= 1 }
+  }
+
+  false
+}
+
+// Reads one comparison, or several that share their sides, as in `-1 < x <= 2`.
+fn parse_chain(edit input: scan.Scanner, edit comparisons: List<Comparison>) -> Logic {
+  var left = parse_sum(edit input), links = List<Logic>()
+  var relation =
+    parse_relation(edit input) else fail input.error("expected an operator, or one of = < <= > >=")
+  loop {
+    links.push(:comparison(comparisons.size))
+    comparisons.push(Comparison { left, relation, right: parse_sum(edit input) })
+
+    _ = input.skip_to_token()
+    at = input.offset()
+    next = parse_relation(edit input) else return logic.join_all(:both, links)
+    if relation == :equal or next == :equal {
+      fail input.error_at(at, "a chain can't have an =, so join the comparisons with `and`")
+    }
+
+    if next.if_negative != relation.if_negative {
+      fail input.error_at(at, "a chain has to point one way, so join the comparisons with `and`")
+    }
+
+    left = comparisons[comparisons.size - 1].right
+    relation = next
+  }
 }
 
 fn is_at_joint(input: scan.Scanner) -> Bool {
@@ -78,12 +121,8 @@ fn parse_relation(edit input: scan.Scanner) -> Relation? {
   none
 }
 
-fn parse_side(edit input: scan.Scanner) -> Expr {
-  parse_sum(edit input) catch TooDeep { .. } { fail input.error("too many nested parentheses") }
-}
-
 fn parse_sum(edit input: scan.Scanner) -> Expr {
-  max_depth 500
+  max_depth max_nesting
 
   var terms: List<Expr> = [parse_product(edit input)]
 

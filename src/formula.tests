@@ -48,6 +48,19 @@ test "`and` and `or` end a product" {
   expect parse("y<2xand(x)>1ory=x") == parse("y < 2x and x > 1 or y = x")
 }
 
+test "parentheses group comparisons as well as arithmetic" {
+  expect shape("(x > 0 or y > 0) and x = y") == "((0 or 1) and 2)"
+  expect shape("x > 0 and ((y ≥ 0) or (x = y))") == "(0 and (1 or 2))"
+  expect parse("(((x + 1)y < (2)))") == parse("(x + 1)y < 2")
+  expect parse("((x) < 1 or (y) < 1) and (x) < (y)") == parse("(x < 1 or y < 1) and x < y")
+}
+
+test "a chain is its links, joined by `and`" {
+  expect parse("-1 < x <= 2") == parse("-1 < x and x <= 2")
+  expect parse("3 ≥ y > x >= 1 > 0") == parse("3 >= y and y > x and x >= 1 and 1 > 0")
+  expect shape("y = 1 or 0 < x < 1") == "(0 or (1 and 2))"
+}
+
 fn refusal(text: Str) -> Text {
   _ = parse(text) catch e { return "{e.column}: {e.message}" }
   "accepted"
@@ -110,7 +123,6 @@ test "a slip is refused, and not guessed at" {
   expect refusal("y = x2") == "6: expected an operator"
   expect refusal("y = x^2^3") == "8: expected an operator"
   expect refusal("y = (x") == "7: expected an operator or )"
-  expect refusal("0 < x < 1").starts_with("7: a formula has only one comparison")
   expect refusal("y = {each("1.2.3", "2e", "1e10000")}").starts_with("5: expected a number such as")
   expect refusal("y = x^99999999999999999999") == "7: this exponent is too large"
   expect refusal("(".repeat(10_000)) == "501: too many nested parentheses"
@@ -125,8 +137,35 @@ test "`and` and `or` need a comparison on each side, and are in lower case" {
   expect refusal("x > 0 {each("AND", "Or", "not")} y > 0") == "7: expected a number, x, y or ("
 }
 
+test "a chain has to point one way, and have no =" {
+  (first, second) = (each("= ", "< ", "<=", "> ", ">="), each("= ", "< ", "<=", "> ", ">="))
+  expect refusal("0 {first} x {second} y")
+    == if first == "= " or second == "= " {
+      "8: a chain can't have an =, so join the comparisons with `and`"
+    } else if first[0] != second[0] {
+      "8: a chain has to point one way, so join the comparisons with `and`"
+    } else {
+      "accepted"
+    }
+
+  expect refusal("0 < x < y > 1").starts_with("11: a chain has to point one way")
+}
+
+test "a comparison in parentheses is no number" {
+  expect refusal("(x > 0) {each("+ 1 < y", "< y", "y = 1", "^2 = 1", "(y > 0)")}")
+    == "9: a comparison isn't a number, so expected `and` or `or`"
+  expect refusal("y < 1 + (x > 0)") == "12: expected an operator or )"
+  expect refusal("(x > 0 or y > 0") == "16: expected an operator or )"
+  expect refusal("(x > 0))") == "8: expected an operator"
+}
+
+test "groups nest fewer than 500 deep" {
+  expect refusal("{"(".repeat(499)}x > 0{")".repeat(499)}") == "accepted"
+  expect refusal("{"(".repeat(500)}x > 0{")".repeat(500)}") == "501: too many nested parentheses"
+}
+
 test "a damaged formula is read or refused" (position: u8, inserted: Text) {
-  text = "-(x^2 + 1.5e-3y)(x - 1) / 7 <= 2"
+  text = each("-(x^2 + 1.5e-3y)(x - 1) / 7 <= 2", "((x + 1)y = 2 or 0 < x <= 1) and y > 0")
   at = Int(position) % text.size
   _ = refusal("{text[..at]}{inserted}{text[at + 1..]}")
 }

@@ -301,3 +301,49 @@ test "a picture that can't be saved is reported" with scenarios {
     }
   })
 }
+
+// Each formula comes with how many pixels are on the curve, shaded and overflowed.
+fn expect_settled(formulas: [(Str, Int, Int, Int)], options: Str = "") {
+  var stdout = ""
+  for index, (text, on_curve, shaded, overflowed) in formulas {
+    stdout.add("{color.Hue.all[index].name}: {text}\n  pixels: {on_curve} on the curve, ")
+    stdout.add(
+      "{shaded.with_commas()} shaded, 0 unsettled, {overflowed.with_commas()} overflowed\n"
+    )
+  }
+
+  quoted = formulas.map(((text, _, _, _)) => "'{text}'").join(" ")
+  expect run_command("--size 100 {quoted} {options}") == CommandResult { stdout }
+}
+
+test "a chain is a strip, whose strict edge is pale and whose other edge is full" with scenarios {
+  with_tool(() => {
+    expect_settled([("-1 < x <= 2", 200, 2900, 0)])
+    expect (figure_at(40, 5), figure_at(70, 5)) == (0x819ecc, 0x1a4fa3)
+  })
+}
+
+// The color of a pixel of the default view, at size 100.
+fn figure_at(column: Int, row: Int) -> Int {
+  plot = plot_of("-5..5", "-5..5", 100)
+  file = read_file_bytes("figure.png") else panic("it wasn't saved")
+  png_reader.decode(file)[plot.top + row][plot.left + column]
+}
+
+test "a badly joined formula is refused with its column, and nothing is saved" with scenarios {
+  with_tool(() => {
+    expect run_command("'0 < x > y'") == refusal(
+      "\"0 < x > y\", column 7: a chain has to point one way, so join the comparisons with `and`"
+    )
+    expect read_file_bytes("figure.png") is none and read_file_bytes("proof.png") is none
+  })
+}
+
+test "a pixel is only overflowed if the other comparisons don't decide it" with scenarios {
+  with_tool(() => {
+    expect_settled([
+      ("y = 10^99999 x and x > 4", 0, 0, 1000),
+      ("x <= 4 or y < 10^99999 x", 0, 9000, 1000),
+    ])
+  })
+}
