@@ -4,7 +4,7 @@ part of subdivide
 // Returns what's left of the formula once the comparisons that the block's bounds decide are gone.
 fn Band.narrow(edit self, whole: Logic, block: Block) -> Logic {
   match whole {
-    :known(_) => whole
+    :known(_) | :overflowed(_) => whole
     :comparison(at) => {
       edit surveyor = @surveyors[at]
 
@@ -28,10 +28,21 @@ fn Band.narrow(edit self, whole: Logic, block: Block) -> Logic {
 // What's left of a formula in a pixel, and the mark that it earns.
 data Ruling { rest: Logic, mark: Mark? }
 
+fn Band.judge(edit self, whole: Logic, pixel: Block) -> Ruling {
+  var ruling = @settle_each(whole, pixel)
+  if ruling.rest is :joined(_, _, _) {
+    mark = @settle_together(ruling.rest, pixel)
+    if mark != :unsettled { ruling.mark = mark }
+  }
+
+  ruling
+}
+
 // Settles each comparison by itself. That settles the pixel, unless several are left in doubt.
 fn Band.settle_each(edit self, whole: Logic, pixel: Block) -> Ruling {
   match whole {
     :known(value) => Ruling { rest: whole, mark: if value { :inside } else { none } }
+    :overflowed(_) => Ruling { rest: whole, mark: :overflow }
     :comparison(at) => {
       edit surveyor = @surveyors[at]
       mark = settle(edit surveyor, surveyor.with_trends(pixel), @effort, edit @queue)
@@ -49,7 +60,8 @@ fn rest_after(mark: Mark?, at: Size) -> Logic {
   match mark {
     none => :known(false)
     some(:inside) => :known(true)
-    some(:boundary | :unsettled | :overflow) => :comparison(at)
+    some(:boundary | :unsettled) => :comparison(at)
+    some(:overflow) => :overflowed(at)
   }
 }
 
@@ -64,6 +76,69 @@ fn Ruling.join(take self, joint: Joint, take other: Ruling) -> Ruling {
 
   mark: Mark = if @mark == :overflow or other.mark == :overflow { :overflow } else { :unsettled }
   Ruling { rest: :joined(joint, take @rest, take other.rest), mark }
+}
+
+// Which kinds of point a block is proved to have. An exception is a point that's no solution.
+data Evidence { has_solution: Bool = false, has_exception: Bool = false }
+
+fn Evidence.union(self, other: Evidence) -> Evidence {
+  Evidence {
+    has_solution: @has_solution or other.has_solution,
+    has_exception: @has_exception or other.has_exception,
+  }
+}
+
+// Splits a pixel as `settle` does, but for several comparisons at once. It takes an exception to
+// make a boundary, even with an equation, since the other comparisons may fill the pixel.
+fn Band.settle_together(edit self, whole: Logic, pixel: Block) -> Mark? {
+  var seen = Evidence {}, is_in_doubt = false, effort_left = @effort - 1, queue = Deque<Block>()
+  queue.push_back(pixel)
+  while queue.pop_front() is some(block) {
+    rest = @narrow(whole, block)
+    seen = seen.union(@evidence(rest, block))
+    if seen.has_solution and seen.has_exception { return :boundary }
+
+    if rest.is_open() and block.side > 1 and effort_left >= 4 {
+      effort_left -= 4
+      for quarter in block.quarters() { queue.push_back(quarter) }
+    } else if rest is not :known(_) {
+      is_in_doubt = true
+    }
+  }
+
+  if is_in_doubt { :unsettled } else if seen.has_solution { :inside } else { none }
+}
+
+// Signs that comparisons have at different points prove nothing, so all are tried at each corner.
+fn Band.evidence(edit self, rest: Logic, block: Block) -> Evidence {
+  if rest is :known(value) {
+    return Evidence { has_solution: value, has_exception: not value }
+  }
+
+  var seen = Evidence { has_solution: @is_crossed(rest, block) }
+  for u in [block.u, block.u + block.side] {
+    for v in [block.v, block.v + block.side] {
+      corner = Block { u, v, side: 0 }
+      if @narrow(rest, corner) is :known(value) {
+        seen = seen.union(Evidence { has_solution: value, has_exception: not value })
+      }
+    }
+  }
+
+  seen
+}
+
+// Says whether the block's corners show the boundary of a comparison that's enough by itself.
+fn Band.is_crossed(edit self, rest: Logic, block: Block) -> Bool {
+  match rest {
+    :comparison(at) => {
+      edit surveyor = @surveyors[at]
+      seen = surveyor.corner_signs(block) else return false
+      seen.prove_boundary(surveyor.relation)
+    }
+    :joined(:either, a, b) => @is_crossed(a, block) or @is_crossed(b, block)
+    :joined(:both, _, _) | :known(_) | :overflowed(_) => false
+  }
 }
 
 fn Band.is_all_strict(self, rest: Logic) -> Bool {

@@ -9,6 +9,7 @@ pub table Joint | word: Str | deciding: Bool {
 pub type Logic =
   | known(Bool)
   | comparison(Size)  // its position in the formula
+  | overflowed(Size)  // the same, for one that's been given up as unknown
   | joined(Joint, Logic, Logic)
 
 // Leaves out whatever can't change the answer.
@@ -37,7 +38,16 @@ pub fn join_all(joint: Joint, parts: [Logic]) -> Logic {
 pub fn Logic.has(self, chosen: fn(Size) -> Bool) -> Bool {
   match self {
     :known(_) => false
-    :comparison(at) => chosen(at)
+    :comparison(at) | :overflowed(at) => chosen(at)
     :joined(_, a, b) => a.has(chosen) or b.has(chosen)
+  }
+}
+
+// Says whether a closer look could decide any more of it.
+pub fn Logic.is_open(self) -> Bool {
+  match self {
+    :known(_) | :overflowed(_) => false
+    :comparison(_) => true
+    :joined(_, a, b) => a.is_open() or b.is_open()
   }
 }

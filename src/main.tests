@@ -318,7 +318,7 @@ fn expect_settled(formulas: [(Str, Int, Int, Int)], options: Str = "") {
 
 test "a chain is a strip, whose strict edge is pale and whose other edge is full" with scenarios {
   with_tool(() => {
-    expect_settled([("-1 < x <= 2", 200, 2900, 0)])
+    expect_settled([("-1 < x <= 2", 200, 2900, 0), ("0.03 < y - x < 0.04", 199, 0, 0)])
     expect (figure_at(40, 5), figure_at(70, 5)) == (0x819ecc, 0x1a4fa3)
   })
 }
@@ -344,6 +344,38 @@ test "a pixel is only overflowed if the other comparisons don't decide it" with 
     expect_settled([
       ("y = 10^99999 x and x > 4", 0, 0, 1000),
       ("x <= 4 or y < 10^99999 x", 0, 9000, 1000),
+    ])
+  })
+}
+
+test "regions, arcs and piecewise functions are settled" with scenarios {
+  with_tool(() => {
+    expect_settled(
+      [("x>=0 and y>=0 and x+2y<=8 and 3x+y<=9", 144, 825, 0)],
+      "--x-range -1..9 --y-range -1..9",
+    )
+    expect_settled([("y = x^2 and -2 <= x < 4/3 or y = 4 - x and x >= 4/3", 207, 0, 0)])
+    expect_settled([("(x^2+y^2<=4 or (x-2)^2+y^2<=4) and y>=-1", 190, 1524, 0)])
+
+    // The tint is the same in one disc, in both, and where one's edge is inside the other.
+    expect [45, 55, 69].map(column => figure_at(column, 45)) == [0xd0dbec; 3]
+  })
+}
+
+test "two curves have dots where they cross" with scenarios {
+  with_tool(() => {
+    expect_settled([("y=x^2", 150, 0, 0), ("y=x+2", 240, 0, 0), ("y=x^2 and y=x+2", 8, 0, 0)])
+    expect [figure_at(37, 40), figure_at(72, 10)] == [Int(color.Hue.green.color); 2]
+  })
+}
+
+test "lines that share a pixel are told apart" with scenarios {
+  with_tool(() => {
+    expect_settled([
+      ("y = x + 0.03 and y = x + 0.06", 0, 0, 0),
+      ("0.04 <= x <= 0.03", 0, 0, 0),
+      ("x <= 0.06 or x >= 0.03", 0, 10_000, 0),
+      ("x>=0 and y>=0 and x+y<=0", 4, 0, 0),
     ])
   })
 }

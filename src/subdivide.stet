@@ -129,7 +129,7 @@ fn Band.fill(
   if left >= @width or row >= rows.size { return }
 
   if side == 1 {
-    ruling = @settle_each(whole, block)
+    ruling = @judge(whole, block)
     if ruling.mark is some(mark) {
       add_run(edit rows[row], left, left + 1, mark, mark != :inside and @is_all_strict(ruling.rest))
     }

@@ -220,10 +220,10 @@ test "an oblong picture of several tiles has true marks" {
 }
 
 test "a joined formula's lines are only inked where they're part of it or of its edge" {
-  expect sketch("x > -1 and y > -1") == ".#+++ .#+++ .#+++ .?### ....."
-  expect sketch("x > 1 or y > 1") == "+++++ ###?+ ...#+ ...#+ ...#+"
-  expect sketch("y = 0 and x > 0") == "..... ..... ..?## ..... ....."
-  expect sketch("y = 0 or x > 0") == "..#++ ..#++ ##?++ ..#++ ..#++"
+  expect sketch("x > -1 and y > -1") == ".#+++ .#+++ .#+++ .#### ....."
+  expect sketch("x > 1 or y > 1") == "+++++ ####+ ...#+ ...#+ ...#+"
+  expect sketch("y = 0 and x > 0") == "..... ..... ..### ..... ....."
+  expect sketch("y = 0 or x > 0") == "..#++ ..#++ ###++ ..#++ ..#++"
 }
 
 test "a comparison that overflows is unknown, on either side" {
@@ -255,6 +255,110 @@ test "where one of two comparisons is decided, the other is settled as it would 
           expect mark == if is_and { marks[1 - at] } else { :inside }
         }
       }
+    }
+  }
+}
+
+test "comparisons that hold at different points of a pixel have no solution in it" {
+  text = each("y = x + 0.1 and y = x + 0.4", "0.2 <= x <= 0.1", "y = 0.1 and (y > 0.2 or y < 0)")
+  expect sketch(text) == "..... ".repeat(5).trim()
+  expect sketch(text, effort: 1).has('?') and not sketch(text, effort: 1).has('#')
+}
+
+test "comparisons that fill a pixel between them shade it, even around an equation" {
+  expect sketch("x <= 0.2 or x >= 0.1{each("", " or y = x", " or y = 9")}")
+    == "+++++ ".repeat(5).trim()
+}
+
+test "a strip, an arc or a hole that's smaller than a pixel is found" {
+  expect sketch("0.1 < x < 0.2") == "..#.. ".repeat(5).trim()
+  expect sketch("y = x^2 + 1/7 and 0.1 < x < 0.11") == "..... ..... ..#.. ..... ....."
+  expect sketch("x < 0.1 or x > 0.11 or y < 0.1 or y > 0.11") == "+++++ +++++ ++#++ +++++ +++++"
+}
+
+test "a crossing is kept, and is settled if it's on the grid" {
+  expect sketch("y = x and y = 0.5 - x") == "..... ..... ..#.. ..... ....."
+  expect sketch("y = x and y = 1/3 - x") == "..... ..... ..?.. ..... ....."
+}
+
+test "curves that coincide are never blank or shaded, and have no solution that isn't there" {
+  expect sketch("x = 1/3 or 3x = 1") == "..#.. ".repeat(5).trim()
+  text = each("x = 1/3 and 3x = 1", "x = 1/3 and x > 1/3", "1/3 < x < 1/3")
+  expect sketch(text) == "..?.. ".repeat(5).trim()
+  expect sketch("x < 1/3 or x > 1/3") == "++?++ ".repeat(5).trim()
+}
+
+test "several comparisons can decide a pixel where another overflows, and a curve alone can't" {
+  (before, after) = each(("y < x^99999 @ (", ")"), ("(", ") @ y = 10^99999 x"))
+  (inner, joint, row) = each(
+    ("0.2 <= x <= 0.1", "and", "..... "),
+    ("x <= 0.2 or x >= 0.1", "or", "+++++ "),
+    ("0.1 <= x <= 0.2", "and", "..!.. "),
+    ("x = 0", "or", "!!!!! "),
+  )
+  expect sketch("{before}{inner}{after}".replace("@", joint)) == row.repeat(5).trim()
+}
+
+test "a comparison that overflows in a pixel stays unknown in its parts" {
+  // The power fits where x is near 2^20, at the pixel's left.
+  expect plotted("x^3200 >= 0 and x < 1100000", unit_view()).mark_at(1, 0) == :overflow
+}
+
+// Joins one more comparison to a formula. One that overflows has the same solutions as otherwise.
+data Link { moves: model.Moves, operator: Operator, is_and: Bool, is_first: Bool, overflows: Bool }
+
+type Links = List<Link> where 2 <= it.size <= 4
+
+fn joined_text(links: Links, sides: [Text]) -> Text {
+  var text = ""
+  for at, link in links {
+    own = "{if link.overflows { "10^99999" } else { "" }}({sides[at]}) {link.operator.text} 0"
+    word = if link.is_and { "and" } else { "or" }
+    text = if at == 0 {
+      own
+    } else if link.is_first {
+      "{own} {word} ({text})"
+    } else {
+      "({text}) {word} {own}"
+    }
+  }
+
+  text
+}
+
+fn is_solution(links: Links, signs_at_point: [Int]) -> Bool {
+  var holds = false
+  for at, link in links {
+    own = link.operator.signs.has(signs_at_point[at])
+    holds = if at == 0 { own } else if link.is_and { holds and own } else { holds or own }
+  }
+
+  holds
+}
+
+test "a joined formula leaves no solution blank and shades nothing else, whatever overflows" (
+  scene: model.Scene,
+  links: Links,
+  effort: SmallEffort,
+) {
+  area = scene.view()
+  sides = links.map(link => model.Scene { ..scene, moves: link.moves }.polynomial())
+  sources = sides.map(side => model.comparison("{side} = 0"))
+  layer = plotted(joined_text(links, sides), area, effort)
+  samples = List.filled_by(3 * area.y.pixels + 1, j => {
+    List.filled_by(3 * area.x.pixels + 1, i => {
+      is_solution(links, sources.map(source => model.sign_in_view(source, area, i, j, 3)))
+    })
+  })
+
+  for row in 0..area.y.pixels {
+    for column in 0..area.x.pixels {
+      answers =
+        samples[3 * row..=3 * row + 3].flat_map(line => copy line[3 * column..=3 * column + 3])
+      mark = layer.mark_at(column, row)
+      if mark is none { expect not answers.has(true) }
+      if mark == :inside { expect not answers.has(false) }
+      if mark == :overflow { expect links.any(link => link.overflows) }
     }
   }
 }

@@ -24,7 +24,11 @@ pub spec type Statement =
 pub spec fn meaning(logic: Logic, conditions: [Condition]) -> Statement {
   match logic {
     :known(value) => :constant(value)
-    :comparison(at) => if at < conditions.size { :single(conditions[at]) } else { :constant(false) }
+    :comparison(at) | :overflowed(at) => if at < conditions.size {
+      :single(conditions[at])
+    } else {
+      :constant(false)
+    }
     :joined(:both, a, b) => :both(meaning(a, conditions), meaning(b, conditions))
     :joined(:either, a, b) => :either(meaning(a, conditions), meaning(b, conditions))
   }
