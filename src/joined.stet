@@ -141,6 +141,19 @@ fn Band.is_crossed(edit self, rest: Logic, block: Block) -> Bool {
   }
 }
 
-fn Band.is_all_strict(self, rest: Logic) -> Bool {
-  not rest.has(at => not @surveyors[at].relation.is_strict())
+// Says whether all of the edge in the block is shown to come from strict comparisons. Another one's
+// line may cross the block without being part of the edge, and it takes splitting to see that.
+fn Band.is_edge_strict(edit self, rest: Logic, block: Block, edit effort_left: Int) -> Bool {
+  if not rest.has(at => not @surveyors[at].relation.is_strict()) { return true }
+  if not rest.is_open() or block.side == 1 or effort_left < 4 { return false }
+
+  effort_left -= 4
+  block.quarters()
+    .all(quarter => @is_edge_strict(@narrow(rest, quarter), quarter, edit effort_left))
+}
+
+fn Band.is_pixel_strict(edit self, rest: Logic, pixel: Block) -> Bool {
+  var effort_left = @effort - 1
+  rest.has(at => @surveyors[at].relation.is_strict())
+    and @is_edge_strict(rest, pixel, edit effort_left)
 }

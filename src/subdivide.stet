@@ -131,7 +131,7 @@ fn Band.fill(
   if side == 1 {
     ruling = @judge(whole, block)
     if ruling.mark is some(mark) {
-      add_run(edit rows[row], left, left + 1, mark, mark != :inside and @is_all_strict(ruling.rest))
+      add_run(edit rows[row], left, left + 1, mark, @is_pixel_strict(ruling.rest, block))
     }
 
     return

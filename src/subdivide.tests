@@ -304,6 +304,35 @@ test "a comparison that overflows in a pixel stays unknown in its parts" {
   expect plotted("x^3200 >= 0 and x < 1100000", unit_view()).mark_at(1, 0) == :overflow
 }
 
+fn is_middle_strict(text: Str) -> Bool? {
+  layer = plotted(text, model.square_view("-2.5", "2.5", 5))
+  layer.rows[2].first_where(run => run.start <= 2 < run.end and run.mark != :inside)?.is_strict
+}
+
+test "an edge is strict if its own comparison is, whatever other line shares its pixel" {
+  (a, b) = (each(">", ">="), each(">", ">="))
+  (first, second) = each(("x {a} 0.1", "x {b} 0.2"), ("x {b} 0.2", "x {a} 0.1"))
+  expect is_middle_strict("{first} and {second}") == (b == ">")
+  expect is_middle_strict("{first} or {second}") == (a == ">")
+}
+
+test "where edges meet, the pixel is only strict if they all are" {
+  (a, b) = (each(">", ">="), each(">", ">="))
+  expect is_middle_strict(
+    each("x {a} 0.1 and y {b} 0.1", "x {a} 0.1 or y {b} 0.1", "0.2 {a} x {b} 0.1")
+  ) == (a == ">" and b == ">")
+}
+
+test "an equation's curve isn't strict, even at an end that's left out" {
+  expect is_middle_strict("y = x/3 and x > {each("0", "0.1", "0.4999999")}") == false
+}
+
+test "a comparison that overflows counts toward the ink, unless it's been ruled out" {
+  expect is_middle_strict("x > 0 and y < x^99999") == true
+  expect is_middle_strict("x > 0 and y <= x^99999") == false
+  expect is_middle_strict("x > 0 or y <= x^99999 and y > 1") == true
+}
+
 // Joins one more comparison to a formula. One that overflows has the same solutions as otherwise.
 data Link { moves: model.Moves, operator: Operator, is_and: Bool, is_first: Bool, overflows: Bool }
 
