@@ -28,14 +28,31 @@ fn Band.narrow(edit self, whole: Logic, block: Block) -> Logic {
 // What's left of a formula in a pixel, and the mark that it earns.
 data Ruling { rest: Logic, mark: Mark? }
 
-fn Band.judge(edit self, whole: Logic, pixel: Block) -> Ruling {
-  var ruling = @settle_each(whole, pixel)
+// Returns the pixel's mark, and whether any edge in it is strict.
+inline fn Band.judge(edit self, whole: Logic, pixel: Block) -> (Mark?, Bool) {
+  :comparison(at) = whole else return @judge_joined(whole, pixel)
+  (@settle_alone(at, pixel), @is_strict(at))
+}
+
+fn Band.judge_joined(edit self, whole: Logic, pixel: Block) -> (Mark?, Bool) {
+  ruling = @settle_each(whole, pixel)
+  var mark = ruling.mark
   if ruling.rest is :joined(_, _, _) {
-    mark = @settle_together(ruling.rest, pixel)
-    if mark != :unsettled { ruling.mark = mark }
+    closer = @settle_together(ruling.rest, pixel)
+    if closer != :unsettled { mark = closer }
   }
 
-  ruling
+  if mark is none | some(:inside) or not ruling.rest.has(at => @is_strict(at)) {
+    return (mark, false)
+  }
+
+  var effort_left = @effort - 1
+  (mark, @is_edge_strict(ruling.rest, pixel, edit effort_left))
+}
+
+inline fn Band.settle_alone(edit self, at: Size, pixel: Block) -> Mark? {
+  edit surveyor = @surveyors[at]
+  settle(edit surveyor, surveyor.with_trends(pixel), @effort, edit @queue)
 }
 
 // Settles each comparison by itself. That settles the pixel, unless several are left in doubt.
@@ -44,8 +61,7 @@ fn Band.settle_each(edit self, whole: Logic, pixel: Block) -> Ruling {
     :known(value) => Ruling { rest: whole, mark: if value { :inside } else { none } }
     :overflowed(_) => Ruling { rest: whole, mark: :overflow }
     :comparison(at) => {
-      edit surveyor = @surveyors[at]
-      mark = settle(edit surveyor, surveyor.with_trends(pixel), @effort, edit @queue)
+      mark = @settle_alone(at, pixel)
       Ruling { rest: rest_after(mark, at), mark }
     }
     :joined(joint, a, b) => {
@@ -144,7 +160,7 @@ fn Band.is_crossed(edit self, rest: Logic, block: Block) -> Bool {
 // Says whether all of the edge in the block is shown to come from strict comparisons. Another one's
 // line may cross the block without being part of the edge, and it takes splitting to see that.
 fn Band.is_edge_strict(edit self, rest: Logic, block: Block, edit effort_left: Int) -> Bool {
-  if not rest.has(at => not @surveyors[at].relation.is_strict()) { return true }
+  if not rest.has(at => not @is_strict(at)) { return true }
   if not rest.is_open() or block.side == 1 or effort_left < 4 { return false }
 
   effort_left -= 4
@@ -152,8 +168,4 @@ fn Band.is_edge_strict(edit self, rest: Logic, block: Block, edit effort_left: I
     .all(quarter => @is_edge_strict(@narrow(rest, quarter), quarter, edit effort_left))
 }
 
-fn Band.is_pixel_strict(edit self, rest: Logic, pixel: Block) -> Bool {
-  var effort_left = @effort - 1
-  rest.has(at => @surveyors[at].relation.is_strict())
-    and @is_edge_strict(rest, pixel, edit effort_left)
-}
+fn Band.is_strict(self, at: Size) -> Bool { @surveyors[at].relation.is_strict() }

@@ -129,9 +129,9 @@ fn Band.fill(
   if left >= @width or row >= rows.size { return }
 
   if side == 1 {
-    ruling = @judge(whole, block)
-    if ruling.mark is some(mark) {
-      add_run(edit rows[row], left, left + 1, mark, @is_pixel_strict(ruling.rest, block))
+    (found, is_strict) = @judge(whole, block)
+    if found is some(mark) {
+      add_run(edit rows[row], left, left + 1, mark, is_strict and mark != :inside)
     }
 
     return
@@ -199,7 +199,7 @@ fn add_run(edit runs: List<Run>, start: Int, end: Int, mark: Mark, is_strict: Bo
 
 // Splits a pixel, largest parts first, until it's settled for one comparison or the effort is
 // spent. Returns none if it holds no solution.
-fn settle(
+inline fn settle(
   edit surveyor: Surveyor,
   pixel: Block,
   effort: Effort,
@@ -213,11 +213,11 @@ fn settle(
 
   relation = surveyor.relation
   var possible = Signs {}, seen = Signs {}, effort_left = effort - 1
+  var next: Block? = pixel  // Most pixels are settled without the queue.
   queue.clear()
-  queue.push_back(pixel)
-  while queue.pop_front() is some(block) {
-    invariant are_parts_of(pixel, queue.items(), goal.f)
-    invariant is_accounted_for(pixel.box(), possible, queue.items(), goal.f)
+  while next is some(block) {
+    invariant are_parts_of(pixel, parts_left(next, queue.items()), goal.f)
+    invariant is_accounted_for(pixel.box(), possible, parts_left(next, queue.items()), goal.f)
 
     // A boundary rests on this.
     invariant seen.occur(goal.f, pixel.box())
@@ -250,6 +250,8 @@ fn settle(
       proof judging_loses_nothing(pixel.box(), possible, block, rest, findings.possible, goal.f)
       possible = possible.union(findings.possible)
     }
+
+    next = queue.pop_front()
   }
 
   match possible.verdict(relation) {

@@ -12,6 +12,10 @@ spec fn is_whole_pixels(block: Block) -> Bool {
     and is_power_of_two(block.side / units_per_pixel)
 }
 
+spec fn parts_left(next: Block?, later: [Block]) -> [Block] {
+  if next is some(block) { [block] + later } else { [] }
+}
+
 spec fn are_parts_of(pixel: Block, parts: [Block], f: Polynomial) -> Bool {
   every part in parts {
     pixel.box().contains(part.box()) and is_power_of_two(part.side) and part.has_true_trends(f)
