@@ -2,7 +2,8 @@
 """Checks the built program's pictures against exact arithmetic, using none of its code.
 
 Python's zlib reads the files. Sturm's theorem finds every sign along each pixel's edges, and each
-case lists what lies wholly within a pixel, so every pixel's signs are known exactly.
+case lists what lies wholly within a pixel, so every pixel's signs are known exactly. Joined
+formulas are made of straight lines, and each piece that those cut a pixel into is tried.
 """
 import functools
 import math
@@ -19,7 +20,7 @@ from itertools import zip_longest
 
 RELATIONS = {"=": operator.eq, "<": operator.lt, "<=": operator.le, ">": operator.gt, ">=": operator.ge}
 BACKGROUNDS = {0xFFFFFF, 0xECECEC, 0x686868}
-INKS = {0x1A4FA3, 0x819ECC}
+INKS = FULL_INK, PALE_INK = 0x1A4FA3, 0x819ECC
 BORDER, PROOF_BOUNDARY, PROOF_UNSETTLED = 0xB4B4B4, 0x303030, 0xE00000
 
 # Each polynomial comes with a point of each part that may not reach any pixel's edge.
@@ -247,6 +248,78 @@ def check(polynomial, symbol, signs, x, y, size):
     assert report.stdout.endswith(f"pixels: {summary}\n"), f"{formula} {options} should report {summary}"
 
 
+def with_middles(cuts, low, high):
+    stops = sorted({low, high} | {cut for cut in cuts if low < cut < high})
+    return stops + [Fraction(a + b, 2) for a, b in zip(stops, stops[1:])]
+
+
+def signs_together(lines, left, bottom):
+    """Returns each list of signs that the lines ax + by + c have at one point of a unit square."""
+    cutting = lines + [(0, 1, -bottom), (0, 1, -bottom - 1)]
+    crossings = [Fraction(b * f - c * e, a * e - b * d) for a, b, c in cutting for d, e, f in cutting if a * e > b * d]
+    return {
+        tuple(sign(a * x + b * y + c) for a, b, c in lines)
+        for x in with_middles(crossings, left, left + 1)
+        for y in with_middles([Fraction(-a * x - c, b) for a, b, c in lines if b], bottom, bottom + 1)
+    }
+
+
+def drawn_joints(draw, count):
+    """Returns text such as `{} and ({} or {})`, which Python reads as the program should."""
+    if count == 1:
+        return "{}"
+    first = draw.randint(1, count - 1)
+    text = f"{drawn_joints(draw, first)} {draw.choice(['and', 'or'])} {drawn_joints(draw, count - first)}"
+    return draw.choice([text, f"({text})"])
+
+
+def drawn_line(draw):
+    """Many of these are parallel, coincide, or lie on the grid."""
+    parts = draw.choice([1, 2, 3, 7])
+    return parts * draw.randint(-1, 2), parts * draw.randint(-1, 1), draw.randint(-3, 3)
+
+
+def check_joined(joints, lines, symbols):
+    formula = joints.format(*(f"{a}x + {b}y {symbol} {-c}" for (a, b, c), symbol in zip(lines, symbols)))
+    options = ["--size", "10", "--pen", "1"]
+    subprocess.run([os.environ["PROGRAM"], formula, *options], check=True, capture_output=True)
+    figure, proof = (read_plot(name, 10, 10) for name in ("figure.png", "proof.png"))
+    whole = eval("lambda each: " + joints.format(*(f"each[{at}]" for at in range(len(lines)))))
+    full = [at for at, symbol in enumerate(symbols) if "=" in symbol]
+
+    def holds(signs):
+        return whole([RELATIONS[symbol](each, 0) for symbol, each in zip(symbols, signs)])
+
+    def has_edge_of(at, found):
+        """Says whether stepping off that line alone, within the pixel, can change the answer."""
+        return any(
+            holds(on) != holds(off)
+            for off in found
+            if (on := off[:at] + (0,) + off[at + 1 :]) in found
+        )
+
+    for row in range(10):
+        for column in range(10):
+            where = f"{formula} {options}, at column {column} of row {row}"
+            found = signs_together(lines, column - 5, 4 - row)
+            satisfied = {holds(signs) for signs in found}
+            color, in_proof = figure[row][column], proof[row][column]
+            assert (in_proof in (PROOF_BOUNDARY, PROOF_UNSETTLED)) == (color in INKS), f"the pictures differ: {where}"
+            if color not in INKS:
+                assert satisfied == {color not in BACKGROUNDS}, f"wrongly blank or shaded: {where}"
+                continue
+
+            meetings = [signs for signs in found if signs.count(0) > 1]
+            if in_proof == PROOF_BOUNDARY:
+                assert satisfied == {True, False}, f"a settled pixel isn't on the curve: {where}"
+            else:
+                assert meetings, f"needlessly unsettled: {where}"
+            if any(has_edge_of(at, found) for at in full):
+                assert color == FULL_INK, f"an edge that's included is pale: {where}"
+            elif not any(signs[at] == 0 for at in full for signs in meetings):
+                assert color == PALE_INK, f"a strict edge is full: {where}"
+
+
 draw = random.Random(1)
 for unmoved, points in CASES:
     for x, y, size in VIEWS + [drawn_view(draw) for _ in range(2)]:
@@ -254,3 +327,6 @@ for unmoved, points in CASES:
         signs = signs_by_pixel(polynomial, points, x, y, size)
         for symbol in RELATIONS:
             check(polynomial, symbol, signs, x, y, size)
+
+for count in [2, 3, 4, 5] * 50:
+    check_joined(drawn_joints(draw, count), [drawn_line(draw) for _ in range(count)], draw.choices(list(RELATIONS), k=count))
