@@ -3,6 +3,12 @@ part of subdivide
 
 // Returns what's left of the formula once the comparisons that the block's bounds decide are gone.
 fn Band.narrow(edit self, whole: Logic, block: Block) -> Logic {
+  spec conditions = (old self).conditions()
+  spec goal = meaning(whole, conditions)
+  claim @conditions() == conditions
+  claim stands_for(meaning(result, conditions), goal, block.box())
+
+  proof stands_for_itself(goal, block.box())
   match whole {
     :known(_) | :overflowed(_) => whole
     :comparison(at) => {
@@ -11,6 +17,11 @@ fn Band.narrow(edit self, whole: Logic, block: Block) -> Logic {
       // The parts of a block that overflows may not overflow themselves.
       findings = surveyor.survey(surveyor.with_trends(block)) else return :comparison(at)
       surveyor.remember_trends(findings.block)
+      proof {
+        truth.verdict_is_true(conditions[at], block.box(), findings.possible)
+        verdict_stands_for(goal, block.box())
+      }
+
       match findings.possible.verdict(surveyor.relation) {
         :outside => :known(false)
         :inside => :known(true)
@@ -19,8 +30,12 @@ fn Band.narrow(edit self, whole: Logic, block: Block) -> Logic {
     }
     :joined(joint, a, b) => {
       first = @narrow(a, block)
+      proof join_stands_for(joint, a, b, first, b, conditions, block.box())
       if first == :known(joint.deciding) { return first }
-      logic.join(joint, first, @narrow(b, block))
+
+      second = @narrow(b, block)
+      proof join_stands_for(joint, a, b, first, second, conditions, block.box())
+      logic.join(joint, first, second)
     }
   }
 }
@@ -30,11 +45,21 @@ data Ruling { rest: Logic, mark: Mark? }
 
 // Returns the pixel's mark, and whether any edge in it is strict.
 inline fn Band.judge(edit self, whole: Logic, pixel: Block) -> (Mark?, Bool) {
+  spec conditions = (old self).conditions()
+  proved require is_power_of_two(pixel.side)
+  claim @conditions() == conditions
+  claim is_true_mark(result.0, meaning(whole, conditions), pixel.box())
+
   :comparison(at) = whole else return @judge_joined(whole, pixel)
   (@settle_alone(at, pixel), @is_strict(at))
 }
 
 fn Band.judge_joined(edit self, whole: Logic, pixel: Block) -> (Mark?, Bool) {
+  spec conditions = (old self).conditions()
+  proved require is_power_of_two(pixel.side)
+  claim @conditions() == conditions
+  claim is_true_mark(result.0, meaning(whole, conditions), pixel.box())
+
   ruling = @settle_each(whole, pixel)
   var mark = ruling.mark
   if ruling.rest is :joined(_, _, _) {
@@ -42,6 +67,11 @@ fn Band.judge_joined(edit self, whole: Logic, pixel: Block) -> (Mark?, Bool) {
     if closer != :unsettled { mark = closer }
   }
 
+  proof findings_carry_over(
+    meaning(ruling.rest, conditions),
+    meaning(whole, conditions),
+    pixel.box(),
+  )
   if mark is none | some(:inside) or not ruling.rest.has(at => @is_strict(at)) {
     return (mark, false)
   }
@@ -51,23 +81,41 @@ fn Band.judge_joined(edit self, whole: Logic, pixel: Block) -> (Mark?, Bool) {
 }
 
 inline fn Band.settle_alone(edit self, at: Size, pixel: Block) -> Mark? {
+  spec conditions = (old self).conditions()
+  proved require is_power_of_two(pixel.side)
+  claim @conditions() == conditions
+  claim is_true_mark(result, meaning(:comparison(at), conditions), pixel.box())
+
   edit surveyor = @surveyors[at]
   settle(edit surveyor, surveyor.with_trends(pixel), @effort, edit @queue)
 }
 
 // Settles each comparison by itself. That settles the pixel, unless several are left in doubt.
 fn Band.settle_each(edit self, whole: Logic, pixel: Block) -> Ruling {
+  spec conditions = (old self).conditions()
+  spec goal = meaning(whole, conditions)
+  proved require is_power_of_two(pixel.side)
+  claim @conditions() == conditions
+  claim stands_for(meaning(result.rest, conditions), goal, pixel.box())
+  claim is_true_mark(result.mark, meaning(result.rest, conditions), pixel.box())
+
+  proof stands_for_itself(goal, pixel.box())
   match whole {
     :known(value) => Ruling { rest: whole, mark: if value { :inside } else { none } }
     :overflowed(_) => Ruling { rest: whole, mark: :overflow }
     :comparison(at) => {
       mark = @settle_alone(at, pixel)
+      proof verdict_stands_for(goal, pixel.box())
       Ruling { rest: rest_after(mark, at), mark }
     }
     :joined(joint, a, b) => {
       first = @settle_each(a, pixel)
+      proof join_stands_for(joint, a, b, first.rest, b, conditions, pixel.box())
       if first.rest == :known(joint.deciding) { return first }
-      first.join(joint, @settle_each(b, pixel))
+
+      second = @settle_each(b, pixel)
+      proof join_stands_for(joint, a, b, first.rest, second.rest, conditions, pixel.box())
+      first.join(joint, second)
     }
   }
 }
@@ -97,6 +145,11 @@ fn Ruling.join(take self, joint: Joint, take other: Ruling) -> Ruling {
 // Which kinds of point a block is proved to have. An exception is a point that's no solution.
 data Evidence { has_solution: Bool = false, has_exception: Bool = false }
 
+spec fn Evidence.is_true(self, goal: Statement, box: Box) -> Bool {
+  (if @has_solution { goal.has_solution_in(box) })
+    and (if @has_exception { goal.has_exception_in(box) })
+}
+
 fn Evidence.union(self, other: Evidence) -> Evidence {
   Evidence {
     has_solution: @has_solution or other.has_solution,
@@ -107,18 +160,48 @@ fn Evidence.union(self, other: Evidence) -> Evidence {
 // Splits a pixel as `settle` does, but for several comparisons at once. It takes an exception to
 // make a boundary, even with an equation, since the other comparisons may fill the pixel.
 fn Band.settle_together(edit self, whole: Logic, pixel: Block) -> Mark? {
+  spec conditions = (old self).conditions()
+  spec goal = meaning(whole, conditions)
+  proved require is_power_of_two(pixel.side)
+  claim @conditions() == conditions
+  claim is_true_mark(result, goal, pixel.box())
+
   var seen = Evidence {}, is_in_doubt = false, effort_left = @effort - 1, queue = Deque<Block>()
   queue.push_back(pixel)
   while queue.pop_front() is some(block) {
+    invariant @conditions() == conditions, can_be_halved_within(pixel, queue.items())
+    invariant seen.is_true(goal, pixel.box()), not (seen.has_solution and seen.has_exception)
+    invariant is_in_doubt or is_decided_or_waiting(pixel.box(), seen, queue.items(), goal)
+
+    spec later = queue.items()
+    spec before = seen
     rest = @narrow(whole, block)
-    seen = seen.union(@evidence(rest, block))
+    more = @evidence(rest, block)
+    proof {
+      findings_carry_over(meaning(rest, conditions), goal, block.box())
+      evidence_in_part(more, goal, pixel.box(), block.box())
+    }
+
+    seen = seen.union(more)
     if seen.has_solution and seen.has_exception { return :boundary }
 
     if rest.is_open() and block.side > 1 and effort_left >= 4 {
       effort_left -= 4
-      for quarter in block.quarters() { queue.push_back(quarter) }
-    } else if rest is not :known(_) {
-      is_in_doubt = true
+      quarters = block.quarters()
+      for at, quarter in quarters {
+        invariant queue.items() == later + quarters[..at]
+
+        queue.push_back(quarter)
+      }
+
+      proof if not is_in_doubt {
+        quarters_lose_nothing(pixel.box(), before, more, block, later, quarters, goal)
+      }
+    } else {
+      is_in_doubt = is_in_doubt or rest is not :known(_)
+      proof if not is_in_doubt {
+        deciding_loses_nothing(pixel.box(), before, more, block, later, goal)
+      }
     }
   }
 
@@ -127,16 +210,36 @@ fn Band.settle_together(edit self, whole: Logic, pixel: Block) -> Mark? {
 
 // Signs that comparisons have at different points prove nothing, so all are tried at each corner.
 fn Band.evidence(edit self, rest: Logic, block: Block) -> Evidence {
+  spec conditions = (old self).conditions()
+  spec goal = meaning(rest, conditions)
+  claim @conditions() == conditions
+  claim result.is_true(goal, block.box())
+  claim if rest is :known(value) {
+    result.has_solution == value and result.has_exception != value
+  }
+
+  proof if rest is :known(value) { verdict_is_evidence(value, block) }
   if rest is :known(value) {
     return Evidence { has_solution: value, has_exception: not value }
   }
 
   var seen = Evidence { has_solution: @is_crossed(rest, block) }
   for u in [block.u, block.u + block.side] {
+    invariant @conditions() == conditions, seen.is_true(goal, block.box())
+
     for v in [block.v, block.v + block.side] {
+      invariant @conditions() == conditions, seen.is_true(goal, block.box())
+
       corner = Block { u, v, side: 0 }
       if @narrow(rest, corner) is :known(value) {
-        seen = seen.union(Evidence { has_solution: value, has_exception: not value })
+        more = Evidence { has_solution: value, has_exception: not value }
+        proof {
+          verdict_is_evidence(value, corner)
+          findings_carry_over(:constant(value), goal, corner.box())
+          evidence_in_part(more, goal, block.box(), corner.box())
+        }
+
+        seen = seen.union(more)
       }
     }
   }
@@ -146,10 +249,15 @@ fn Band.evidence(edit self, rest: Logic, block: Block) -> Evidence {
 
 // Says whether the block's corners show the boundary of a comparison that's enough by itself.
 fn Band.is_crossed(edit self, rest: Logic, block: Block) -> Bool {
+  spec conditions = (old self).conditions()
+  claim @conditions() == conditions
+  claim if result { meaning(rest, conditions).has_solution_in(block.box()) }
+
   match rest {
     :comparison(at) => {
       edit surveyor = @surveyors[at]
       seen = surveyor.corner_signs(block) else return false
+      proof truth.boundary_is_true(conditions[at], block.box(), seen)
       seen.prove_boundary(surveyor.relation)
     }
     :joined(:either, a, b) => @is_crossed(a, block) or @is_crossed(b, block)
@@ -160,6 +268,8 @@ fn Band.is_crossed(edit self, rest: Logic, block: Block) -> Bool {
 // Says whether all of the edge in the block is shown to come from strict comparisons. Another one's
 // line may cross the block without being part of the edge, and it takes splitting to see that.
 fn Band.is_edge_strict(edit self, rest: Logic, block: Block, edit effort_left: Int) -> Bool {
+  claim @conditions() == (old self).conditions()
+
   if not rest.has(at => not @is_strict(at)) { return true }
   if not rest.is_open() or block.side == 1 or effort_left < 4 { return false }
 

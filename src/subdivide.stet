@@ -5,12 +5,12 @@ import ./polynomial { Box, Polynomial, Position }
 import ./signs { Signs }
 import ./survey { Block, Surveyor }
 import ./truth {
-  Condition, Statement, box_of_pixel, is_true_mark, is_true_row, meaning, misses_nothing,
-  shades_only_solutions,
+  Condition, Statement, box_of_pixel, has_solutions_on_curve, is_true_mark, is_true_row, meaning,
+  misses_nothing, shades_only_solutions,
 }
 import ./view { View, units_per_pixel }
 
-part joined, proofs/subdivide
+part joined, proofs/joined, proofs/subdivide
 
 // What's known of a pixel. One that has no mark is proved to hold no solution.
 pub table Mark | is_settled: Bool {
@@ -44,6 +44,9 @@ pub fn plot(formula: Compiled, area: View, effort: Effort) -> Layer {
   // Nothing but solutions is shaded.
   claim every row, runs in result.rows { shades_only_solutions(runs, goal, row) }
 
+  // In a pixel that's on the curve, one and the same point satisfies the whole formula.
+  claim every row, runs in result.rows { has_solutions_on_curve(runs, goal, row) }
+
   (width, height) = (area.x.pixels, area.y.pixels)
   var rows = List.filled(height, List<Run>())
   rows.parallel_chunks(tile_side, (top, edit band_rows) => {
@@ -55,7 +58,9 @@ pub fn plot(formula: Compiled, area: View, effort: Effort) -> Layer {
   })
 
   prove every row, runs in rows {
-    misses_nothing(runs, goal, row, width) and shades_only_solutions(runs, goal, row)
+    misses_nothing(runs, goal, row, width)
+      and shades_only_solutions(runs, goal, row)
+      and has_solutions_on_curve(runs, goal, row)
   } by {
     true_row_does_no_harm(runs, goal, row, width)
   }
@@ -84,6 +89,7 @@ fn Band.fill_tiles(edit self, whole: Logic, edit rows: [List<Run>]) {
   claim every row, runs in rows { is_true_row(runs, goal, @top + row, @width) }
 
   for column in 0..@width.ceil_div(tile_side) {
+    invariant @conditions() == (old self).conditions()
     invariant every row, runs in rows {
       is_true_row(runs, goal, @top + row, min(column * tile_side, @width))
     }
@@ -94,6 +100,7 @@ fn Band.fill_tiles(edit self, whole: Logic, edit rows: [List<Run>]) {
       side: tile_side * units_per_pixel,
     }
 
+    proof stands_for_itself(goal, tile.box())
     @fill(whole, tile, edit rows, proof_only(goal))
   }
 }
@@ -107,7 +114,9 @@ fn Band.fill(
   edit rows: [List<Run>],
   goal: ProofOnly<Statement>,
 ) {
+  spec conditions = (old self).conditions()
   spec pixels = pixels_of(block)
+  proved require stands_for(meaning(whole, conditions), goal, block.box())
   proved require is_whole_pixels(block), pixels.top >= @top
   proved require every at, runs in rows {
     if pixels.top <= @top + at < pixels.bottom {
@@ -115,7 +124,7 @@ fn Band.fill(
     }
   }
 
-  claim @conditions() == (old self).conditions()
+  claim @conditions() == conditions
   claim every at, runs in rows {
     if pixels.top <= @top + at < pixels.bottom {
       is_true_row(runs, goal, @top + at, min(pixels.right, @width))
@@ -130,6 +139,7 @@ fn Band.fill(
 
   if side == 1 {
     (found, is_strict) = @judge(whole, block)
+    proof findings_carry_over(meaning(whole, conditions), goal, block.box())
     if found is some(mark) {
       add_run(edit rows[row], left, left + 1, mark, is_strict and mark != :inside)
     }
@@ -138,6 +148,11 @@ fn Band.fill(
   }
 
   rest = @narrow(whole, block)
+  proof {
+    stands_for_both(meaning(rest, conditions), meaning(whole, conditions), goal, block.box())
+    findings_carry_over(meaning(rest, conditions), goal, block.box())
+  }
+
   (right, bottom) = (min(left + side, @width), min(row + side, rows.size))
   match rest {
     :known(false) => {
@@ -161,7 +176,7 @@ fn Band.fill(
       quarters = block.quarters()
       proof quarters_are_whole_pixels(block, quarters)
       for done, quarter in quarters {
-        invariant @conditions() == (old self).conditions()
+        invariant @conditions() == conditions
         invariant every at, runs in rows {
           if row <= at < row + side {
             is_true_row(runs, goal, @top + at, min(left + width_done(done, side, at - row), @width))
@@ -170,6 +185,7 @@ fn Band.fill(
           }
         }
 
+        proof stands_for_in_part(meaning(rest, conditions), goal, block.box(), quarter.box())
         @fill(rest, quarter, edit rows, goal)
       }
     }
@@ -207,6 +223,7 @@ inline fn settle(
 ) -> Mark? {
   spec goal = condition_of(old surveyor)
   proved require pixel.has_true_trends(goal.f), is_power_of_two(pixel.side)
+  claim condition_of(surveyor) == goal
   claim is_true_mark(result, :single(goal), pixel.box())
   claim (result == :overflow)
     == (survey.Surveyor.survey returned none or survey.Surveyor.corner_signs returned none)

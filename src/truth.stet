@@ -50,6 +50,8 @@ pub spec fn Statement.holds_at(self, point: Position) -> Bool {
 // These two keep the margins of signs.stet, so they carry over to irrational points in the same
 // way.
 pub spec fn Statement.surely_holds_at(self, point: Position) -> Bool {
+  claim if result { @holds_at(point) }
+
   match self {
     :constant(value) => value
     :single(condition) => signs.surely_satisfies(condition.f.at(point), condition.relation)
@@ -59,6 +61,8 @@ pub spec fn Statement.surely_holds_at(self, point: Position) -> Bool {
 }
 
 pub spec fn Statement.surely_fails_at(self, point: Position) -> Bool {
+  claim if result { not @holds_at(point) }
+
   match self {
     :constant(value) => not value
     :single(condition) => signs.surely_violates(condition.f.at(point), condition.relation)
@@ -81,6 +85,9 @@ pub spec fn Statement.holds_all_over(self, box: Box) -> Bool {
 
 // The point would be a solution if only `f` were zero there.
 pub spec fn Statement.only_needs_zero(self, f: Polynomial, point: Position) -> Bool {
+  claim if result and f.at(point).numerator == 0 { @holds_at(point) }
+  claim if @surely_holds_at(point) { result }
+
   match self {
     :constant(value) => value
     :single(condition) => condition == Condition { f, relation: :equal } or @surely_holds_at(point)
@@ -123,6 +130,17 @@ pub spec fn Statement.has_equation(self) -> Bool {
 
 pub spec fn Statement.has_boundary_in(self, box: Box) -> Bool {
   @has_solution_in(box) and (@has_equation() or @has_exception_in(box))
+}
+
+// What that comes to for one comparison.
+pub proof fn boundary_of_one(condition: Condition, box: Box) {
+  require Statement.single(condition).has_boundary_in(box)
+  claim if condition.relation == :equal {
+    reaches_zero(condition.f, box)
+  } else {
+    (any point: Position { box.has(point) and condition.holds_at(point) })
+      and (any point: Position { box.has(point) and not condition.holds_at(point) })
+  }
 }
 
 pub spec fn is_true_mark(mark: Mark?, goal: Statement, box: Box) -> Bool {
@@ -178,6 +196,14 @@ pub spec fn shades_only_solutions(runs: [Run], goal: Statement, row: Int) -> Boo
       every point: Position {
         if run.mark == :inside and box_of_pixel(column, row).has(point) { goal.holds_at(point) }
       }
+    }
+  }
+}
+
+pub spec fn has_solutions_on_curve(runs: [Run], goal: Statement, row: Int) -> Bool {
+  every run in runs {
+    every column in Int(run.start)..Int(run.end) {
+      if run.mark == :boundary { goal.has_solution_in(box_of_pixel(column, row)) }
     }
   }
 }

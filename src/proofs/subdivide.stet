@@ -108,4 +108,5 @@ proof fn pixels_share_verdict(goal: Statement, box: Box, row: Int, start: Int, e
 proof fn true_row_does_no_harm(runs: [Run], goal: Statement, row: Int, width: Int) {
   require is_true_row(runs, goal, row, width)
   claim misses_nothing(runs, goal, row, width), shades_only_solutions(runs, goal, row)
+  claim has_solutions_on_curve(runs, goal, row)
 }
