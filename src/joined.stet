@@ -99,18 +99,15 @@ fn Band.settle_each(edit self, whole: Logic, pixel: Block) -> Ruling {
   claim stands_for(meaning(result.rest, conditions), goal, pixel.box())
   claim is_true_mark(result.mark, meaning(result.rest, conditions), pixel.box())
 
-  proof stands_for_itself(goal, pixel.box())
   match whole {
     :known(value) => Ruling { rest: whole, mark: if value { :inside } else { none } }
     :overflowed(_) => Ruling { rest: whole, mark: :overflow }
     :comparison(at) => {
       mark = @settle_alone(at, pixel)
-      proof verdict_stands_for(goal, pixel.box())
       Ruling { rest: rest_after(mark, at), mark }
     }
     :joined(joint, a, b) => {
       first = @settle_each(a, pixel)
-      proof join_stands_for(joint, a, b, first.rest, b, conditions, pixel.box())
       if first.rest == :known(joint.deciding) { return first }
 
       second = @settle_each(b, pixel)
@@ -199,9 +196,6 @@ fn Band.settle_together(edit self, whole: Logic, pixel: Block) -> Mark? {
       }
     } else {
       is_in_doubt = is_in_doubt or rest is not :known(_)
-      proof if not is_in_doubt {
-        deciding_loses_nothing(pixel.box(), before, more, block, later, goal)
-      }
     }
   }
 
@@ -228,8 +222,6 @@ fn Band.evidence(edit self, rest: Logic, block: Block) -> Evidence {
     invariant @conditions() == conditions, seen.is_true(goal, block.box())
 
     for v in [block.v, block.v + block.side] {
-      invariant @conditions() == conditions, seen.is_true(goal, block.box())
-
       corner = Block { u, v, side: 0 }
       if @narrow(rest, corner) is :known(value) {
         more = Evidence { has_solution: value, has_exception: not value }

@@ -100,7 +100,6 @@ fn Band.fill_tiles(edit self, whole: Logic, edit rows: [List<Run>]) {
       side: tile_side * units_per_pixel,
     }
 
-    proof stands_for_itself(goal, tile.box())
     @fill(whole, tile, edit rows, proof_only(goal))
   }
 }
@@ -148,19 +147,12 @@ fn Band.fill(
   }
 
   rest = @narrow(whole, block)
-  proof {
-    stands_for_both(meaning(rest, conditions), meaning(whole, conditions), goal, block.box())
-    findings_carry_over(meaning(rest, conditions), goal, block.box())
-  }
-
+  proof stands_for_both(meaning(rest, conditions), meaning(whole, conditions), goal, block.box())
   (right, bottom) = (min(left + side, @width), min(row + side, rows.size))
   match rest {
-    :known(false) => {
-      prove every at in row..bottom { is_true_row(rows[at], goal, @top + at, right) } by {
-        pixels_share_verdict(goal, block.box(), @top + at, left, right)
-      }
-    }
+    :known(false) => {}
     :known(true) => for at in row..bottom {
+      // The rows so far are shaded, and the others are as they were.
       invariant every other, runs in rows {
         if row <= other < at {
           is_true_row(runs, goal, @top + other, right)

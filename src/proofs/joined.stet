@@ -25,8 +25,6 @@ proof fn stands_for_both(rest: Statement, middle: Statement, whole: Statement, b
 proof fn stands_for_in_part(rest: Statement, whole: Statement, box: Box, part: Box) {
   require stands_for(rest, whole, box), box.contains(part)
   claim stands_for(rest, whole, part)
-
-  polynomial.contains_its_points(box, part)
 }
 
 proof fn verdict_stands_for(whole: Statement, box: Box) {
@@ -60,21 +58,11 @@ proof fn findings_carry_over(rest: Statement, whole: Statement, box: Box) {
   claim if rest.has_solution_in(box) { whole.has_solution_in(box) }
   claim if rest.has_exception_in(box) { whole.has_exception_in(box) }
   claim if rest.has_equation() { whole.has_equation() }
-
-  prove every part: Box {
-    every f: Polynomial {
-      if box.contains(part) and rest.has_arc_in(part, f) { whole.has_arc_in(part, f) }
-    }
-  } by {
-    if box.contains(part) { polynomial.contains_its_points(box, part) }
-  }
 }
 
 proof fn evidence_in_part(seen: Evidence, goal: Statement, box: Box, part: Box) {
   require box.contains(part), seen.is_true(goal, part)
   claim seen.is_true(goal, box)
-
-  polynomial.contains_its_points(box, part)
 }
 
 proof fn verdict_is_evidence(value: Bool, block: Block) {
@@ -102,20 +90,6 @@ spec fn is_decided_or_waiting(box: Box, seen: Evidence, waiting: [Block], goal: 
         or any part in waiting { part.box().has(point) }
     }
   }
-}
-
-proof fn deciding_loses_nothing(
-  box: Box,
-  seen: Evidence,
-  more: Evidence,
-  first: Block,
-  later: [Block],
-  goal: Statement,
-) {
-  require is_decided_or_waiting(box, seen, [first] + later, goal)
-  require (more.has_solution and goal.holds_all_over(first.box()))
-    or (more.has_exception and goal.holds_nowhere_in(first.box()))
-  claim is_decided_or_waiting(box, seen.union(more), later, goal)
 }
 
 proof fn quarters_lose_nothing(
