@@ -12,3 +12,11 @@ grep -qF '65,535 on the curve, 536,862,720 shaded, 0 unsettled, 0 overflowed' ou
 terms=$(seq 3000 | awk '{ printf "+x^%dy^%d/%d", $1 % 40, $1 % 7, $1 }')
 "$PROGRAM" "y = $terms" --size 100 --effort 4096 > out
 grep -qF ' 201 on the curve, 0 shaded, 0 unsettled, 0 overflowed' out
+
+# Formulas that are nearly as long as an argument can be, and as deep as parentheses can go.
+"$PROGRAM" "-1 < x <= $(seq -s '<' 2 20000)" --size 100 > out
+grep -qF ' 200 on the curve, 2,900 shaded, 0 unsettled, 0 overflowed' out
+
+groups=$(seq 499 | awk '{ printf "(x > 0.09 or x > 0.01 and " }')
+"$PROGRAM" "$groups x >= 0.05 $(seq 499 | awk '{ printf ")" }')" --size 100 > out
+grep -qF ' 100 on the curve, 4,900 shaded, 0 unsettled, 0 overflowed' out
