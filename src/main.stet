@@ -13,7 +13,8 @@ import ./subdivide { Layer }
 import ./view { Span, View }
 
 // Draws polynomial equations and inequalities in x and y, such as "x^2 + y^2 <= 1", and never
-// leaves out a pixel that holds a solution.
+// leaves out a pixel that holds a solution. A formula may join comparisons with "and", "or" and
+// parentheses, or chain them, as in "(y = x^2 or y = 1) and -1 < x <= 2".
 data Options {
   formulas: Formulas,
   x: Span = default_span(),        // the values of x to show
