@@ -1,5 +1,4 @@
 // What surrounds the plot and lies under it: the margins, the grid, the axes and their labels.
-// All the text is in the margins, where it can't cover a solution.
 import ./color
 import ./font { Font }
 import ./png { Color }
@@ -17,6 +16,16 @@ type Weight = Int where it >= 1
 
 data Label { text: Text, left: Int, top: Int }
 
+// The row of the x axis and the column of the y axis, for each one that has its numbers and ticks
+// beside it. Otherwise they're on the border.
+data NumberedAxes { row: Int? = none, column: Int? = none }
+
+// The x numbers and their ticks hang from the top of this row.
+fn NumberedAxes.top(self, plot: Rectangle) -> Int { @row.map(row => row + 1) else plot.height }
+
+// The y numbers and their ticks end before this column.
+fn NumberedAxes.right(self) -> Int { @column else 0 }
+
 pub type Frame {
   pub readonly width: Int,
   pub readonly height: Int,
@@ -27,7 +36,7 @@ pub type Frame {
   labels: List<Label> = [],
 }
 
-pub fn Frame.new(area: View) -> Frame {
+pub fn Frame.new(area: View, numbers_on_axes: Bool = false) -> Frame {
   size = max(area.x.pixels, area.y.pixels)
   em = max(size / 64, font.min_digit_height)
   lettering = Font.new(em)
@@ -46,8 +55,15 @@ pub fn Frame.new(area: View) -> Frame {
     lettering,
   }
 
-  frame.add_lines(x_ticks, y_ticks, em / 2)
-  frame.add_labels(x_ticks, y_ticks, em)
+  numbered = if numbers_on_axes {
+    NumberedAxes { row: origin(y_ticks), column: origin(x_ticks) }
+  } else {
+    NumberedAxes {}
+  }
+
+  frame.add_grid(x_ticks, y_ticks)
+  frame.add_numbers(x_ticks, y_ticks, numbered, em)
+  frame.add_axes(x_ticks, y_ticks, numbered, em)
   frame
 }
 
@@ -58,7 +74,7 @@ fn widest(marked: [Tick], lettering: Font) -> Int {
 // Where the other axis crosses this one, if that's in view.
 fn origin(marked: [Tick]) -> Int? { marked.first_where(tick => tick.label == "0")?.pixel }
 
-fn Frame.add_lines(edit self, x_ticks: [Tick], y_ticks: [Tick], tick_length: Int) {
+fn Frame.add_grid(edit self, x_ticks: [Tick], y_ticks: [Tick]) {
   (width, height) = (@plot.width, @plot.height)
   for tick in x_ticks { @add_vertical(tick.pixel, 0, height, grid_color) }
   for tick in y_ticks { @add_horizontal(tick.pixel, 0, width, grid_color) }
@@ -70,24 +86,35 @@ fn Frame.add_lines(edit self, x_ticks: [Tick], y_ticks: [Tick], tick_length: Int
   }
 
   for y in [before, height + @weight / 2] { @add_horizontal(y, 0, width, border_color) }
-
-  for tick in x_ticks {
-    @add_vertical(tick.pixel, height, height + tick_length, axis_color)
-  }
-
-  for tick in y_ticks { @add_horizontal(tick.pixel, -tick_length, 0, axis_color) }
-  if origin(x_ticks) is some(x) { @add_vertical(x, -tick_length, height, axis_color) }
-  if origin(y_ticks) is some(y) { @add_horizontal(y, 0, width + tick_length, axis_color) }
 }
 
-fn Frame.add_labels(edit self, x_ticks: [Tick], y_ticks: [Tick], em: Int) {
+fn Frame.add_numbers(edit self, x_ticks: [Tick], y_ticks: [Tick], numbered: NumberedAxes, em: Int) {
+  (middle, right) = (numbered.top(@plot) + 3 * em / 2, numbered.right() - 3 * em / 4)
+
+  // Each axis would strike through the other's 0, so one goes where the two lines of numbers meet.
+  shares_zero = numbered.row is not none and numbered.column is not none
   for tick in x_ticks {
-    @add_label(tick.label, tick.pixel, @plot.height + 3 * em / 2)
+    if not (shares_zero and tick.label == "0") { @add_label(tick.label, tick.pixel, middle) }
   }
 
   for tick in y_ticks {
-    @add_label(tick.label, -3 * em / 4 - @lettering.width_of(tick.label) / 2, tick.pixel)
+    y = if shares_zero and tick.label == "0" { middle } else { tick.pixel }
+    @add_label(tick.label, right - @lettering.width_of(tick.label) / 2, y)
   }
+}
+
+fn Frame.add_axes(edit self, x_ticks: [Tick], y_ticks: [Tick], numbered: NumberedAxes, em: Int) {
+  (top, right, tick_length) = (numbered.top(@plot), numbered.right(), em / 2)
+  for tick in x_ticks {
+    @add_vertical(tick.pixel, top, top + tick_length, axis_color)
+  }
+
+  for tick in y_ticks {
+    @add_horizontal(tick.pixel, right - tick_length, right, axis_color)
+  }
+
+  if origin(x_ticks) is some(x) { @add_vertical(x, -tick_length, @plot.height, axis_color) }
+  if origin(y_ticks) is some(y) { @add_horizontal(y, 0, @plot.width + tick_length, axis_color) }
 
   @add_label("x", @plot.width + 3 * em / 2, (origin(y_ticks) else @plot.height) - em / 8)
   @add_label("y", origin(x_ticks) else 0, -2 * em)

@@ -85,21 +85,25 @@ fn Range.text(self) -> Text {
 
 type Modest = Int where 1 <= it <= 2500
 
+// Everything is inside the picture, and no label touches another.
+fn Frame.expect_room_for_all(self) {
+  cells = @labels.map(label => label.cell(@lettering))
+  for part in cells + @lines.map(line => line.0) {
+    expect part.left >= 0 and part.left + part.width <= @width
+    expect part.top >= 0 and part.top + part.height <= @height
+  }
+
+  for at, cell in cells { expect not cells[..at].any(other => other.overlaps(cell)) }
+}
+
 test "everything fits in the picture, and no label touches the plot or another" (
   x: Range,
   y: Range,
   size: Modest,
 ) {
   frame = framed(x.text(), y.text(), size)
-  cells = frame.labels.map(label => label.cell(frame.lettering))
-  for part in cells + frame.lines.map(line => line.0) {
-    expect part.left >= 0 and part.left + part.width <= frame.width
-    expect part.top >= 0 and part.top + part.height <= frame.height
-  }
-
-  for at, cell in cells {
-    expect not cell.overlaps(frame.plot) and not cells[..at].any(other => other.overlaps(cell))
-  }
+  frame.expect_room_for_all()
+  expect not frame.labels.any(label => label.cell(frame.lettering).overlaps(frame.plot))
 }
 
 fn symbol(ink: Color) -> Str {
@@ -158,7 +162,7 @@ fn expect_numbers_in_place(area: View) {
 
   // Just outside the border there's nothing but ticks. This is one, with its value in the middle.
   tick = ".".repeat(weight - weight / 2) + "A".repeat(weight) + ".".repeat(weight / 2 + 1)
-  for label in frame.labels.filter(label => label.text != "x" and label.text != "y") {
+  for label in frame.numbers() {
     cell = label.cell(frame.lettering)
     if cell.left + cell.width <= plot.left and cell.top < plot.top + plot.height {
       y = place_of(label, area.y)
@@ -188,11 +192,114 @@ fn ShortRange.text(self) -> Text { "{@start}e-2..{Int(@start) + @length + 1}e-2"
 // It takes two numbers to show a scale. Only the x axis needs more room for longer ones.
 test "each axis has at least two numbers" (x: ShortRange, y: Range, size: Legible) {
   frame = framed(x.text(), y.text(), size)
-  numbers = frame.labels.filter(label => label.text != "x" and label.text != "y")
+  numbers = frame.numbers()
   expect numbers.count(label => label.top >= frame.plot.top + frame.plot.height) >= 2
   expect numbers.count(label => label.top < frame.plot.top + frame.plot.height) >= 2
 }
 
 test "the numbers stand where their values are at print sizes" {
   expect_numbers_in_place(fitted("-1.3..2.9", "999.5..1002", each(1599, 1600, 2401, 4000, 8000)))
+}
+
+fn on_axes(area: View) -> Frame { Frame.new(area, numbers_on_axes: true) }
+
+fn Frame.numbers(self) -> List<Label> {
+  @labels.filter(label => label.text != "x" and label.text != "y")
+}
+
+// Gives each number's middle, counted from the plot's top left corner.
+fn Frame.listed(self) -> Text {
+  @numbers()
+    .map(label => {
+      x = label.left + @lettering.width_of(label.text) / 2 - @plot.left
+      "{label.text}@{x},{label.top + @lettering.middle - @plot.top}"
+    })
+    .join(" ")
+}
+
+test "numbers move to the axes that are in view, and two axes share a 0" {
+  (x, y, numbers) = each(
+    ("-1..1", "-1..1", "-1@0,66 1@99,66 -1@35,99 0@39,66 1@39,0"),
+    ("-1..1", "1..3", "-1@0,115 0@50,115 1@99,115 1@39,99 2@39,50 3@39,0"),
+    ("1..3", "-1..1", "1@0,66 2@50,66 3@99,66 -1@-15,99 0@-11,50 1@-11,0"),
+    ("0..2", "0..2", "1@50,115 2@99,115 0@-11,115 1@-11,50 2@-11,0"),
+    ("-2..0", "-2..0", "-2@0,16 -1@50,16 -2@84,99 -1@84,50 0@88,16"),
+    ("1e-9..2", "-2..-1e-9", "1@49,115 2@99,115 -2@-15,99 -1@-15,49"),
+  )
+
+  expect on_axes(fitted(x, y, 100)).listed() == numbers
+}
+
+// A Range seldom has 0 in it. This mostly does, and often at an end or just beyond one.
+data NearZero { below: u8, above: u8, shift: i8, exponent: i8 }
+
+fn NearZero.text(self) -> Text {
+  low = Int(@shift) % 3 - @below
+  "{low}e{@exponent}..{low + max(Int(@below) + @above, 1)}e{@exponent}"
+}
+
+// The pixel that holds 0, if that's in view.
+fn zero_of(axis: Axis) -> Int? {
+  if axis.start.sign() * axis.end.sign() > 0 { return none }
+  place_of(Label { text: "0", left: 0, top: 0 }, axis)
+}
+
+// Slides each number from the border to its axis, where its tick has to be too.
+fn expect_numbers_moved(area: View) {
+  (before, frame) = (Frame.new(area), on_axes(area))
+  (plot, weight) = (frame.plot, frame.weight)
+  (row, column) = (zero_of(area.y), zero_of(area.x))
+  (bottom, left) = (row else (plot.height - 1), column else 0)
+  has_origin = row is not none and column is not none
+  tick = "A".repeat(weight)
+
+  var wanted = List<Label>()
+  for label in before.numbers() {
+    if has_origin and label.text == "0" { continue }
+    if label.top < plot.top + plot.height {
+      wanted.push(Label { ..label, left: label.left + left })
+      first = place_of(label, area.y) - weight / 2
+      expect frame.down(left - weight - 1, first, first + weight) == tick
+      if label.left + left > plot.left { expect frame.color_at(-weight - 1, first) == color.white }
+    } else {
+      wanted.push(Label { ..label, top: label.top + bottom - (plot.height - 1) })
+      first = place_of(label, area.x) - weight / 2
+      expect frame.across(bottom + weight + 1, first, first + weight) == tick
+      if bottom < plot.height - 2 * frame.lettering.height {
+        expect frame.color_at(first, plot.height + weight) == color.white
+      }
+    }
+  }
+
+  expect frame.numbers().filter(label => not has_origin or label.text != "0") == wanted
+  if has_origin {
+    [zero] = frame.numbers().filter(label => label.text == "0") else panic("0 isn't there once")
+    cell = zero.cell(frame.lettering)
+    expect 0 < plot.left + left - (cell.left + cell.width) < cell.height
+    expect 0 < cell.top - (plot.top + bottom) < cell.height
+  }
+
+  expect (frame.width, frame.height, plot) == (before.width, before.height, before.plot)
+  expect frame.labels.last_items(2) == before.labels.last_items(2)
+}
+
+test "each number and its tick move straight to the axis, and the size and the names stay" (
+  x: NearZero,
+  y: NearZero,
+  size: Printable,
+) {
+  expect_numbers_moved(fitted(x.text(), y.text(), size))
+}
+
+test "numbers on the axes fit in the picture, and touch no axis, tick or other label" (
+  x: NearZero,
+  y: NearZero,
+  size: Modest,
+) {
+  frame = on_axes(fitted(x.text(), y.text(), size))
+  frame.expect_room_for_all()
+  for (line, ink) in frame.lines {
+    if ink != axis_color { continue }
+    expect not frame.numbers().any(label => label.cell(frame.lettering).overlaps(line))
+  }
 }

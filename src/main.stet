@@ -22,6 +22,7 @@ data Options {
   size: view.PixelCount = 800,     // pixels along the plot's longer side
   pen: pen.Width?,                 // the width of curves in pixels, if not to suit the size
   effort: subdivide.Effort = 256,  // how many blocks to try within one pixel
+  numbers_on_axes: Bool,           // write the figure's numbers along its axes, not its border
   out: cli.File?,                  // where to save the figure (figure.png by default)
   proof_copy: cli.File?,           // where to save the proof copy (proof.png by default)
 }
@@ -64,8 +65,13 @@ fn run(options: Options) {
   compiled = texts.map(text => prepare(text, area))
   layers = compiled.map(code => subdivide.plot(code, area, options.effort))
 
-  surround = Frame.new(area)
-  figure = picture.figure(layers, surround, options.pen else max(options.size / 400, 2))
+  (surround, pen_width) = (Frame.new(area), options.pen else max(options.size / 400, 2))
+  figure = if options.numbers_on_axes {
+    picture.figure(layers, Frame.new(area, numbers_on_axes: true), pen_width)
+  } else {
+    picture.figure(layers, surround, pen_width)
+  }
+
   save(options, figure, picture.proof_copy(layers, surround)) catch io.Error(e) {
     fail Failure.write_failed("{e}")
   }

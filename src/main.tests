@@ -379,3 +379,42 @@ test "lines that share a pixel are told apart" with scenarios {
     ])
   })
 }
+
+test "numbers on the axes change neither the counts nor the proof copy" with scenarios {
+  (text, options, on_curve, shaded, has_axis) = each(
+    ("(x-2.5)^2+(y-2.5)^2<=4", "", "1,284", "79,740", true),
+    (
+      "x>=0 and y>=0 and x+2y<=8 and 3x+y<=9",
+      "--x-range -1..9 --y-range -1..9 --size 300",
+      "424",
+      "7,575",
+      true,
+    ),
+    ("x=2", "--y-range 1..6 --size 400", "400", "0", true),
+    ("y=x", "--x-range 1..5 --y-range 1..5 --size 200", "598", "0", false),
+    ("xy=1", "--x-range 0..4 --y-range 0..4 --size 200", "380", "0", true),
+  )
+
+  stdout =
+    "blue: {text}\n  pixels: {on_curve} on the curve, {shaded} shaded, 0 unsettled, 0 overflowed\n"
+  with_tool(() => {
+    // A formula never comes first, where run_command would take x=2 for an environment variable.
+    expect run_command("-o a.png --proof b.png '{text}' {options}") == CommandResult { stdout }
+    for command in [
+      "-o figure.png '{text}' {options} --numbers-on-axes",
+      "--numbers-on-axes '{text}' {options}",
+    ] {
+      expect run_command(command) == CommandResult { stdout }
+      expect read_file_bytes("proof.png") == read_file_bytes("b.png")
+      expect (read_file_bytes("figure.png") != read_file_bytes("a.png")) == has_axis
+    }
+  })
+}
+
+test "--numbers-on-axes has to be spelled right, and takes no value" with scenarios {
+  with_tool(() => {
+    expect run_command("'x = 2' --numbers-on-axis") == no_such_option("--numbers-on-axis")
+    outcome = run_command("'x = 2' --numbers-on-axes=1")
+    expect outcome.exit_code == 2 and outcome.stderr.contains("--numbers-on-axes")
+  })
+}

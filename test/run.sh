@@ -14,3 +14,4 @@ test -s chapter/b.png
 
 "$PROGRAM" --help | grep -q usage
 "$PROGRAM" --help | grep -qF '(y = x^2 or y = 1) and -1 < x <= 2'
+"$PROGRAM" --help | grep -qF -e --numbers-on-axes
