@@ -94,12 +94,12 @@ fn Frame.add_numbers(edit self, x_ticks: [Tick], y_ticks: [Tick], numbered: Numb
   // Each axis would strike through the other's 0, so one goes where the two lines of numbers meet.
   shares_zero = numbered.row is not none and numbered.column is not none
   for tick in x_ticks {
-    if not (shares_zero and tick.label == "0") { @add_label(tick.label, tick.pixel, middle) }
+    if not (shares_zero and tick.label == "0") { @add_number(tick.label, tick.pixel, middle, em) }
   }
 
   for tick in y_ticks {
     y = if shares_zero and tick.label == "0" { middle } else { tick.pixel }
-    @add_label(tick.label, right - @lettering.width_of(tick.label) / 2, y)
+    @add_number(tick.label, right - @lettering.width_of(tick.label) / 2, y, em)
   }
 }
 
@@ -126,7 +126,7 @@ spec fn is_centered(first: Int, thickness: Int, pixel: Int) -> Bool {
   0 <= after <= before <= after + 1
 }
 
-// These three take the middle of what they add, counted from the plot's top left corner.
+// These four take the middle of what they add, counted from the plot's top left corner.
 fn Frame.add_vertical(edit self, x: Int, from: Int, to: Int, ink: Color) {
   claim @lines.last() is some((line, _)) and is_centered(line.left, line.width, @plot.left + x)
 
@@ -144,6 +144,16 @@ fn Frame.add_horizontal(edit self, y: Int, from: Int, to: Int, ink: Color) {
 fn Frame.add_label(edit self, text: Str, x: Int, y: Int) {
   left = @plot.left + x - @lettering.width_of(text) / 2
   @labels.push(Label { text, left, top: @plot.top + y - @lettering.middle })
+}
+
+// A number stands on a white patch, which hides the grid and the border. It's painted with the
+// lines, so it goes under the shading and the ink, and can't blank a solution.
+fn Frame.add_number(edit self, text: Str, x: Int, y: Int, em: Int) {
+  (width, height) = (@lettering.width_of(text) + 2 * (em / 8), 2 * (3 * em / 4) + 1)
+  (left, top) = (@plot.left + x - width / 2, @plot.top + y - height / 2)
+  patch = Rectangle { left, top, width, height }
+  @lines.push((patch, color.white))
+  @add_label(text, x, y)
 }
 
 // Paints the whole of the picture's row `y`, without its text.

@@ -303,3 +303,36 @@ test "numbers on the axes fit in the picture, and touch no axis, tick or other l
     expect not frame.numbers().any(label => label.cell(frame.lettering).overlaps(line))
   }
 }
+
+// Each number is painted as it is on blank paper, and so is a pixel all around its text.
+fn expect_numbers_clear(frame: Frame) {
+  var row = List.filled(frame.width, Color(0))
+  for label in frame.numbers() {
+    cell = label.cell(frame.lettering)
+    for y in -1..=2 * frame.lettering.middle + 1 {
+      var wanted = List.filled(cell.width + 2, color.white)
+      if y >= 0 {
+        frame.lettering.draw(label.text, text_color, y, edit wanted[1..])
+      }
+
+      frame.paint(cell.top + y, edit row)
+      expect row[cell.left - 1..cell.left + cell.width + 1] == wanted
+    }
+  }
+}
+
+test "no line strikes through a number" (x: NearZero, y: NearZero, size: Modest) {
+  expect_numbers_clear(on_axes(fitted(x.text(), y.text(), size)))
+}
+
+test "the border doesn't strike through the numbers of an axis that's near it" {
+  below = each(0..40)
+  span = "-{below}..{200 - below}"
+  expect_numbers_clear(on_axes(fitted(span, span, 200)))
+}
+
+test "a patch leaves the tick before it, and the grid line after it" {
+  frame = on_axes(fitted("-1..3", "-3..1", 400))
+  expect frame.down(200, 99, 111) == "gAAAAAAggg.?" and frame.down(200, 122, 126) == "?.gg"
+  expect frame.across(200, 74, 77) == "gg." and frame.across(200, 93, 102) == ".gAAAAAAg"
+}

@@ -418,3 +418,24 @@ test "--numbers-on-axes has to be spelled right, and takes no value" with scenar
     expect outcome.exit_code == 2 and outcome.stderr.contains("--numbers-on-axes")
   })
 }
+
+// The plot's pixels in the default view at size 150, which has -5, 0 and 5 along its axes.
+fn numbered_plot(arguments: Str) -> List<Int> {
+  expect run_command("--numbers-on-axes --size 150 {arguments}").exit_code == 0
+  plot = plot_of("-5..5", "-5..5", 150)
+  file = read_file_bytes("figure.png") else panic("it wasn't saved")
+  png_reader.decode(file)[plot.top..plot.top + 150]
+    .flat_map(row => copy row[plot.left..plot.left + 150])
+}
+
+test "a number's patch blanks no part of a region or a curve" with scenarios {
+  with_tool(() => {
+    expect not numbered_plot("y<9").has(0xffffff)
+
+    // These go through the middle of the 0.
+    pixels = numbered_plot("x=-0.7 y=-1.1 --pen 1")
+    for at in 0..150 {
+      expect pixels[150 * at + 64] != 0xffffff and pixels[150 * 91 + at] != 0xffffff
+    }
+  })
+}
