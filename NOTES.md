@@ -1,7 +1,7 @@
 # Notes
 
 ## Open questions
-None.
+- What should a number's patch do where a solution passes behind it? Pure white would break rule 1, and full ink would drown the number, as `x = 1` does its 1. So the ink is faded there, which makes that short stretch about as pale as a strict edge.
 
 ## Rules that must always hold
 1. A pixel that contains a true solution is never left blank, however thin the loop or lonely the point.
@@ -34,7 +34,7 @@ None.
 - `--size` counts the plot without its margins. Both axes have the same scale, to within a pixel, but the shorter side is stretched to at least a quarter of the longer.
 - An axis is numbered in steps of 1, 2 or 5 times a power of ten. If that gives fewer than two numbers, it has one near each end, and 0, as far as there's room.
 - With `--numbers-on-axes`, an axis that's in view, even on the plot's edge, has its numbers and ticks just below it or just left of it. Any other keeps them on the border. If both are in view, 0 is written once, below and left of the origin.
-- A number's white patch hides the grid and the border. Shading and ink go over it, since rule 1 lets nothing blank them.
+- A number's white patch hides the grid and the border. Shading, curves and dots show through the patch, and tint the digits. If they're darker than pale ink, they're faded to about that. A number whose patch is wholly in the margin is solid, and fades nothing.
 - Ink is drawn as a dot if it fits in 2 by 2 pixels and its formula has no more within 2 pixels of it. It may be unsettled, which the proof copy shows. A point that's as close as that to its own curve, or whose unsettled pixels don't fit, as in `x^2 - 2xy + y^2 + x^4 = 0`, doesn't count as isolated, and is inked like a curve.
 - A dot covers the border, the axes and the ticks, and only the edge of the whole picture cuts it. The numbers and the names of the axes are drawn over it. Curves and shading stop at the plot's edge.
 - Later formulas are inked over earlier ones, and the colors repeat after six. No shading covers ink.

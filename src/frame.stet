@@ -12,9 +12,14 @@ const text_color: Color = 0x282828
 
 pub data Rectangle { left: Int, top: Int, width: Int, height: Int }
 
+fn Rectangle.overlaps(self, other: Rectangle) -> Bool {
+  max(@left, other.left) < min(@left + @width, other.left + other.width)
+    and max(@top, other.top) < min(@top + @height, other.top + other.height)
+}
+
 type Weight = Int where it >= 1
 
-data Label { text: Text, left: Int, top: Int }
+data Label { text: Text, left: Int, top: Int, patch: Rectangle? = none }
 
 // The row of the x axis and the column of the y axis, for each one that has its numbers and ticks
 // beside it. Otherwise they're on the border.
@@ -141,9 +146,9 @@ fn Frame.add_horizontal(edit self, y: Int, from: Int, to: Int, ink: Color) {
   @lines.push((Rectangle { left: @plot.left + from, top, width: to - from, height: @weight }, ink))
 }
 
-fn Frame.add_label(edit self, text: Str, x: Int, y: Int) {
+fn Frame.add_label(edit self, text: Str, x: Int, y: Int, patch: Rectangle? = none) {
   left = @plot.left + x - @lettering.width_of(text) / 2
-  @labels.push(Label { text, left, top: @plot.top + y - @lettering.middle })
+  @labels.push(Label { text, left, top: @plot.top + y - @lettering.middle, patch })
 }
 
 // A number stands on a white patch, which hides the grid and the border. It's painted with the
@@ -153,7 +158,7 @@ fn Frame.add_number(edit self, text: Str, x: Int, y: Int, em: Int) {
   (left, top) = (@plot.left + x - width / 2, @plot.top + y - height / 2)
   patch = Rectangle { left, top, width, height }
   @lines.push((patch, color.white))
-  @add_label(text, x, y)
+  @add_label(text, x, y, patch)
 }
 
 // Paints the whole of the picture's row `y`, without its text.
@@ -167,8 +172,28 @@ pub fn Frame.paint_lines(self, y: Int, edit row: [Color]) {
 // Writes the numbers and the names of the axes over what's in the picture's row `y`.
 pub fn Frame.paint_labels(self, y: Int, edit row: [Color]) {
   for label in @labels {
-    if label.top <= y < label.top + @lettering.height {
-      @lettering.draw(label.text, text_color, y - label.top, edit row[label.left..])
+    if label.patch is some(patch) and patch.overlaps(@plot) {
+      @overprint(label, patch, y, edit row)
+    } else {
+      @write(label, y, edit row[label.left..])
     }
+  }
+}
+
+// In the plot, solid text could hide a solution, and would be lost on a curve or a dark region.
+fn Frame.overprint(self, label: Label, patch: Rectangle, y: Int, edit row: [Color]) {
+  if y < patch.top or y >= patch.top + patch.height { return }
+
+  var printed = List.filled(patch.width, color.white)
+  @write(label, y, edit printed[label.left - patch.left..])
+  for x, edit pixel in row[patch.left..patch.left + patch.width] {
+    pixel = color.overprint(pixel, printed[x])
+  }
+}
+
+// Paints what the label has in the picture's row `y`, from the start of `pixels`.
+fn Frame.write(self, label: Label, y: Int, edit pixels: [Color]) {
+  if label.top <= y < label.top + @lettering.height {
+    @lettering.draw(label.text, text_color, y - label.top, edit pixels)
   }
 }

@@ -72,11 +72,6 @@ fn Label.cell(self, lettering: Font) -> Rectangle {
   Rectangle { left: @left, top: @top, width: lettering.width_of(@text), height: lettering.height }
 }
 
-fn Rectangle.overlaps(self, other: Rectangle) -> Bool {
-  max(@left, other.left) < min(@left + @width, other.left + other.width)
-    and max(@top, other.top) < min(@top + @height, other.top + other.height)
-}
-
 data Range { start: i32, length: u16, exponent: i8 }
 
 fn Range.text(self) -> Text {
@@ -104,6 +99,7 @@ test "everything fits in the picture, and no label touches the plot or another" 
   frame = framed(x.text(), y.text(), size)
   frame.expect_room_for_all()
   expect not frame.labels.any(label => label.cell(frame.lettering).overlaps(frame.plot))
+  expect not frame.labels.any(label => label.patch is some(patch) and patch.overlaps(frame.plot))
 }
 
 fn symbol(ink: Color) -> Str {
@@ -253,16 +249,16 @@ fn expect_numbers_moved(area: View) {
   has_origin = row is not none and column is not none
   tick = "A".repeat(weight)
 
-  var wanted = List<Label>()
+  var wanted = List<(Text, Int, Int)>()
   for label in before.numbers() {
     if has_origin and label.text == "0" { continue }
     if label.top < plot.top + plot.height {
-      wanted.push(Label { ..label, left: label.left + left })
+      wanted.push((label.text, label.left + left, label.top))
       first = place_of(label, area.y) - weight / 2
       expect frame.down(left - weight - 1, first, first + weight) == tick
       if label.left + left > plot.left { expect frame.color_at(-weight - 1, first) == color.white }
     } else {
-      wanted.push(Label { ..label, top: label.top + bottom - (plot.height - 1) })
+      wanted.push((label.text, label.left, label.top + bottom - (plot.height - 1)))
       first = place_of(label, area.x) - weight / 2
       expect frame.across(bottom + weight + 1, first, first + weight) == tick
       if bottom < plot.height - 2 * frame.lettering.height {
@@ -271,7 +267,8 @@ fn expect_numbers_moved(area: View) {
     }
   }
 
-  expect frame.numbers().filter(label => not has_origin or label.text != "0") == wanted
+  moved = frame.numbers().filter(label => not has_origin or label.text != "0")
+  expect moved.map(label => (label.text, label.left, label.top)) == wanted
   if has_origin {
     [zero] = frame.numbers().filter(label => label.text == "0") else panic("0 isn't there once")
     cell = zero.cell(frame.lettering)
@@ -301,6 +298,7 @@ test "numbers on the axes fit in the picture, and touch no axis, tick or other l
   for (line, ink) in frame.lines {
     if ink != axis_color { continue }
     expect not frame.numbers().any(label => label.cell(frame.lettering).overlaps(line))
+    expect not frame.numbers().any(label => label.patch is some(patch) and patch.overlaps(line))
   }
 }
 

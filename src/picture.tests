@@ -277,3 +277,63 @@ test "ink is drawn the same way in the middle, on each edge and in each corner" 
 
   expect_plain_figure([blot], first_quadrant(12, 9), each(1, 2, 7))
 }
+
+// The 0 is inside this plot, and the other numbers are across its border.
+fn numbered() -> Frame {
+  Frame.new(model.square_view("-1", "1", 100), numbers_on_axes: true)
+}
+
+fn all_over(mark: Mark, relation: Relation) -> Layer {
+  Layer { rows: List.filled(100, [Run { ..run_at(0, mark, relation), end: 100 }]) }
+}
+
+fn numbered_plot(layers: [Layer], pen_width: pen.Width = 1) -> List<Int> {
+  around = numbered()
+  png_reader.decode(figure(layers, around, pen_width))[around.plot.top..around.plot.top + 100]
+    .flat_map(row => copy row[around.plot.left..around.plot.left + 100])
+}
+
+// How much more red, green and blue `a` has than `b`.
+fn excess(a: Int, b: Int) -> List<Int> {
+  [16, 8, 0].map(shift => ((a >> shift) & 0xff) - ((b >> shift) & 0xff))
+}
+
+test "every ink shows all through a number, at least as plainly as the grid does on paper" {
+  (index, relation) = (each(0..6), each(Relation.less, Relation.equal))
+  layers =
+    List.filled(index, Layer { rows: List.filled(100, []) }) + [all_over(:boundary, relation)]
+  blank = numbered_plot([])
+  for at, pixel in numbered_plot(layers) {
+    expect excess(pixel, blank[at]).any(difference => difference.abs() >= 0xff - 0xec)
+  }
+}
+
+test "a number is darker than its patch on any ink, and under any number of regions" {
+  layers = List.filled(each(1, 2, 3, 4, 5, 6, 16, 40), all_over(each(:inside, :overflow), :equal))
+  (blank, shown) = (numbered_plot([]), numbered_plot(layers))
+
+  // This is the hole in the 0.
+  ground = shown[100 * 66 + 39]
+  expect blank.has(0x282828) and ground != 0xffffff
+  for at, pixel in shown {
+    if blank[at] == 0x282828 {
+      expect excess(ground, pixel).all(difference => difference >= 90)
+    }
+  }
+}
+
+test "a dot is whole under a number" {
+  blot = Blot {
+    shape: :point,
+    x: each(34, 36, 39),
+    y: each(59, 61, 66),
+    relation: :equal,
+    mark: :unsettled,
+  }
+
+  plot = numbered().plot
+  blank = numbered_plot([])
+  for at, pixel in numbered_plot([blot.layer(plot)], 2) {
+    expect (pixel != blank[at]) == (stamped(blot.pixels(plot), 6, at % 100, at / 100) > 0)
+  }
+}
