@@ -154,9 +154,15 @@ fn Frame.add_label(edit self, text: Str, x: Int, y: Int, patch: Rectangle? = non
 // A number stands on a white patch, which hides the grid and the border. It's painted with the
 // lines, so it goes under the shading and the ink, and can't blank a solution.
 fn Frame.add_number(edit self, text: Str, x: Int, y: Int, em: Int) {
-  (width, height) = (@lettering.width_of(text) + 2 * (em / 8), 2 * (3 * em / 4) + 1)
-  (left, top) = (@plot.left + x - width / 2, @plot.top + y - height / 2)
-  patch = Rectangle { left, top, width, height }
+  // There's more room before the text, where a line that came close would look like a minus sign.
+  (width, before, after, reach) = (@lettering.width_of(text), em / 3, em / 8, 3 * em / 4)
+  patch = Rectangle {
+    left: @plot.left + x - width / 2 - before,
+    top: @plot.top + y - reach,
+    width: before + width + after,
+    height: 2 * reach + 1,
+  }
+
   @lines.push((patch, color.white))
   @add_label(text, x, y, patch)
 }

@@ -332,5 +332,5 @@ test "the border doesn't strike through the numbers of an axis that's near it" {
 test "a patch leaves the tick before it, and the grid line after it" {
   frame = on_axes(fitted("-1..3", "-3..1", 400))
   expect frame.down(200, 99, 111) == "gAAAAAAggg.?" and frame.down(200, 122, 126) == "?.gg"
-  expect frame.across(200, 74, 77) == "gg." and frame.across(200, 93, 102) == ".gAAAAAAg"
+  expect frame.across(200, 72, 77) == "gg..." and frame.across(200, 93, 102) == ".gAAAAAAg"
 }
