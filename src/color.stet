@@ -49,6 +49,8 @@ pub fn overprint(under: Color, top: Color) -> Color {
 
 // How much white is mixed into a color.
 fn whiteness(shade: Color) -> Int {
+  claim result == min(shade / 65_536, min(shade / 256 % 256, shade % 256))
+
   Int(min(shade >> 16, min((shade >> 8) & 0xff, shade & 0xff)))
 }
 
