@@ -47,23 +47,26 @@ It exits with 0 even if every pixel is unsettled or overflowed, with 2 for a bad
 On four cores, the first example takes about 10 ms, and a shaded circle at the largest size, 65,535 pixels a side, about 6 s and 370 MB. The slow case is a formula that no block can settle, such as `(x+y)^2 < x^2+2xy+y^2`. It spends the whole effort on every pixel, which takes about half a minute. Two of those in one formula take about eight times as long.
 
 ## What's proved
-Each comparison is compiled to a polynomial with whole coefficients, and each pixel is then given a mark. The proofs run from those polynomials, however they're joined by `and` and `or`, to the marks, for every view, size and effort. They're the claims on `plot` in src/subdivide.stet, in the terms of src/truth.stet, and they cover runs that finish.
-- A pixel that contains a solution of the whole formula is never left without a mark.
+The program turns each comparison into a polynomial with whole coefficients, and then gives each pixel a *mark*, which says what kind it is in the table above. The proofs run from those polynomials, however they're joined by `and` and `or`, to the marks. They hold for every view, size and effort, in any run that finishes.
+- A pixel that contains a solution of the whole formula is never marked as having none.
 - A pixel is only marked as shaded if every point of it, edges included, satisfies the whole formula.
-- A pixel that's marked as on the curve has one point that satisfies the whole formula. Either that's a rational point, or the pixel has a part where an equation's polynomial is at most zero at one point and at least zero at another, and all over which that equation is the only thing that the formula still needs. Unless the formula has an equation, the pixel also has a point that doesn't satisfy it.
-- All three hold however the arithmetic overflows. `settle`, which splits one pixel for one comparison, reports overflow just when it got no bounds for the pixel, a part of it or a corner. It gets none if a step of the polynomial or its slopes overflows.
+- A pixel is only marked as on the curve if one point of it satisfies the whole formula. Unless the formula has an equation, the pixel also has a point that doesn't.
+- All three hold even if the arithmetic on those polynomials overflows.
 
-On the way, it's proved that intervals and constants are only rounded outward, that the compiled slopes are the polynomial's derivatives, that narrowing by them loses no value, and that a block's quarters cover it.
+These are the claims on `plot` in src/subdivide.stet, in the terms of src/truth.stet. On the way, it's proved that intervals and constants are only rounded outward, that the slopes which narrow the bounds are the polynomial's derivatives, that narrowing loses no value, and that a block's quarters cover it.
 
-Stet's claims can only name rational points, so one last step is an argument on paper. Where the proofs rule out zero, they keep the polynomial at least 1 away from it. A polynomial is continuous, so the first two then hold at irrational points too, and the third gives a real solution.
+Stet's claims can only name rational points, so the last step is an argument on paper: a polynomial is continuous. Where the proofs rule out zero, they keep the polynomial at least 1 away from it, so the first two rules hold at irrational points too. For the third, they may only show that an equation's polynomial changes sign, in a part of the pixel where that equation is all that the formula still needs. It then has to be zero in between.
 
-Apart from those, it's proved that a grid line, axis or tick of any thickness is centered on the pixel that it's given, to within half a pixel (src/frame.stet). It's also proved of each pixel where a number is printed over the plot that a colored one never turns white, and that the patch comes out light and the text's solid strokes dark, going by the least of their red, green and blue (`overprint` in src/color.stet).
+Two small steps of the drawing are proved too:
+- A grid line, axis or tick of any thickness is centered on the pixel that's chosen for it, to within half a pixel (src/frame.stet).
+- Blending a number over a colored pixel never gives pure white. The least of the result's red, green and blue is at least 112 out of 255 on the number's patch, and at most 40 on a solid stroke of its text (`overprint` in src/color.stet). That doesn't prove that the number can be read, or that the color can be seen through it.
 
 ## What's only tested
 The proofs stop short of what's typed and of what's saved, so none of the rules in NOTES.md is proved from end to end.
-- **Before the polynomial:** reading the options and the formula, with its chains and grouping, fitting the view, and clearing denominators. So it's only tested that each polynomial has its comparison's sign at each point of the view.
-- **After the marks:** choosing pale or full ink, painting them, finding and drawing the dots, the printed counts, and the PNG files.
-- **The axes:** choosing the numbers, finding their pixels, and placing and painting the labels and their patches. That includes that a patch goes under the shading and the ink, and that ink can be seen through a digit.
-- **That pixels get settled.** Marking every pixel as unsettled would satisfy the proofs. It's only tested that the bounds are narrow, that overflow takes huge numbers, that it's reported when it comes in narrowing by the slopes, and that an overflowed pixel is told from an unsettled one in the pictures. For joined formulas, it's also only tested that a lone comparison in doubt is settled as it would be alone, and that a pixel is called overflowed just when the other comparisons don't decide it.
+- **Before the polynomial:** reading the options and the formula, with its chains and grouping, fitting the view, and clearing denominators. So it's only tested that the polynomials say what was typed, and that a constant which overflows, as in `y = 10^99999 x`, makes its comparison unknown.
+- **After the marks:** choosing pale or full ink, painting the pixels, finding and drawing the dots, the printed counts, and the PNG files.
+- **The axes:** choosing the numbers, finding their pixels, and placing and painting the lines, the numbers and their patches. So it's only tested that a patch never hides a solution, and that the numbers can be read.
+- **That pixels get settled.** Marking every pixel as unsettled would satisfy the proofs. It's only tested that the bounds are narrow, that overflow takes huge numbers, and that where just one of a formula's comparisons is in doubt, it's settled as it would be alone.
+- **Which pixels are called overflowed, and not just unsettled.** One part is proved: a single comparison is called overflowed in a pixel just when some of the bounds that it needs there couldn't be worked out (`settle` in src/subdivide.stet).
 
 Generated formulas are compared with exact fractions (src/model.tests), in generated views that are oblong, stretched, tiny or far from the origin. test/reference.py checks each pixel of the built program's pictures in such views, with Python's own arithmetic and zlib, and allows no wrong or needless pixel. It does the same for joined straight lines in one view, and checks their ink. It needs Python 3.9 or later. Whole figures, with their dots and margins, are compared with a plain model for generated marks and pens (src/picture.tests).
