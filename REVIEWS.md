@@ -24,3 +24,24 @@ README.md or NOTES.md allows each of these, but each could spoil a figure.
 - **A point that's left out gets a filled dot.** `x^2+y^2>0` has one at the origin, in pale ink that's darker than the region. In a textbook, that reads as a point that's included.
 - **On the plot's edge, an included edge isn't inked, and an excluded one is.** With both ranges `0..4`, `x>=0 and y>=0 and x+y<=3` has ink on one side of its triangle, and `x>0 and y>0 and x+y<3` on all three.
 - **A level line runs through its own number.** With `--numbers-on-axes`, `y=4` and `y=-4` differ there only by a darker dash on the line. This belongs with NOTES.md's open question.
+
+## 2027-01-07, a second review, at 8d4435e
+
+One small bug was found. The code hasn't changed since the review above, so its two bugs are still open.
+
+**Tried:** 1,500 random runs against builds from before `--numbers-on-axes` or before joining, whose pictures and counts were the same byte for byte. The option changed no count, proof copy or picture size in them. 600 joined circles, parabolas and hyperbolas, for pale and full ink, stray ink, and agreement of the figure, the proof copy and the counts. About 1,400 pairs of crossing lines, which each marked 1 to 4 pixels. The numbers on narrow axes at sizes from 100 to 800. By hand: ways to spell options and file names, a dozen runs at once on the same files, a save that's cut short, the checksums of the largest figure, 2,000 comparisons, 2,000 formulas, the deepest nesting and huge numbers. Nothing panicked.
+
+### Bugs
+1. **In a small figure, an axis can have no number at all, though there's room for one.**
+   - Input: `eqplot 'y=1.5+x/20' --y-range 1.1..1.9 --size 200`
+   - Right answer: at least one y number, such as 1.1. NOTES.md says that where even steps give fewer than two numbers, an axis "has one near each end, and 0, as far as there's room". With `--y-range 1.1..2`, an axis of the same length has one.
+   - It did: exit 0, with no number or tick for y, so no height can be read. The x axis is bare in the same way in `x^2=2 --x-range 1.414211..1.414219 --size 300`, and with `--x-range 1.4142135621..1.4142135629 --size 400`. It wasn't seen at size 600 or 800.
+
+### For the owner to decide
+README.md or NOTES.md allows each of these, but each could spoil a figure.
+- **A forgotten `and` is read as a product, with no warning.** `x>=0 y>=0` is the chain `x >= 0y >= 0`, so it draws the same figure as `x>=0`, even with a line break in place of the space. `x>0 y>0` is blank. Likewise, `y=+-x` draws only `y=-x`, and `y=x^1/2` draws `y=x/2`.
+- **A formula with no solution can be drawn as a line in full ink.** `x<=2 and x>2` looks like `x=2`, and `x+y>=1 and x+y<1` like `x+y=1`. And `x^2+xy+y^2>=0`, which is true everywhere, gets a full dot at the origin. The counts call these pixels unsettled, but `--effort 4096` clears none of them.
+- **Later curves can bury an isolated point.** In `'x=1 and y=1' x=1 y=1`, no pixel of the dot is left in its own color, and it's hard to see. So is the point of `'y^2=x^2(x-1)' xy=0`. NOTES.md inks later formulas over earlier ones, but its rule 7 promises a whole dot wherever it lies.
+- **A wide view stretches a circle, with no warning.** `x^2+y^2=1 --x-range -10..10 --y-range -1.5..1.5` is about 80 pixels wide and 133 tall. NOTES.md gives the rule, but README.md and `--help` don't.
+- **A modest constant can overflow.** Thirty years of daily interest, `y=x(1+0.05/365)^10950`, is about `y=4.48x`, but every pixel is overflowed and inked.
+- **`--proof` without a file name takes a formula as one.** `eqplot --proof y=x y=2x` exits with 0, draws only `y=2x`, and saves a file called `y=x`.
