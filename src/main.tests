@@ -439,3 +439,14 @@ test "a number's patch blanks no part of a region or a curve" with scenarios {
     }
   })
 }
+
+const xor_reason = "only `and` and `or` join comparisons, so write `x or` if that's what you meant"
+
+test "`xor` is refused with its column, and nothing is saved" with scenarios {
+  with_tool(() => {
+    expect run_command("'x>1 xor y>1'") == refusal("\"x>1 xor y>1\", column 5: {xor_reason}")
+    expect run_command("-- y=xory=-x") == refusal("\"y=xory=-x\", column 3: {xor_reason}")
+    expect read_file_bytes("figure.png") is none and read_file_bytes("proof.png") is none
+    expect_settled([("x>1ory>1", 121, 6279, 0)])
+  })
+}
