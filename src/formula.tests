@@ -137,6 +137,45 @@ test "`and` and `or` need a comparison on each side, and are in lower case" {
   expect refusal("x > 0 {each("AND", "Or", "not")} y > 0") == "7: expected a number, x, y or ("
 }
 
+// The words of logic that someone might put between two comparisons.
+const connectives = ["and", "or", "xor", "xnor", "nor", "nand", "eor", "not", "iff", "implies"]
+
+table Ending | typed: Str {
+  number     | "y > 1"
+  x          | "y = x"
+  y          | "x ≤ 2y"
+  power      | "0 < y < x^2"
+  arithmetic | "y = (x + 1)"
+  group      | "(x > 1 or y > 1)"
+}
+
+data Link { word: u8, space_before: Bool, space_after: Bool, next: Ending }
+
+fn Link.connective(self) -> Str { connectives[Int(@word) % connectives.size] }
+
+type Links = List<Link> where it.size <= 3
+
+test "a word of logic is refused or joins the comparisons as typed, with or without spaces" (
+  first: Ending,
+  links: Links,
+) {
+  var text: Text = first.typed, grouped = "({first.typed})"
+  for link in links {
+    (before, after) = (" ".repeat(Int(link.space_before)), " ".repeat(Int(link.space_after)))
+    text.add("{before}{link.connective()}{after}{link.next.typed}")
+    grouped.add(" {link.connective()} ({link.next.typed})")
+  }
+
+  // An x that runs into an `or` looks just like `xor`.
+  if text.cut_text("xor") is (start, some(_)) {
+    expect refusal(text).starts_with("{start.char_count() + 1}: only `and` and `or` join")
+  } else if links.all(link => link.connective() is "and" | "or") {
+    expect parse(text) == parse(grouped)
+  } else {
+    expect refusal(text) != "accepted"
+  }
+}
+
 test "a chain has to point one way, and have no =" {
   (first, second) = (each("= ", "< ", "<=", "> ", ">="), each("= ", "< ", "<=", "> ", ">="))
   expect refusal("0 {first} x {second} y")
