@@ -21,7 +21,7 @@
 - Terms that cancel are still worked out, so `x + y^3300 - y^3300` can overflow.
 - Bounds keep 62 significant bits, so a view that's narrower than about 1e-15 of its distance from the origin comes out unsettled.
 - `1/2x` is half of x, `-x^2` is `-(x^2)`, and `0^0` is 1. `x2` and `x^2^3` are refused.
-- `and` and `or` need no spaces around them, and a lone comparison may be in parentheses.
+- `and` and `or` need no spaces around them, except between an `x` and an `or`. A lone comparison may be in parentheses.
 - An argument that begins with two minus signs and isn't an option is refused by name, even after `--`, and before any formula is read. `- -x=1` and `y=--x` are formulas.
 - The power of ten after an `e` is at most 9,999 either way, and parentheses nest fewer than 500 deep. Those around comparisons are counted apart from those in arithmetic.
 - An equation that's proved true all over a block, such as `x = x`, is shaded there.

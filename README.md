@@ -31,7 +31,7 @@ Each run saves two PNG files, and prints how many pixels of each kind every form
 
 Comparisons have `x`, `y`, numbers such as `0.25` or `1e-6`, `+ - * ^`, parentheses, division by a constant, and one of `= < <= > >=`. The `*` can be left out, as in `2xy`. A formula may begin with one minus sign, but an argument that begins with two has to be an option. Each formula gets its own color, and a strict inequality's edge is paler. `--pen 1` inks just the pixels in the table. A wider pen spreads onto their neighbors, and draws isolated points as dots. `--help` lists all the options.
 
-`and` and `or` join any number of comparisons into one formula. `and` binds tighter, and parentheses can group comparisons, as in `(x < 0 or y < 0) and x^2 + y^2 = 4`. A chain such as `-1 < x <= 2` means `-1 < x and x <= 2`, and has to point one way and have no `=`. Each stretch of edge is paler if its own comparison is strict. An equation's curve is full, and so is a pixel where both kinds meet, so an arc's end looks the same whether it's included or not.
+`and` and `or` join any number of comparisons into one formula. `and` binds tighter, and parentheses can group comparisons, as in `(x < 0 or y < 0) and x^2 + y^2 = 4`. A chain such as `-1 < x <= 2` means `-1 < x and x <= 2`, and has to point one way and have no `=`. No other word joins comparisons, and the three letters `xor` together are refused wherever they stand, even in `y=xory=-x`. Write `x or` if that's what you mean. Each stretch of edge is paler if its own comparison is strict. An equation's curve is full, and so is a pixel where both kinds meet, so an arc's end looks the same whether it's included or not.
 
 `--numbers-on-axes` moves the figure's numbers and ticks from the border to just below the x axis and just left of the y axis. An axis that's out of view keeps them on the border, and if both are in view, 0 is written once. A number in the plot stands on a white patch that hides the grid, but never a solution: shading shows through it, and so do curves and dots, faded enough to read the number. The proof copy keeps its numbers on the border.
 

@@ -36,6 +36,15 @@ const digits_and_point = ascii_set("0123456789.")
 
 pub fn parse(text: Str) -> Formula {
   var input = scan.new(text), comparisons = List<Comparison>()
+
+  // `or` needs no spaces, so this word would be read as a factor of x and an `or`.
+  if text.bytes.find_bytes("xor") is some(at) {
+    fail input.error_at(
+      at,
+      "only `and` and `or` join comparisons, so write `x or` if that's what you meant",
+    )
+  }
+
   whole = parse_logic(edit input, edit comparisons) catch TooDeep { .. } {
     fail input.error("too many nested parentheses")
   }
