@@ -450,3 +450,41 @@ test "`xor` is refused with its column, and nothing is saved" with scenarios {
     expect_settled([("x>1ory>1", 121, 6279, 0)])
   })
 }
+
+// Each of the figure's pixels that has exactly the first formula's color.
+fn blue_pixels(arguments: Str) -> List<(Int, Int)> {
+  expect run_command("--size 200 {arguments}").exit_code == 0
+  file = read_file_bytes("figure.png") else panic("it wasn't saved")
+  var found = List<(Int, Int)>()
+  for y, row in png_reader.decode(file) {
+    for x, pixel in row {
+      if pixel == color.Hue.blue.color { found.push((x, y)) }
+    }
+  }
+
+  found
+}
+
+test "later curves don't bury an isolated point" with scenarios {
+  with_tool(() => {
+    dot = blue_pixels("'x=1 and y=1'")
+    expect dot.size == 32 and blue_pixels("'x=1 and y=1' x=1 y=1") == dot
+
+    // The rest of this curve is from x = 1 on.
+    near_origin = "--x-range -0.9..0.9 --y-range -0.9..0.9"
+    point = blue_pixels("'y^2=x^2(x-1)' {near_origin}")
+    expect point.size == 32 and blue_pixels("'y^2=x^2(x-1)' xy=0 {near_origin}") == point
+
+    expect run_command("'x=1 and y=1' x=1 y=1") == CommandResult {
+      stdout: """
+        blue: x=1 and y=1
+          pixels: 4 on the curve, 0 shaded, 0 unsettled, 0 overflowed
+        red: x=1
+          pixels: 1,600 on the curve, 0 shaded, 0 unsettled, 0 overflowed
+        green: y=1
+          pixels: 1,600 on the curve, 0 shaded, 0 unsettled, 0 overflowed
+
+        """,
+    }
+  })
+}
