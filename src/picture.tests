@@ -47,6 +47,15 @@ test "one formula has both inks, and a wide pen never pales a full pixel" {
   expect pixels_of(figure([layer], surround(), each(2, 3, 9)))[1] == full
 }
 
+test "a pale dot goes over its own formula's full curve" {
+  var layer = Layer { rows: List.filled(12, []) }
+  layer.rows[2].push(Run { start: 0, end: 12, mark: :boundary })
+  layer.rows[6].push(run_at(6, :boundary, :less))
+  around = first_quadrant(12, 12)
+  shown = png_reader.decode(figure([layer], around, 3))
+  expect shown[around.plot.top + 2][around.plot.left + 6] == 0x819ecc
+}
+
 test "regions overlap, and a later one doesn't cover a curve" {
   layers = [
     layer_of(:at_most, [:inside, :boundary, none]),
@@ -202,6 +211,15 @@ fn Blot.layer(self, plot: frame.Rectangle) -> Layer {
   Layer { rows }
 }
 
+fn Blot.ink(self, index: Int) -> Color {
+  hue = color.Hue.all[index].color
+  if @relation is :less | :greater { color.mix(white, hue, strict_edge_opacity) } else { hue }
+}
+
+fn is_dot(pixels: [(Int, Int)]) -> Bool {
+  pixels.all(((u, v)) => u - pixels[0].0 < 2 and v - pixels[0].1 < 2)
+}
+
 // How much of a pixel is covered by round stamps of this width on each of `centers`.
 fn stamped(centers: [(Int, Int)], width: Int, x: Int, y: Int) -> u8 {
   nearest = centers.map(((u, v)) => (u - x).pow(2) + (v - y).pow(2)).min() else return 0
@@ -228,15 +246,14 @@ fn expect_plain_figure(blots: [Blot], around: Frame, pen_width: pen.Width) {
       }
 
       for at, pixels in inked {
-        hue = color.Hue.all[at].color
-        is_strict = blots[at].relation is :less | :greater
-        ink = if is_strict { color.mix(white, hue, strict_edge_opacity) } else { hue }
         if is_in_plot {
-          pixel = color.mix(pixel, ink, stamped(pixels, pen_width, x, y))
+          pixel = color.mix(pixel, blots[at].ink(at), stamped(pixels, pen_width, x, y))
         }
+      }
 
-        if pixels.all(((u, v)) => u - pixels[0].0 < 2 and v - pixels[0].1 < 2) {
-          pixel = color.mix(pixel, ink, stamped(pixels, 5 * pen_width - 4, x, y))
+      for at, pixels in inked {
+        if is_dot(pixels) {
+          pixel = color.mix(pixel, blots[at].ink(at), stamped(pixels, 5 * pen_width - 4, x, y))
         }
       }
     }
@@ -263,6 +280,28 @@ test "dots are whole and lie under the text, while curves and shading stop at th
   pen_width: pen.Width,
 ) {
   expect_plain_figure(blots, first_quadrant(width, height), pen_width)
+}
+
+test "no curve hides any part of a dot, whatever the order of the formulas" (
+  blots: Blots,
+  width: Across,
+  height: Across,
+  pen_width: pen.Width,
+) {
+  around = first_quadrant(width, height)
+  plot = around.plot
+  dots = blots.map(blot => blot.pixels(plot)).filter(pixels => is_dot(pixels))
+  no_curve = Layer { rows: List.filled(height, []) }
+  only_dots = blots.map(blot => if is_dot(blot.pixels(plot)) { blot.layer(plot) } else { no_curve })
+  alone = png_reader.decode(figure(only_dots, around, pen_width))
+  shown = png_reader.decode(figure(blots.map(blot => blot.layer(plot)), around, pen_width))
+  for top, row in shown {
+    for left, pixel in row {
+      if dots.any(dot => stamped(dot, 5 * pen_width - 4, left - plot.left, top - plot.top) == 255) {
+        expect pixel == alone[top][left]
+      }
+    }
+  }
 }
 
 test "ink is drawn the same way in the middle, on each edge and in each corner" {
