@@ -10,7 +10,7 @@
 4. The proof copy shows every pixel that wasn't settled. Any other pixel on a curve really has a solution in it: one and the same point satisfies the whole formula.
 5. What's drawn is what I typed: 0.1 is exactly a tenth, and a formula that isn't a polynomial is refused.
 6. Every number on an axis is in line with its true value, and can be read.
-7. An isolated point that's in view is a whole dot wherever it lies, with any pen wider than 1.
+7. An isolated point that's in view is a whole dot wherever it lies, with any pen wider than 1. No curve hides any part of it.
 8. A dot never hides a number on an axis.
 9. Joining costs a formula with one comparison nothing: not a pixel, a count, its speed or a proof.
 10. `--numbers-on-axes` changes only the figure's numbers and ticks, and what's just behind the numbers.
@@ -30,14 +30,14 @@
 - A comparison that overflows in a pixel is unknown all over that pixel. The others may decide it together, as in `0.04 <= x <= 0.03 and y < 10^99999 x`.
 - `y = x or y = 10^99999 x` is overflowed along the line too, since `y = x` isn't true all over a pixel.
 - A formula's curve isn't inked inside its own region, so `y = x or x > 0` shows its line only outside.
-- Ink is pale only if the lines of all but strict comparisons are ruled out as the edge in that pixel. So it's full if a strict line and another are too close for `--effort` to part them. That goes for unsettled and overflowed pixels too, and a wide pen draws full ink over pale.
+- Ink is pale only if the lines of all but strict comparisons are ruled out as the edge in that pixel. So it's full if a strict line and another are too close for `--effort` to part them. That goes for unsettled and overflowed pixels too, and a wide pen draws a formula's full curve over its pale one.
 - `--size` counts the plot without its margins. Both axes have the same scale, to within a pixel, but the shorter side is stretched to at least a quarter of the longer.
 - An axis is numbered in steps of 1, 2 or 5 times a power of ten. If that gives fewer than two numbers, it has one near each end, and 0, as far as there's room.
 - With `--numbers-on-axes`, an axis that's in view, even on the plot's edge, has its numbers and ticks just below it or just left of it. Any other keeps them on the border. If both are in view, 0 is written once, below and left of the origin.
 - A number's white patch hides the grid and the border. Shading, curves and dots show through the patch, and tint the digits. If they're darker than pale ink, they're faded to about that. A number whose patch is wholly in the margin is solid, and fades nothing.
 - Ink is drawn as a dot if it fits in 2 by 2 pixels and its formula has no more within 2 pixels of it. It may be unsettled, which the proof copy shows. A point that's as close as that to its own curve, or whose unsettled pixels don't fit, as in `x^2 - 2xy + y^2 + x^4 = 0`, doesn't count as isolated, and is inked like a curve.
 - A dot covers the border, the axes and the ticks, and only the edge of the whole picture cuts it. The numbers and the names of the axes are drawn over it. Curves and shading stop at the plot's edge.
-- Later formulas are inked over earlier ones, and the colors repeat after six. No shading covers ink.
+- Later formulas' curves are inked over earlier ones', and so are their dots, but every dot is over every curve. The colors repeat after six. No shading covers ink.
 - Separate formulas darken the figure where their regions overlap. It's dark gray at about 6 regions, and at 16 it's black and hides the axes.
 - `--effort` has no upper limit. A pixel that can't be settled takes about 33 bytes for each block that it tries, on each core.
 - The counts go to standard output, so with `-o /dev/stdout` they follow the picture's bytes.

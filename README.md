@@ -35,11 +35,11 @@ Comparisons have `x`, `y`, numbers such as `0.25` or `1e-6`, `+ - * ^`, parenthe
 
 `--numbers-on-axes` moves the figure's numbers and ticks from the border to just below the x axis and just left of the y axis. An axis that's out of view keeps them on the border, and if both are in view, 0 is written once. A number in the plot stands on a white patch that hides the grid, but never a solution: shading shows through it, and so do curves and dots, faded enough to read the number. The proof copy keeps its numbers on the border.
 
-A dot is whole even on the plot's edge or in a corner, where it reaches into the margin. A curve that only grazes the view, within 2 by 2 pixels, gets a dot too, as `x+y=10` does in the top right corner of the default view. A wider range shows whether such a dot is an isolated point or part of a curve.
+A dot goes over every curve, whatever the order of the formulas. It's whole even on the plot's edge or in a corner, where it reaches into the margin. A curve that only grazes the view, within 2 by 2 pixels, gets a dot too, as `x+y=10` does in the top right corner of the default view. A wider range shows whether such a dot is an isolated point or part of a curve.
 
 Unsettled pixels are normal where a formula touches zero without changing sign, as at an isolated point. If there's a band of them, raise `--effort`, or give the formula in factored form. They're also normal at a corner, at the end of an arc, and where two of a formula's curves cross or coincide. So `x < 1 or x >= 1` has an inked seam, which goes if the parts overlap.
 
-The figure inks a pixel that's unsettled or overflowed, since it may hold a solution, so a formula that overflows everywhere hides the ones before it. The counts and the proof copy are the only warning. A comparison that overflows is unknown, and the pixel is overflowed unless the others decide it.
+The figure inks a pixel that's unsettled or overflowed, since it may hold a solution, so a formula that overflows everywhere hides the ones before it, apart from their dots. The counts and the proof copy are the only warning. A comparison that overflows is unknown, and the pixel is overflowed unless the others decide it.
 
 It exits with 0 even if every pixel is unsettled or overflowed, with 2 for a bad formula or option, with 3 if a picture can't be saved, and with 101 if the counts can't be printed.
 

@@ -475,7 +475,7 @@ test "later curves don't bury an isolated point" with scenarios {
     point = blue_pixels("'y^2=x^2(x-1)' {near_origin}")
     expect point.size == 32 and blue_pixels("'y^2=x^2(x-1)' xy=0 {near_origin}") == point
 
-    expect run_command("'x=1 and y=1' x=1 y=1") == CommandResult {
+    expect run_command("-- 'x=1 and y=1' x=1 y=1") == CommandResult {
       stdout: """
         blue: x=1 and y=1
           pixels: 4 on the curve, 0 shaded, 0 unsettled, 0 overflowed

@@ -16,7 +16,7 @@ pub fn figure(layers: [Layer], surround: Frame, pen_width: pen.Width) -> List<u8
   // The thinnest pen adds nothing to any pixel, and the others make dots several times their width.
   (line_pen, dot_pen) = (Pen.new(pen_width), Pen.new(5 * pen_width - 4))
   dots = layers.map(layer => specks.of(layer))
-  edge_kinds = layers.map(layer => edge_kinds_of(layer))
+  (line_inks, dot_inks) = (inks_of(layers), inks_of(dots))
   plot = surround.plot
   render(surround, (y, edit row) => {
     within(plot, y, edit row, (edit inner) => {
@@ -24,31 +24,37 @@ pub fn figure(layers: [Layer], surround: Frame, pen_width: pen.Width) -> List<u8
         tint = color.mix(white, color.hue_of_formula(index).color, shade_opacity)
         shade(layer, tint, y, edit inner)
       }
+
+      for ink in line_inks {
+        line_pen.draw(layers[ink.formula], run => ink.is_for(run), ink.color, y, edit inner)
+      }
     })
 
-    for index, layer in layers {
-      hue = color.hue_of_formula(index).color
-      for is_strict in edge_kinds[index] {
-        ink = if is_strict { color.mix(white, hue, strict_edge_opacity) } else { hue }
-        within(plot, y, edit row, (edit inner) => {
-          line_pen.draw(layer, run => has_ink(run, is_strict), ink, y, edit inner)
-        })
-
-        // Only dots reach into the margins.
-        dot_pen.draw(dots[index], run => has_ink(run, is_strict), ink, y, edit row, left: plot.left)
-      }
+    // Dots go over every curve, and only they reach into the margins.
+    for ink in dot_inks {
+      layer = dots[ink.formula]
+      dot_pen.draw(layer, run => ink.is_for(run), ink.color, y, edit row, left: plot.left)
     }
   })
 }
 
-fn has_ink(run: Run, is_strict: Bool) -> Bool { run.mark != :inside and run.is_strict == is_strict }
+// One formula's pale ink, or its full ink.
+data Ink { formula: Size, is_strict: Bool, color: Color }
 
-// Lists the values of `is_strict` that the layer's ink has. Pale ink is first, to go under the
-// full.
-fn edge_kinds_of(layer: Layer) -> List<Bool> {
-  [true, false].filter(
-    is_strict => layer.rows.any(runs => runs.any(run => has_ink(run, is_strict)))
-  )
+fn Ink.is_for(self, run: Run) -> Bool { run.mark != :inside and run.is_strict == @is_strict }
+
+// Lists the inks that the layers have, from the bottom up. A formula's pale ink is under its full.
+fn inks_of(layers: [Layer]) -> List<Ink> {
+  var inks = List<Ink>()
+  for formula, layer in layers {
+    hue = color.hue_of_formula(formula).color
+    for (is_strict, shown) in [(true, color.mix(white, hue, strict_edge_opacity)), (false, hue)] {
+      ink = Ink { formula, is_strict, color: shown }
+      if layer.rows.any(runs => runs.any(run => ink.is_for(run))) { inks.push(ink) }
+    }
+  }
+
+  inks
 }
 
 const proof_shade: Color = 0xe8e8e8
