@@ -488,3 +488,27 @@ test "later curves don't bury an isolated point" with scenarios {
     }
   })
 }
+
+// Says whether the picture has any text to the left of its plot, and any below it.
+fn has_numbers(name: Str, plot: frame.Rectangle) -> (Bool, Bool) {
+  rows = png_reader.decode(read_file_bytes(name) else panic("it wasn't saved"))
+  bottom = plot.top + plot.height
+  (
+    rows[..bottom].any(row => row[..plot.left - 6].has(0x282828)),
+    rows[bottom + 9..].any(row => row.has(0x282828)),
+  )
+}
+
+test "each axis of a small figure has a number, in both pictures" with scenarios {
+  with_tool(() => {
+    expect run_command("--size 200 y=1.5+x/20 --y-range 1.1..1.9") == report("y=1.5+x/20", 238)
+    for name in ["figure.png", "proof.png"] {
+      expect has_numbers(name, plot_of("-5..5", "1.1..1.9", 200)) == (true, true)
+    }
+
+    expect run_command("x^2=2 --x-range 1.414211..1.414219 --size 300").exit_code == 0
+    for name in ["figure.png", "proof.png"] {
+      expect has_numbers(name, plot_of("1.414211..1.414219", "-5..5", 300)) == (true, true)
+    }
+  })
+}
