@@ -193,6 +193,17 @@ test "each axis has at least two numbers" (x: ShortRange, y: Range, size: Legibl
   expect numbers.count(label => label.top < frame.plot.top + frame.plot.height) >= 2
 }
 
+test "each axis has a number, however small the picture and long the numbers" (
+  x: Range,
+  y: Range,
+  size: Modest,
+) {
+  frame = framed(x.text(), y.text(), size)
+  bottom = frame.plot.top + frame.plot.height
+  expect frame.numbers().any(label => label.top >= bottom)
+  expect frame.numbers().any(label => label.top < bottom)
+}
+
 test "the numbers stand where their values are at print sizes" {
   expect_numbers_in_place(fitted("-1.3..2.9", "999.5..1002", each(1599, 1600, 2401, 4000, 8000)))
 }

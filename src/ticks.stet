@@ -7,6 +7,8 @@ pub data Tick { pixel: Int, label: Text }
 
 // `gap_for` says how many pixels apart a label needs the ticks to be.
 pub fn choose(axis: Axis, gap_for: fn(Str) -> Int) -> List<Tick> {
+  claim not result.is_empty()
+
   stepped = evenly_spaced(axis, gap_for)
   if stepped.size >= 2 { return stepped }
 

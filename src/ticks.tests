@@ -40,7 +40,7 @@ test "each label's value is in its tick's pixel" (
 ) {
   along = axis("{start}e{exponent}", "{Int(start) + length}e{exponent}", pixels)
   ticks = choose(along, _ => pixels / 10 + 1)
-  if pixels >= 10 { expect not ticks.is_empty() }
+  expect not ticks.is_empty()
   for tick in ticks {
     value = model.number(tick.label)
     expect 0 <= tick.pixel < pixels
