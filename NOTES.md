@@ -9,7 +9,7 @@
 3. Overflow makes a comparison unknown in a block. It never blanks a block, shades it or counts as a solution.
 4. The proof copy shows every pixel that wasn't settled. Any other pixel on a curve really has a solution in it: one and the same point satisfies the whole formula.
 5. What's drawn is what I typed: 0.1 is exactly a tenth, and a formula that isn't a polynomial is refused.
-6. Every number on an axis is in line with its true value, and can be read.
+6. Every axis has a number, every number can be read, and its tick is in line with its true value.
 7. An isolated point that's in view is a whole dot wherever it lies, with any pen wider than 1. No curve hides any part of it.
 8. A dot never hides a number on an axis.
 9. Joining costs a formula with one comparison nothing: not a pixel, a count, its speed or a proof.
@@ -32,7 +32,7 @@
 - A formula's curve isn't inked inside its own region, so `y = x or x > 0` shows its line only outside.
 - Ink is pale only if the lines of all but strict comparisons are ruled out as the edge in that pixel. So it's full if a strict line and another are too close for `--effort` to part them. That goes for unsettled and overflowed pixels too, and a wide pen draws a formula's full curve over its pale one.
 - `--size` counts the plot without its margins. Both axes have the same scale, to within a pixel, but the shorter side is stretched to at least a quarter of the longer.
-- An axis is numbered in steps of 1, 2 or 5 times a power of ten. If that gives fewer than two numbers, it has one near each end, and 0, as far as there's room.
+- An axis is numbered in steps of 1, 2 or 5 times a power of ten. If that gives fewer than two numbers, it has one near each end, and 0, as far as there's room. With no room for two, it has the one that the steps gave, or else the one near its low end, and the margins grow to hold that.
 - With `--numbers-on-axes`, an axis that's in view, even on the plot's edge, has its numbers and ticks just below it or just left of it. Any other keeps them on the border. If both are in view, 0 is written once, below and left of the origin.
 - A number's white patch hides the grid and the border. Shading, curves and dots show through the patch, and tint the digits. If they're darker than pale ink, they're faded to about that. A number whose patch is wholly in the margin is solid, and fades nothing.
 - Ink is drawn as a dot if it fits in 2 by 2 pixels and its formula has no more within 2 pixels of it. It may be unsettled, which the proof copy shows. A point that's as close as that to its own curve, or whose unsettled pixels don't fit, as in `x^2 - 2xy + y^2 + x^4 = 0`, doesn't count as isolated, and is inked like a curve.

@@ -6,8 +6,11 @@ import ./view
 
 const side = 3
 
-// No grid line crosses this plot.
-fn surround() -> Frame { Frame.new(model.square_view("1", "2", side)) }
+// Each axis has a grid line, so this plot has a row and a column to spare for them, after the rest.
+fn surround() -> Frame {
+  falling = model.square_view("1", "2", side + 1).y
+  Frame.new(view.View { x: falling, y: falling })
+}
 
 fn run_at(x: Int, mark: Mark, relation: Relation) -> Run {
   Run { start: u16(x), end: u16(x + 1), mark, is_strict: mark != :inside and relation.is_strict() }
@@ -15,7 +18,7 @@ fn run_at(x: Int, mark: Mark, relation: Relation) -> Run {
 
 // `marks` has the first pixels of the picture, row by row.
 fn layer_of(relation: Relation, marks: [Mark?]) -> Layer {
-  var rows = List.filled(side, List<Run>())
+  var rows = List.filled(side + 1, List<Run>())
   for at, marked in marks.first_items(side * side) {
     if marked is some(mark) { rows[at / side].push(run_at(at % side, mark, relation)) }
   }

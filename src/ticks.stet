@@ -12,9 +12,9 @@ pub fn choose(axis: Axis, gap_for: fn(Str) -> Int) -> List<Tick> {
   stepped = evenly_spaced(axis, gap_for)
   if stepped.size >= 2 { return stepped }
 
-  // It takes two numbers to show the scale.
+  // It takes two numbers to show the scale, but one is better than none.
   outer = near_ends(axis, gap_for)
-  if outer.size >= 2 { outer } else { stepped }
+  if outer.size >= 2 or stepped.is_empty() { outer } else { stepped }
 }
 
 // Steps by 1, 2 or 5 times a power of ten. The step is the least that leaves room for the labels.
@@ -38,6 +38,7 @@ fn evenly_spaced(axis: Axis, gap_for: fn(Str) -> Int) -> List<Tick> {
 }
 
 // Marks 0 if it's in view, and a number within a tenth of the axis from each end if there's room.
+// Without 0, the lower of those is marked in any case.
 fn near_ends(axis: Axis, gap_for: fn(Str) -> Int) -> List<Tick> {
   (low, high) = bounds_of(axis)
   exponent = order_of(high.minus(low)) - 1

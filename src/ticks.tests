@@ -12,13 +12,18 @@ test "ticks are round numbers, as close as there's room for" {
   expect listed(axis("-1", "1", 200), _ => 50) == "-1@0 -0.5@50 0@100 0.5@150 1@199"
   expect listed(axis("-1", "1", 200), _ => 51) == "-1@0 0@100 1@199"
   expect listed(axis("45", "-5", 100), _ => 30) == "0@90 20@50 40@10"
-  expect listed(axis("1.1", "1.2", 10), _ => 50) == ""
 }
 
 test "if even steps give only one number or none, the ends are marked" {
   expect listed(axis("0.9", "-0.9", 200), _ => 60) == "-0.9@199 0@100 0.9@0"
   expect listed(axis("-0.13", "0.97", 110), _ => 60) == "0@13 0.9@103"
   expect listed(axis("1.101", "1.119", 180), _ => 150) == "1.101@0 1.119@179"
+}
+
+test "with no room for two numbers, there's the round one, or else one near the low end" {
+  expect listed(axis("1.1", "2.1", 10), _ => 10) == "2@9"
+  expect listed(axis("1.1", "1.2", 10), _ => 50) == "1.1@0"
+  expect listed(axis("1.9", "1.1", 50), _ => 50) == "1.1@49"
 }
 
 test "long labels are spread out" {
