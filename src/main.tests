@@ -1,5 +1,6 @@
 // These tests run the real main on a simulated machine.
 import server/scenarios { CommandResult, read_file, read_file_bytes, run_command, write_file }
+import ./font
 import ./png_reader
 
 fn with_tool(scene: fn()) { scenarios.run(main, autostart: false, scene) }
@@ -510,5 +511,33 @@ test "each axis of a small figure has a number, in both pictures" with scenarios
     for name in ["figure.png", "proof.png"] {
       expect has_numbers(name, plot_of("1.414211..1.414219", "-5..5", 300)) == (true, true)
     }
+  })
+}
+
+// Says whether the figure has this text somewhere, just as it would be on blank paper.
+fn is_readable(text: Str, digit_height: Int) -> Bool {
+  lettering = font.Font.new(digit_height)
+  width = lettering.width_of(text)
+  wanted = List.filled_by(2 * lettering.middle, y => {
+    var row = List.filled(width, color.white)
+    lettering.draw(text, 0x282828, y, edit row)
+    row.map(pixel => Int(pixel))
+  })
+
+  rows = png_reader.decode(read_file_bytes("figure.png") else panic("it wasn't saved"))
+  (rows.size - wanted.size).any_below(top => {
+    (rows[0].size - width).any_below(left => {
+      not wanted.size.any_below(y => rows[top + y][left..left + width] != wanted[y])
+    })
+  })
+}
+
+test "a tick doesn't strike the lowest y number" with scenarios {
+  (x, y, lowest) =
+    each(("-3.3..3.3", "100000..500000", "100000"), ("-3..3", "-500000..-100000", "-500000"))
+
+  with_tool(() => {
+    expect run_command("--numbers-on-axes x=1 --x-range {x} --y-range {y}") == report("x=1", 800)
+    expect is_readable(lowest, 12)
   })
 }
