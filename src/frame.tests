@@ -1,5 +1,9 @@
 import ./model
+import ./pen
+import ./picture
+import ./png_reader
 import ./ratio
+import ./subdivide { Layer }
 import ./view { Axis, Span }
 
 fn fitted(x: Str, y: Str, size: view.PixelCount) -> View {
@@ -214,12 +218,19 @@ fn Frame.numbers(self) -> List<Label> {
   @labels.filter(label => label.text != "x" and label.text != "y")
 }
 
-// Gives each number's middle, counted from the plot's top left corner.
+// It's counted from the plot's top left corner.
+fn Frame.middle_of(self, label: Label) -> (Int, Int) {
+  (
+    label.left + @lettering.width_of(label.text) / 2 - @plot.left,
+    label.top + @lettering.middle - @plot.top,
+  )
+}
+
 fn Frame.listed(self) -> Text {
   @numbers()
     .map(label => {
-      x = label.left + @lettering.width_of(label.text) / 2 - @plot.left
-      "{label.text}@{x},{label.top + @lettering.middle - @plot.top}"
+      (x, y) = @middle_of(label)
+      "{label.text}@{x},{y}"
     })
     .join(" ")
 }
@@ -344,4 +355,139 @@ test "a patch leaves the tick before it, and the grid line after it" {
   frame = on_axes(fitted("-1..3", "-3..1", 400))
   expect frame.down(200, 99, 111) == "gAAAAAAggg.?" and frame.down(200, 122, 126) == "?.gg"
   expect frame.across(200, 72, 77) == "gg..." and frame.across(200, 93, 102) == ".gAAAAAAg"
+}
+
+// A number as it stands when nothing is in its way, with its own tick and the others on its axis.
+data Number { home: Label, is_on_x: Bool, tick: Int, other_ticks: List<Int> }
+
+fn numbers_of(area: View, frame: Frame) -> List<Number> {
+  (plot, on_border) = (frame.plot, Frame.new(area).numbers())
+  x_row = (zero_of(area.y) else (plot.height - 1)) + 1 + plot.top / 2
+  frame.numbers().map(home => {
+    is_on_x = home.top + frame.lettering.middle == plot.top + x_row
+    axis = if is_on_x { area.x } else { area.y }
+    others = on_border.filter(other => {
+      (other.top >= plot.top + plot.height) == is_on_x and other.text != home.text
+    })
+
+    other_ticks = others.map(other => place_of(other, axis))
+    Number { home, is_on_x, tick: place_of(home, axis), other_ticks }
+  })
+}
+
+fn Label.paper(self) -> Rectangle { @patch else panic("a number has a patch") }
+
+fn Number.slid(self, by_pixels: Int) -> Label {
+  (dx, dy) = if @is_on_x { (by_pixels, 0) } else { (0, by_pixels) }
+  patch = @home.paper()
+  Label {
+    ..@home,
+    left: @home.left + dx,
+    top: @home.top + dy,
+    patch: Rectangle { ..patch, left: patch.left + dx, top: patch.top + dy },
+  }
+}
+
+// Lists each place that's in the picture and nearest to the number's own tick, the best one first.
+fn Number.places(self, frame: Frame) -> List<Label> {
+  List
+    .filled_by(
+      2 * max(frame.width, frame.height),
+      i => @slid(if i % 2 == 0 { i / 2 } else { -(i + 1) / 2 }),
+    )
+    .filter(label => {
+      (patch, middle) = (label.paper(), frame.middle_of(label))
+      at = if @is_on_x { middle.0 } else { middle.1 }
+      0 <= patch.left <= frame.width - patch.width
+        and 0 <= patch.top <= frame.height - patch.height
+        and @other_ticks.all(other => (at - @tick).abs() < (at - other).abs())
+    })
+}
+
+fn pixels_of(layers: [Layer], frame: Frame, pen_width: pen.Width) -> List<List<Color>> {
+  png_reader.decode(picture.figure(layers, frame, pen_width)).map(row => row.map(rgb => Color(rgb)))
+}
+
+// Says whether the label's patch is `shown` with just its text and what's `behind` it.
+fn Frame.shows(self, label: Label, shown: [List<Color>], behind: [List<Color>]) -> Bool {
+  patch = label.paper()
+  not patch.height.any_below(i => {
+    y = patch.top + (i + patch.height / 2) % patch.height
+    var wanted = copy behind[y]
+    if patch.overlaps(@plot) {
+      @overprint(label, patch, y, edit wanted)
+    } else {
+      @write(label, y, edit wanted[label.left..])
+    }
+
+    end = patch.left + patch.width
+    shown[y][patch.left..end] != wanted[patch.left..end]
+  })
+}
+
+// Reads each number's place back from the figure, and tries every other place that it could have.
+fn expect_numbers_aside(area: View, layers: [Layer], pen_width: pen.Width) {
+  frame = Frame.new(area, numbers_on_axes: true)
+  (numbers, names) = (numbers_of(area, frame), frame.labels.last_items(2))
+  lines = frame.lines.filter(line => line.1 != color.white)
+  shown = pixels_of(layers, frame, pen_width)
+  behind = pixels_of(layers, Frame { ..frame, lines: [], labels: [] }, pen_width)
+  placed = numbers.map(number => {
+    found = number.places(frame).filter(label => frame.shows(label, shown, behind))
+    expect found.size == 1
+    found[0]
+  })
+
+  for at, number in numbers {
+    best = number.places(frame).first_where(label => {
+      patch = label.paper()
+      not lines.any(((line, ink)) => ink == axis_color and line.overlaps(patch))
+        and not names.any(name => name.cell(frame.lettering).overlaps(label.cell(frame.lettering)))
+        and not placed.size.any_below(
+          other => other != at and placed[other].paper().overlaps(patch)
+        )
+    })
+
+    may_move = number.home.paper().overlaps(frame.plot)
+    expect placed[at] == if may_move { best else number.home } else { number.home }
+  }
+
+  // Outside the patches, it's as if there were no numbers.
+  var wanted = pixels_of(layers, Frame { ..frame, lines, labels: copy names }, pen_width)
+  for patch in placed.map(label => label.paper()) {
+    for y in patch.top..patch.top + patch.height {
+      for x in patch.left..patch.left + patch.width { wanted[y][x] = shown[y][x] }
+    }
+  }
+
+  for y, row in shown { expect row == wanted[y] }
+}
+
+type Side = Int where 1 <= it <= 260
+
+// The numbers of a far axis are long, and the other axis is out of view.
+type Extent = near(NearZero, Side) | far(Range, Side)
+
+fn Extent.axis(self) -> Axis {
+  (text, pixels) = match self {
+    :near(range, side) => (range.text(), side)
+    :far(range, side) => (range.text(), side)
+  }
+
+  Axis { ..fitted(text, text, 1).x, pixels }
+}
+
+fn view_of(x: Extent, y: Extent) -> View {
+  up = y.axis()
+  View { x: x.axis(), y: Axis { ..up, start: up.end, end: up.start } }
+}
+
+test "a number moves the shortest way from a tick, and every tick is whole" (x: Extent, y: Extent) {
+  expect_numbers_aside(view_of(x, y), [], 2)
+}
+
+test "a long y number clears the x ticks, however near the bottom it is" {
+  x = Extent.near(NearZero { below: each(2, 3), above: 1, shift: 0, exponent: 0 }, 200)
+  y = Extent.far(Range { start: 1_000_000_000 - each(0, 1, 6, 7, 8), length: 99, exponent: 0 }, 100)
+  expect_numbers_aside(view_of(x, y), [], 2)
 }
