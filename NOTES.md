@@ -34,6 +34,7 @@
 - `--size` counts the plot without its margins. Both axes have the same scale, to within a pixel, but the shorter side is stretched to at least a quarter of the longer.
 - An axis is numbered in steps of 1, 2 or 5 times a power of ten. If that gives fewer than two numbers, it has one near each end, and 0, as far as there's room. With no room for two, it has the one that the steps gave, or else the one near its low end, and the margins grow to hold that.
 - With `--numbers-on-axes`, an axis that's in view, even on the plot's edge, has its numbers and ticks just below it or just left of it. Any other keeps them on the border. If both are in view, 0 is written once, below and left of the origin.
+- A number slides aside from a tick that's in its patch. It's nearer to a tick if its middle is, and it touches something if its patch does.
 - A number's white patch hides the grid and the border. Shading, curves and dots show through the patch, and tint the digits. If they're darker than pale ink, they're faded to about that. A number whose patch is wholly in the margin is solid, and fades nothing.
 - Ink is drawn as a dot if it fits in 2 by 2 pixels and its formula has no more within 2 pixels of it. It may be unsettled, which the proof copy shows. A point that's as close as that to its own curve, or whose unsettled pixels don't fit, as in `x^2 - 2xy + y^2 + x^4 = 0`, doesn't count as isolated, and is inked like a curve.
 - A dot covers the border, the axes and the ticks, and only the edge of the whole picture cuts it. The numbers and the names of the axes are drawn over it. Curves and shading stop at the plot's edge.

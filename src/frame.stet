@@ -2,6 +2,7 @@
 import ./color
 import ./font { Font }
 import ./png { Color }
+import ./rectangle { Rectangle }
 import ./ticks { Tick }
 import ./view { View }
 
@@ -10,16 +11,10 @@ const border_color: Color = 0xb4b4b4
 const axis_color: Color = 0x686868
 const text_color: Color = 0x282828
 
-pub data Rectangle { left: Int, top: Int, width: Int, height: Int }
-
-fn Rectangle.overlaps(self, other: Rectangle) -> Bool {
-  max(@left, other.left) < min(@left + @width, other.left + other.width)
-    and max(@top, other.top) < min(@top + @height, other.top + other.height)
-}
-
 type Weight = Int where it >= 1
 
-data Label { text: Text, left: Int, top: Int, patch: Rectangle? = none }
+// A number has a patch, and a lane that the patch may slide along. An axis's name has neither.
+data Label { text: Text, left: Int, top: Int, patch: Rectangle? = none, lane: Rectangle? = none }
 
 // The row of the x axis and the column of the y axis, for each one that has its numbers and ticks
 // beside it. Otherwise they're on the border.
@@ -99,13 +94,40 @@ fn Frame.add_numbers(edit self, x_ticks: [Tick], y_ticks: [Tick], numbered: Numb
   // Each axis would strike through the other's 0, so one goes where the two lines of numbers meet.
   shares_zero = numbered.row is not none and numbered.column is not none
   for tick in x_ticks {
-    if not (shares_zero and tick.label == "0") { @add_number(tick.label, tick.pixel, middle, em) }
+    if shares_zero and tick.label == "0" { continue }
+    @add_number(tick.label, tick.pixel, middle, em, @row_near(tick.pixel, x_ticks, middle))
   }
 
   for tick in y_ticks {
-    y = if shares_zero and tick.label == "0" { middle } else { tick.pixel }
-    @add_number(tick.label, right - @lettering.width_of(tick.label) / 2, y, em)
+    x = right - @lettering.width_of(tick.label) / 2
+    if shares_zero and tick.label == "0" {
+      @add_number(tick.label, x, middle, em, @row_near(numbered.right(), x_ticks, middle))
+    } else {
+      @add_number(tick.label, x, tick.pixel, em, @column_near(tick.pixel, y_ticks, x))
+    }
   }
+}
+
+// The part of row `y` that's nearer to the tick at `x` than to any other.
+fn Frame.row_near(self, x: Int, marked: [Tick], y: Int) -> Rectangle {
+  (left, width) = stretch_near(x, marked, -@plot.left, @width - @plot.left)
+  Rectangle { left, top: y, width, height: 1 }
+}
+
+fn Frame.column_near(self, y: Int, marked: [Tick], x: Int) -> Rectangle {
+  (top, height) = stretch_near(y, marked, -@plot.top, @height - @plot.top)
+  Rectangle { left: x, top, width: 1, height }
+}
+
+// Returns the start and the length of the part of `from..to` that's nearest to the tick at `pixel`.
+fn stretch_near(pixel: Int, marked: [Tick], from: Int, to: Int) -> (Int, Int) {
+  var start = from, end = to
+  for other in marked {
+    if other.pixel < pixel { start = max(start, (other.pixel + pixel) / 2 + 1) }
+    if other.pixel > pixel { end = min(end, (other.pixel + pixel + 1) / 2) }
+  }
+
+  (start, end - start)
 }
 
 fn Frame.add_axes(edit self, x_ticks: [Tick], y_ticks: [Tick], numbered: NumberedAxes, em: Int) {
@@ -121,8 +143,10 @@ fn Frame.add_axes(edit self, x_ticks: [Tick], y_ticks: [Tick], numbered: Numbere
   if origin(x_ticks) is some(x) { @add_vertical(x, -tick_length, @plot.height, axis_color) }
   if origin(y_ticks) is some(y) { @add_horizontal(y, 0, @plot.width + tick_length, axis_color) }
 
-  @add_label("x", @plot.width + 3 * em / 2, (origin(y_ticks) else @plot.height) - em / 8)
-  @add_label("y", origin(x_ticks) else 0, -2 * em)
+  @labels.push(
+    @label_at("x", @plot.width + 3 * em / 2, (origin(y_ticks) else @plot.height) - em / 8)
+  )
+  @labels.push(@label_at("y", origin(x_ticks) else 0, -2 * em))
 }
 
 // Says whether a line from `first` on has as many pixels before `pixel` as after it, or one more.
@@ -146,14 +170,13 @@ fn Frame.add_horizontal(edit self, y: Int, from: Int, to: Int, ink: Color) {
   @lines.push((Rectangle { left: @plot.left + from, top, width: to - from, height: @weight }, ink))
 }
 
-fn Frame.add_label(edit self, text: Str, x: Int, y: Int, patch: Rectangle? = none) {
+fn Frame.label_at(self, text: Str, x: Int, y: Int) -> Label {
   left = @plot.left + x - @lettering.width_of(text) / 2
-  @labels.push(Label { text, left, top: @plot.top + y - @lettering.middle, patch })
+  Label { text, left, top: @plot.top + y - @lettering.middle }
 }
 
-// A number stands on a white patch, which hides the grid and the border. It's painted with the
-// lines, so it goes under the shading and the ink, and can't blank a solution.
-fn Frame.add_number(edit self, text: Str, x: Int, y: Int, em: Int) {
+// `leeway` is where the number's middle may slide to.
+fn Frame.add_number(edit self, text: Str, x: Int, y: Int, em: Int, leeway: Rectangle) {
   // There's more room before the text, where a line that came close would look like a minus sign.
   (width, before, after, reach) = (@lettering.width_of(text), em / 3, em / 8, 3 * em / 4)
   patch = Rectangle {
@@ -163,16 +186,52 @@ fn Frame.add_number(edit self, text: Str, x: Int, y: Int, em: Int) {
     height: 2 * reach + 1,
   }
 
-  @lines.push((patch, color.white))
-  @add_label(text, x, y, patch)
+  lane = Rectangle {
+    ..patch.moved_by(leeway.left - x, leeway.top - y),
+    width: patch.width + leeway.width - 1,
+    height: patch.height + leeway.height - 1,
+  }
+
+  whole = Rectangle { left: 0, top: 0, width: @width, height: @height }
+  @labels.push(Label { ..@label_at(text, x, y), patch, lane: lane.cut_to(whole) })
 }
 
-// Paints the whole of the picture's row `y`, without its text.
+// Slides each number that's in the plot to the nearest place that's clear, if it has one. No lane
+// comes near the name of an axis.
+pub fn Frame.with_numbers_aside(self) -> Frame {
+  axes = @lines.filter(((_, ink)) => ink == axis_color).map(((line, _)) => line)
+  var labels = copy @labels
+
+  // A number that moves may make room for another. None ever moves to a worse place, so this ends.
+  loop {
+    before = copy labels
+    for at, home in @labels {
+      (some(patch), some(lane)) = (home.patch, home.lane) else continue
+      if not patch.overlaps(@plot) { continue }
+
+      var obstacles = (labels[..at] + labels[at + 1..]).filter_map(other => other.patch)
+      obstacles.extend(axes)
+      place = patch.nearest_place(lane, obstacles) else continue
+      (dx, dy) = (place.left - patch.left, place.top - patch.top)
+      labels[at] = Label { ..home, left: home.left + dx, top: home.top + dy, patch: place }
+    }
+
+    if labels == before { return Frame { ..self, labels } }
+  }
+}
+
+// Paints the whole of the picture's row `y`, without its text. A number's white patch hides any
+// line, but it goes under the shading and the ink, so it can't blank a solution.
 pub fn Frame.paint_lines(self, y: Int, edit row: [Color]) {
   row.fill(color.white)
-  for (line, ink) in @lines {
-    if line.top <= y < line.top + line.height { row[line.left..line.left + line.width].fill(ink) }
+  for (line, ink) in @lines { fill(line, ink, y, edit row) }
+  for label in @labels {
+    if label.patch is some(patch) { fill(patch, color.white, y, edit row) }
   }
+}
+
+fn fill(part: Rectangle, ink: Color, y: Int, edit row: [Color]) {
+  if part.top <= y < part.bottom() { row[part.left..part.right()].fill(ink) }
 }
 
 // Writes the numbers and the names of the axes over what's in the picture's row `y`.

@@ -87,7 +87,7 @@ type Modest = Int where 1 <= it <= 2500
 // Everything is inside the picture, and no label touches another.
 fn Frame.expect_room_for_all(self) {
   cells = @labels.map(label => label.cell(@lettering))
-  for part in cells + @lines.map(line => line.0) {
+  for part in cells + @lines.map(line => line.0) + @labels.filter_map(label => label.patch) {
     expect part.left >= 0 and part.left + part.width <= @width
     expect part.top >= 0 and part.top + part.height <= @height
   }
@@ -212,7 +212,7 @@ test "the numbers stand where their values are at print sizes" {
   expect_numbers_in_place(fitted("-1.3..2.9", "999.5..1002", each(1599, 1600, 2401, 4000, 8000)))
 }
 
-fn on_axes(area: View) -> Frame { Frame.new(area, numbers_on_axes: true) }
+fn on_axes(area: View) -> Frame { Frame.new(area, numbers_on_axes: true).with_numbers_aside() }
 
 fn Frame.numbers(self) -> List<Label> {
   @labels.filter(label => label.text != "x" and label.text != "y")
@@ -289,7 +289,10 @@ fn expect_numbers_moved(area: View) {
     }
   }
 
-  moved = frame.numbers().filter(label => not has_origin or label.text != "0")
+  // This is before any of them makes way for a tick.
+  moved = Frame.new(area, numbers_on_axes: true)
+    .numbers()
+    .filter(label => not has_origin or label.text != "0")
   expect moved.map(label => (label.text, label.left, label.top)) == wanted
   if has_origin {
     [zero] = frame.numbers().filter(label => label.text == "0") else panic("0 isn't there once")
@@ -429,7 +432,6 @@ fn Frame.shows(self, label: Label, shown: [List<Color>], behind: [List<Color>]) 
 fn expect_numbers_aside(area: View, layers: [Layer], pen_width: pen.Width) {
   frame = Frame.new(area, numbers_on_axes: true)
   (numbers, names) = (numbers_of(area, frame), frame.labels.last_items(2))
-  lines = frame.lines.filter(line => line.1 != color.white)
   shown = pixels_of(layers, frame, pen_width)
   behind = pixels_of(layers, Frame { ..frame, lines: [], labels: [] }, pen_width)
   placed = numbers.map(number => {
@@ -441,7 +443,7 @@ fn expect_numbers_aside(area: View, layers: [Layer], pen_width: pen.Width) {
   for at, number in numbers {
     best = number.places(frame).first_where(label => {
       patch = label.paper()
-      not lines.any(((line, ink)) => ink == axis_color and line.overlaps(patch))
+      not frame.lines.any(((line, ink)) => ink == axis_color and line.overlaps(patch))
         and not names.any(name => name.cell(frame.lettering).overlaps(label.cell(frame.lettering)))
         and not placed.size.any_below(
           other => other != at and placed[other].paper().overlaps(patch)
@@ -453,7 +455,7 @@ fn expect_numbers_aside(area: View, layers: [Layer], pen_width: pen.Width) {
   }
 
   // Outside the patches, it's as if there were no numbers.
-  var wanted = pixels_of(layers, Frame { ..frame, lines, labels: copy names }, pen_width)
+  var wanted = pixels_of(layers, Frame { ..frame, labels: copy names }, pen_width)
   for patch in placed.map(label => label.paper()) {
     for y in patch.top..patch.top + patch.height {
       for x in patch.left..patch.left + patch.width { wanted[y][x] = shown[y][x] }

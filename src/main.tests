@@ -2,6 +2,7 @@
 import server/scenarios { CommandResult, read_file, read_file_bytes, run_command, write_file }
 import ./font
 import ./png_reader
+import ./rectangle { Rectangle }
 
 fn with_tool(scene: fn()) { scenarios.run(main, autostart: false, scene) }
 
@@ -92,7 +93,7 @@ fn blue_around(x: Int, y: Int) -> Text {
     .join("\n")
 }
 
-fn plot_of(x: Str, y: Str, size: view.PixelCount) -> frame.Rectangle {
+fn plot_of(x: Str, y: Str, size: view.PixelCount) -> Rectangle {
   (some(across), some(up)) = (Span.read(x), Span.read(y)) else panic("those aren't spans")
   Frame.new(view.fit(across, up, size)).plot
 }
@@ -491,7 +492,7 @@ test "later curves don't bury an isolated point" with scenarios {
 }
 
 // Says whether the picture has any text to the left of its plot, and any below it.
-fn has_numbers(name: Str, plot: frame.Rectangle) -> (Bool, Bool) {
+fn has_numbers(name: Str, plot: Rectangle) -> (Bool, Bool) {
   rows = png_reader.decode(read_file_bytes(name) else panic("it wasn't saved"))
   bottom = plot.top + plot.height
   (

@@ -1,8 +1,9 @@
 // Paints the layers as a figure for the book, or as a proof copy for its author.
 import ./color { white }
-import ./frame { Frame, Rectangle }
+import ./frame { Frame }
 import ./pen { Pen }
 import ./png { Color }
+import ./rectangle { Rectangle }
 import ./specks
 import ./subdivide { Layer, Run }
 
@@ -18,7 +19,7 @@ pub fn figure(layers: [Layer], surround: Frame, pen_width: pen.Width) -> List<u8
   dots = layers.map(layer => specks.of(layer))
   (line_inks, dot_inks) = (inks_of(layers), inks_of(dots))
   plot = surround.plot
-  render(surround, (y, edit row) => {
+  render(surround.with_numbers_aside(), (y, edit row) => {
     within(plot, y, edit row, (edit inner) => {
       for index, layer in layers {
         tint = color.mix(white, color.hue_of_formula(index).color, shade_opacity)

@@ -28,7 +28,7 @@ fn layer_of(relation: Relation, marks: [Mark?]) -> Layer {
 
 fn pixels_of(file: [u8]) -> List<Int> { pixels_within(surround().plot, file) }
 
-fn pixels_within(plot: frame.Rectangle, file: [u8]) -> List<Int> {
+fn pixels_within(plot: Rectangle, file: [u8]) -> List<Int> {
   png_reader.decode(file)[plot.top..plot.top + side]
     .flat_map(row => copy row[plot.left..plot.left + side])
 }
@@ -187,14 +187,14 @@ table Shape | width: Int | height: Int {
 // One formula's ink, which is cut off where it leaves the plot.
 data Blot { shape: Shape, x: u8, y: u8, relation: Relation, mark: Mark } where mark != :inside
 
-fn Blot.pixels(self, plot: frame.Rectangle) -> List<(Int, Int)> {
+fn Blot.pixels(self, plot: Rectangle) -> List<(Int, Int)> {
   (left, top) = (Int(@x) % plot.width, Int(@y) % plot.height)
   List
     .filled_by(@shape.width * @shape.height, i => (left + i % @shape.width, top + i / @shape.width))
     .filter(((x, y)) => x < plot.width and y < plot.height)
 }
 
-fn Blot.layer(self, plot: frame.Rectangle) -> Layer {
+fn Blot.layer(self, plot: Rectangle) -> Layer {
   inked = @pixels(plot)
   var rows = List.filled(plot.height, List<Run>())
   for y in 0..plot.height {
