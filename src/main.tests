@@ -515,9 +515,9 @@ test "each axis of a small figure has a number, in both pictures" with scenarios
   })
 }
 
-// Says whether the figure has this text somewhere, just as it would be on blank paper.
-fn is_readable(text: Str, digit_height: Int) -> Bool {
-  lettering = font.Font.new(digit_height)
+// Lists the middle of each place where a figure of size 800 has this text, as on blank paper.
+fn places_of(text: Str, plot: Rectangle) -> List<(Int, Int)> {
+  lettering = font.Font.new(12)
   width = lettering.width_of(text)
   wanted = List.filled_by(2 * lettering.middle, y => {
     var row = List.filled(width, color.white)
@@ -526,11 +526,16 @@ fn is_readable(text: Str, digit_height: Int) -> Bool {
   })
 
   rows = png_reader.decode(read_file_bytes("figure.png") else panic("it wasn't saved"))
-  (rows.size - wanted.size).any_below(top => {
-    (rows[0].size - width).any_below(left => {
-      not wanted.size.any_below(y => rows[top + y][left..left + width] != wanted[y])
-    })
-  })
+  var found = List<(Int, Int)>()
+  for top in 0..rows.size - wanted.size {
+    for left in 0..rows[0].size - width {
+      if not wanted.size.any_below(y => rows[top + y][left..left + width] != wanted[y]) {
+        found.push((left + width / 2 - plot.left, top + lettering.middle - plot.top))
+      }
+    }
+  }
+
+  found
 }
 
 test "a tick doesn't strike the lowest y number" with scenarios {
@@ -539,6 +544,51 @@ test "a tick doesn't strike the lowest y number" with scenarios {
 
   with_tool(() => {
     expect run_command("--numbers-on-axes x=1 --x-range {x} --y-range {y}") == report("x=1", 800)
-    expect is_readable(lowest, 12)
+    expect places_of(lowest, plot_of(x, y, 800)).map(place => place.1) == [790]
+  })
+}
+
+test "a number moves aside from the curve at its own intercept" with scenarios {
+  with_tool(() => {
+    expect run_command("--numbers-on-axes y=4 y=-4 x=1 x^2+y^2=9") == CommandResult {
+      stdout: """
+        blue: y=4
+          pixels: 1,600 on the curve, 0 shaded, 0 unsettled, 0 overflowed
+        red: y=-4
+          pixels: 1,600 on the curve, 0 shaded, 0 unsettled, 0 overflowed
+        green: x=1
+          pixels: 1,600 on the curve, 0 shaded, 0 unsettled, 0 overflowed
+        purple: x^2+y^2=9
+          pixels: 1,932 on the curve, 0 shaded, 0 unsettled, 0 overflowed
+
+        """,
+    }
+
+    // Each digit is there four times, on both sides of both axes.
+    plot = plot_of("-5..5", "-5..5", 800)
+    for digit in ["1", "3", "4"] { expect places_of(digit, plot).size == 4 }
+
+    // A curve would be faded where it went behind a patch.
+    colors = colors_in("figure.png")
+    for hue in color.Hue.all[..4] {
+      expect not colors.has(Int(color.overprint(hue.color, color.white)))
+    }
+  })
+}
+
+test "no number moves if a formula inks the whole plot" with scenarios {
+  with_tool(() => {
+    expect run_command("--numbers-on-axes 0=1 --size 200").exit_code == 0
+    blank = png_reader.decode(read_file_bytes("figure.png") else panic("it wasn't saved"))
+    expect run_command("'y = 10^99999 x' --numbers-on-axes --size 200") == CommandResult {
+      stdout: "blue: y = 10^99999 x\n  pixels: 0 on the curve, 0 shaded, 0 unsettled, 40,000 overflowed\n",
+    }
+
+    shown = png_reader.decode(read_file_bytes("figure.png") else panic("it wasn't saved"))
+    for y, row in blank {
+      for x, pixel in row {
+        expect (pixel == 0x282828) == (shown[y][x] is 0x282828 | 0x123367)
+      }
+    }
   })
 }
