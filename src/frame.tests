@@ -3,7 +3,7 @@ import ./pen
 import ./picture
 import ./png_reader
 import ./ratio
-import ./subdivide { Layer }
+import ./subdivide { Layer, Mark, Run }
 import ./view { Axis, Span }
 
 fn fitted(x: Str, y: Str, size: view.PixelCount) -> View {
@@ -428,29 +428,45 @@ fn Frame.shows(self, label: Label, shown: [List<Color>], behind: [List<Color>]) 
   })
 }
 
+fn is_blank(pixels: [List<Color>], part: Rectangle) -> Bool {
+  pixels[part.top..part.bottom()].all(
+    row => row[part.left..part.right()].all(rgb => rgb == color.white)
+  )
+}
+
 // Reads each number's place back from the figure, and tries every other place that it could have.
 fn expect_numbers_aside(area: View, layers: [Layer], pen_width: pen.Width) {
   frame = Frame.new(area, numbers_on_axes: true)
   (numbers, names) = (numbers_of(area, frame), frame.labels.last_items(2))
   shown = pixels_of(layers, frame, pen_width)
   behind = pixels_of(layers, Frame { ..frame, lines: [], labels: [] }, pen_width)
+  unshaded = layers.map(layer => {
+    Layer { rows: layer.rows.map(runs => runs.filter(run => run.mark != :inside)) }
+  })
+
+  inked = pixels_of(unshaded, Frame { ..frame, lines: [], labels: [] }, pen_width)
   placed = numbers.map(number => {
     found = number.places(frame).filter(label => frame.shows(label, shown, behind))
     expect found.size == 1
     found[0]
   })
 
+  is_all_ink = unshaded.any(layer => {
+    layer.rows.all(runs => runs.sum(run => Int(run.end - run.start)) == frame.plot.width)
+  })
+
   for at, number in numbers {
     best = number.places(frame).first_where(label => {
       patch = label.paper()
-      not frame.lines.any(((line, ink)) => ink == axis_color and line.overlaps(patch))
+      is_blank(inked, patch)
+        and not frame.lines.any(((line, ink)) => ink == axis_color and line.overlaps(patch))
         and not names.any(name => name.cell(frame.lettering).overlaps(label.cell(frame.lettering)))
         and not placed.size.any_below(
           other => other != at and placed[other].paper().overlaps(patch)
         )
     })
 
-    may_move = number.home.paper().overlaps(frame.plot)
+    may_move = number.home.paper().overlaps(frame.plot) and not is_all_ink
     expect placed[at] == if may_move { best else number.home } else { number.home }
   }
 
@@ -492,4 +508,61 @@ test "a long y number clears the x ticks, however near the bottom it is" {
   x = Extent.near(NearZero { below: each(2, 3), above: 1, shift: 0, exponent: 0 }, 200)
   y = Extent.far(Range { start: 1_000_000_000 - each(0, 1, 6, 7, 8), length: 99, exponent: 0 }, 100)
   expect_numbers_aside(view_of(x, y), [], 2)
+}
+
+// Each reaches this far from its middle, and leans by so many columns in a row.
+table Shape | across: Int | down: Int | lean: Int {
+  upright   | 0           | 300       | 0
+  level     | 300         | 0         | 0
+  dot       | 0           | 0         | 0
+  rising    | 0           | 300       | -1
+  shallow   | 2           | 300       | 5
+  dash      | 4           | 0         | 0
+  pillar    | 12          | 300       | 0
+  slab      | 25          | 14        | 0
+  flood     | 300         | 300       | 0
+}
+
+// One formula's marks, which are aimed at one of the numbers.
+data Stroke { shape: Shape, number: u8, dx: i8, dy: i8, mark: Mark, is_strict: Bool }
+
+fn Stroke.layer(self, frame: Frame) -> Layer {
+  numbers = frame.numbers()
+  (x, y) = frame.middle_of(numbers[Int(@number) % numbers.size])
+  is_strict = @is_strict and @mark != :inside
+  rows: List<List<Run>> = List.filled_by(frame.plot.height, row => {
+    below = row - (y + Int(@dy) % 20)
+    middle = x + Int(@dx) % 20 + @shape.lean * below
+    (start, end) =
+      (max(middle - @shape.across, 0), min(middle + @shape.across + 1, frame.plot.width))
+    if below.abs() > @shape.down or start >= end { return [] }
+    [Run { start: u16(start), end: u16(end), mark: @mark, is_strict }]
+  })
+
+  Layer { rows }
+}
+
+fn expect_aside_from(strokes: [Stroke], area: View, pen_width: pen.Width) {
+  frame = Frame.new(area, numbers_on_axes: true)
+  expect_numbers_aside(area, strokes.map(stroke => stroke.layer(frame)), pen_width)
+}
+
+type Strokes = List<Stroke> where it.size <= 6
+
+test "a number takes the nearest place that no curve or dot is behind, in any view" (
+  strokes: Strokes,
+  x: Extent,
+  y: Extent,
+  pen_width: pen.Width,
+) {
+  expect_aside_from(strokes, view_of(x, y), pen_width)
+}
+
+type Fine = Int where 1 <= it <= 8
+
+test "numbers that are close together make room for each other" (
+  strokes: Strokes,
+  pen_width: Fine,
+) {
+  expect_aside_from(strokes, fitted("-2..2", "-2..2", 200), pen_width)
 }
