@@ -1,10 +1,10 @@
 # Notes
 
 ## Open questions
-- What should a number's patch do where a solution passes behind it? Pure white would break rule 1, and full ink would drown the number, as `x = 1` does its 1. So the ink is faded there, which makes that short stretch about as pale as a strict edge.
+- May a number slide right out of the plot, into the margin, to get clear of ink? The rule for moving it only asks that it stay whole in the picture, so it may, as the 5 does in `y=5 --numbers-on-axes`. But no number is meant to move in `'y = 10^99999 x' --numbers-on-axes --size 200`, where that rule would move the four at the ends of the axes. So there's one exception: no number moves if a formula inks every pixel of the plot.
 
 ## Rules that must always hold
-1. A pixel that contains a true solution is never left blank, however thin the loop or lonely the point.
+1. A pixel that contains a true solution is never left blank, however thin the loop or lonely the point, and wherever a number goes.
 2. A pixel is shaded only if every point of it satisfies the whole formula.
 3. Overflow makes a comparison unknown in a block. It never blanks a block, shades it or counts as a solution.
 4. The proof copy shows every pixel that wasn't settled. Any other pixel on a curve really has a solution in it: one and the same point satisfies the whole formula.
@@ -34,8 +34,8 @@
 - `--size` counts the plot without its margins. Both axes have the same scale, to within a pixel, but the shorter side is stretched to at least a quarter of the longer.
 - An axis is numbered in steps of 1, 2 or 5 times a power of ten. If that gives fewer than two numbers, it has one near each end, and 0, as far as there's room. With no room for two, it has the one that the steps gave, or else the one near its low end, and the margins grow to hold that.
 - With `--numbers-on-axes`, an axis that's in view, even on the plot's edge, has its numbers and ticks just below it or just left of it. Any other keeps them on the border. If both are in view, 0 is written once, below and left of the origin.
-- A number slides aside from a tick that's in its patch. It's nearer to a tick if its middle is, and it touches something if its patch does.
-- A number's white patch hides the grid and the border. Shading, curves and dots show through the patch, and tint the digits. If they're darker than pale ink, they're faded to about that. A number whose patch is wholly in the margin is solid, and fades nothing.
+- A number that slides is nearer to a tick if its middle is, and touches something if its patch overlaps it. Ink includes pale, unsettled and overflowed pixels, and the pen's soft edge. The way is counted in whole pixels, so the 4 goes down from `y=4`, which is one pixel shorter. Numbers choose their places in turn, x before y and low before high, until none can do better.
+- A number's white patch hides the grid and the border, and a tick if the number has nowhere to go. Shading, curves and dots show through the patch, and tint the digits. If they're darker than pale ink, they're faded to about that. A number whose patch is wholly in the margin is solid, and fades nothing.
 - Ink is drawn as a dot if it fits in 2 by 2 pixels and its formula has no more within 2 pixels of it. It may be unsettled, which the proof copy shows. A point that's as close as that to its own curve, or whose unsettled pixels don't fit, as in `x^2 - 2xy + y^2 + x^4 = 0`, doesn't count as isolated, and is inked like a curve.
 - A dot covers the border, the axes and the ticks, and only the edge of the whole picture cuts it. The numbers and the names of the axes are drawn over it. Curves and shading stop at the plot's edge.
 - Later formulas' curves are inked over earlier ones', and so are their dots, but every dot is over every curve. The colors repeat after six. No shading covers ink.

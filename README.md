@@ -33,7 +33,11 @@ Comparisons have `x`, `y`, numbers such as `0.25` or `1e-6`, `+ - * ^`, parenthe
 
 `and` and `or` join any number of comparisons into one formula. `and` binds tighter, and parentheses can group comparisons, as in `(x < 0 or y < 0) and x^2 + y^2 = 4`. A chain such as `-1 < x <= 2` means `-1 < x and x <= 2`, and has to point one way and have no `=`. No other word joins comparisons, and the three letters `xor` together are refused wherever they stand, even in `y=xory=-x`. Write `x or` if that's what you mean. Each stretch of edge is paler if its own comparison is strict. An equation's curve is full, and so is a pixel where both kinds meet, so an arc's end looks the same whether it's included or not.
 
-`--numbers-on-axes` moves the figure's numbers and ticks from the border to just below the x axis and just left of the y axis. An axis that's out of view keeps them on the border, and if both are in view, 0 is written once. A number in the plot stands on a white patch that hides the grid, but never a solution: shading shows through it, and so do curves and dots, faded enough to read the number. The proof copy keeps its numbers on the border.
+`--numbers-on-axes` moves the figure's numbers and ticks from the border to just below the x axis and just left of the y axis. An axis that's out of view keeps them on the border, and if both are in view, 0 is written once. A number in the plot stands on a white patch that hides the grid, but never a solution. The proof copy keeps its numbers on the border.
+
+If a curve, a dot or a tick is behind that patch, the number slides along its axis, the shortest way to a clear place, and up or left on a tie. The shared 0 slides along the x axis. The tick stays at the true value. The number stays nearer to it than to any other tick on that axis, is whole in the picture, and touches no tick, axis, name or other number. Shading moves nothing, and a number whose patch is wholly in the margin doesn't move.
+
+There may be no such place, as when a line runs along the row of numbers, or one formula inks the whole plot. Then the number stays where it is, and may be harder to read. The ink shows through its patch, faded, and any tick there is hidden.
 
 A dot goes over every curve, whatever the order of the formulas. It's whole even on the plot's edge or in a corner, where it reaches into the margin. A curve that only grazes the view, within 2 by 2 pixels, gets a dot too, as `x+y=10` does in the top right corner of the default view. A wider range shows whether such a dot is an isolated point or part of a curve.
 

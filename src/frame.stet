@@ -197,8 +197,8 @@ fn Frame.add_number(edit self, text: Str, x: Int, y: Int, em: Int, leeway: Recta
 }
 
 // Slides each number that's in the plot to the nearest place that's clear, if it has one. No lane
-// comes near the name of an axis.
-pub fn Frame.with_numbers_aside(self) -> Frame {
+// comes near the name of an axis. `ink_within` counts from the plot's top left corner.
+pub fn Frame.with_numbers_aside(self, ink_within: fn(Rectangle) -> List<Rectangle>) -> Frame {
   axes = @lines.filter(((_, ink)) => ink == axis_color).map(((line, _)) => line)
   var labels = copy @labels
 
@@ -209,8 +209,10 @@ pub fn Frame.with_numbers_aside(self) -> Frame {
       (some(patch), some(lane)) = (home.patch, home.lane) else continue
       if not patch.overlaps(@plot) { continue }
 
-      var obstacles = (labels[..at] + labels[at + 1..]).filter_map(other => other.patch)
+      var obstacles = ink_within(lane.moved_by(-@plot.left, -@plot.top))
+        .map(ink => ink.moved_by(@plot.left, @plot.top))
       obstacles.extend(axes)
+      obstacles.extend((labels[..at] + labels[at + 1..]).filter_map(other => other.patch))
       place = patch.nearest_place(lane, obstacles) else continue
       (dx, dy) = (place.left - patch.left, place.top - patch.top)
       labels[at] = Label { ..home, left: home.left + dx, top: home.top + dy, patch: place }

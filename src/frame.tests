@@ -212,7 +212,9 @@ test "the numbers stand where their values are at print sizes" {
   expect_numbers_in_place(fitted("-1.3..2.9", "999.5..1002", each(1599, 1600, 2401, 4000, 8000)))
 }
 
-fn on_axes(area: View) -> Frame { Frame.new(area, numbers_on_axes: true).with_numbers_aside() }
+fn on_axes(area: View) -> Frame {
+  Frame.new(area, numbers_on_axes: true).with_numbers_aside(_ => [])
+}
 
 fn Frame.numbers(self) -> List<Label> {
   @labels.filter(label => label.text != "x" and label.text != "y")
@@ -560,9 +562,36 @@ test "a number takes the nearest place that no curve or dot is behind, in any vi
 
 type Fine = Int where 1 <= it <= 8
 
-test "numbers that are close together make room for each other" (
-  strokes: Strokes,
-  pen_width: Fine,
-) {
+// These numbers are as close together as they can be.
+fn crowded() -> View { fitted("10000.3..10004.8", "-0.5..0.5", 270) }
+
+test "numbers that are close together never touch" (strokes: Strokes, pen_width: Fine) {
   expect_aside_from(strokes, fitted("-2..2", "-2..2", 200), pen_width)
+  expect_aside_from(strokes, crowded(), pen_width)
+}
+
+fn through(number: Int, shape: Shape, dx: i8 = 0) -> Stroke {
+  Stroke { shape, number: u8(number), dx, dy: 0, mark: :boundary, is_strict: false }
+}
+
+test "a number takes the room that its neighbor leaves, on either side" {
+  dx: i8 = each(-3, 3)
+  expect_aside_from(List.filled_by(4, at => through(at, :upright, dx)), crowded(), 2)
+}
+
+test "numbers move aside at print sizes, with thick ticks" {
+  strokes = [through(0, :upright), through(1, :dot), through(2, :rising), through(7, :dash)]
+  expect_aside_from(strokes, fitted("-1..1", "-0.2..0.3", 1600), 4)
+}
+
+test "a number that has nowhere to go hides the tick that's in its patch" {
+  area = fitted("-2..0", "1000000..1000001", 100)
+  frame = Frame.new(area, numbers_on_axes: true)
+  line = Layer { rows: List.filled(50, [Run { start: 70, end: 71, mark: :boundary }]) }
+  expect_numbers_aside(area, [line], 2)
+
+  // This is the tick of -1.
+  (x, y) = (frame.plot.left + 50, frame.plot.bottom() + 1)
+  expect pixels_of([], frame, 2)[y][x] == axis_color
+  expect pixels_of([line], frame, 2)[y][x] != axis_color
 }

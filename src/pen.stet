@@ -1,6 +1,7 @@
 // Draws marked pixels with a round pen. Each gets the full color, and its neighbors get some.
 import ./color
 import ./png { Color }
+import ./rectangle { Rectangle }
 import ./subdivide { Layer, Run }
 
 pub type Width = Int where 1 <= it <= 255
@@ -49,6 +50,40 @@ pub fn Pen.draw(
   for x in first..end {
     if coverage[x] > 0 { row[x] = color.mix(row[x], ink, coverage[x]) }
   }
+}
+
+// For each run that has ink, gives the least rectangle around what the pen paints of it in `area`.
+pub fn Pen.strokes_within(self, layer: Layer, area: Rectangle) -> List<Rectangle> {
+  reach = @opacities.size - 1
+  var strokes = List<Rectangle>()
+  for y in max(area.top - reach, 0)..min(area.bottom() + reach, layer.rows.size) {
+    dy = gap(y, y + 1, area.top, area.bottom())
+    for run in layer.rows[y] {
+      dx = gap(run.start, run.end, area.left, area.right())
+      if run.mark == :inside or dx > reach or @opacities[dy][dx] == 0 { continue }
+
+      (across, down) = (@spread(dy), @spread(dx))
+      width = Int(run.end - run.start) + 2 * across
+      stroke = Rectangle {
+        left: Int(run.start) - across,
+        top: y - down,
+        width,
+        height: 2 * down + 1,
+      }
+
+      strokes.push(stroke.cut_to(area))
+    }
+  }
+
+  strokes
+}
+
+// How far apart the nearest pixels of `start..end` and `from..to` are.
+fn gap(start: Int, end: Int, from: Int, to: Int) -> Int { max(max(from - end, start - to) + 1, 0) }
+
+// How far the ink goes to each side, in a row or a column that's `offset` from the pen's center.
+fn Pen.spread(self, offset: Int) -> Int {
+  @opacities[offset].partition_point(opacity => opacity > 0) - 1
 }
 
 simd fn cover(edit coverage: [u8], start: Int, end: Int, profile: [u8]) {

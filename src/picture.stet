@@ -19,7 +19,17 @@ pub fn figure(layers: [Layer], surround: Frame, pen_width: pen.Width) -> List<u8
   dots = layers.map(layer => specks.of(layer))
   (line_inks, dot_inks) = (inks_of(layers), inks_of(dots))
   plot = surround.plot
-  render(surround.with_numbers_aside(), (y, edit row) => {
+  inside = Rectangle { ..plot, left: 0, top: 0 }
+
+  // The numbers at the ends of the axes would flee to the margins, and leave the others on ink.
+  is_all_ink = layers.any(layer => inked_pixels(layer) == plot.width * plot.height)
+  cleared = surround.with_numbers_aside(lane => {
+    if is_all_ink { return [lane] }
+    layers.flat_map(layer => line_pen.strokes_within(layer, lane.cut_to(inside)))
+      + dots.flat_map(layer => dot_pen.strokes_within(layer, lane))
+  })
+
+  render(cleared, (y, edit row) => {
     within(plot, y, edit row, (edit inner) => {
       for index, layer in layers {
         tint = color.mix(white, color.hue_of_formula(index).color, shade_opacity)
@@ -37,6 +47,10 @@ pub fn figure(layers: [Layer], surround: Frame, pen_width: pen.Width) -> List<u8
       dot_pen.draw(layer, run => ink.is_for(run), ink.color, y, edit row, left: plot.left)
     }
   })
+}
+
+fn inked_pixels(layer: Layer) -> Int {
+  layer.count(:boundary) + layer.count(:unsettled) + layer.count(:overflow)
 }
 
 // One formula's pale ink, or its full ink.

@@ -364,7 +364,7 @@ test "a number is darker than its patch on any ink, and under any number of regi
   }
 }
 
-test "a dot is whole under a number" {
+test "a dot is whole under a number that has nowhere to go" {
   blot = Blot {
     shape: :point,
     x: each(34, 36, 39),
@@ -373,9 +373,13 @@ test "a dot is whole under a number" {
     mark: :unsettled,
   }
 
+  // This runs along the foot of the numbers' patches, well below the dot.
+  var line = Layer { rows: List.filled(100, []) }
+  line.rows[73].push(Run { start: 0, end: 100, mark: :boundary })
+
   plot = numbered().plot
-  blank = numbered_plot([])
-  for at, pixel in numbered_plot([blot.layer(plot)], 2) {
+  blank = numbered_plot([line], 2)
+  for at, pixel in numbered_plot([line, blot.layer(plot)], 2) {
     expect (pixel != blank[at]) == (stamped(blot.pixels(plot), 6, at % 100, at / 100) > 0)
   }
 }
