@@ -61,16 +61,18 @@ These are the claims on `plot` in src/subdivide.stet, in the terms of src/truth.
 
 Stet's claims can only name rational points, so the last step is an argument on paper: a polynomial is continuous. Where the proofs rule out zero, they keep the polynomial at least 1 away from it, so the first two rules hold at irrational points too. For the third, they may only show that an equation's polynomial changes sign, in a part of the pixel where that equation is all that the formula still needs. It then has to be zero in between.
 
-Two small steps of the drawing are proved too:
+Some small steps of the drawing are proved too:
+- The list of numbers that's chosen for an axis is never empty (src/ticks.stet).
+- Given a number's patch, the stretch that it may slide along and the rectangles in its way, the search finds a place in that stretch that overlaps none of them, whenever there is one. No such place is nearer, and a tie goes up or left (`nearest_place` in src/rectangle.stet).
 - A grid line, axis or tick of any thickness is centered on the pixel that's chosen for it, to within half a pixel (src/frame.stet).
 - Blending a number over a colored pixel never gives pure white. The least of the result's red, green and blue is at least 112 out of 255 on the number's patch, and at most 40 on a solid stroke of its text (`overprint` in src/color.stet). That doesn't prove that the number can be read, or that the color can be seen through it.
 
 ## What's only tested
 The proofs stop short of what's typed and of what's saved, so none of the rules in NOTES.md is proved from end to end.
 - **Before the polynomial:** reading the options and the formula, with its chains and grouping, fitting the view, and clearing denominators. So it's only tested that the polynomials say what was typed, and that a constant which overflows, as in `y = 10^99999 x`, makes its comparison unknown.
-- **After the marks:** choosing pale or full ink, painting the pixels, finding and drawing the dots, the printed counts, and the PNG files.
-- **The axes:** choosing the numbers, finding their pixels, and placing and painting the lines, the numbers and their patches. So it's only tested that a patch never hides a solution, and that the numbers can be read.
+- **After the marks:** choosing pale or full ink, painting the pixels, finding the dots and drawing them over the curves, the printed counts, and the PNG files.
+- **The axes:** choosing the numbers, finding their pixels, working out how far each may slide and what's in its way, and placing and painting the lines, the numbers and their patches. So it's only tested that every axis shows a number, that numbers end up clear of ink and ticks, that a patch never hides a solution, and that the numbers can be read.
 - **That pixels get settled.** Marking every pixel as unsettled would satisfy the proofs. It's only tested that the bounds are narrow, that overflow takes huge numbers, and that where just one of a formula's comparisons is in doubt, it's settled as it would be alone.
 - **Which pixels are called overflowed, and not just unsettled.** One part is proved: a single comparison is called overflowed in a pixel just when some of the bounds that it needs there couldn't be worked out (`settle` in src/subdivide.stet).
 
-Generated formulas are compared with exact fractions (src/model.tests), in generated views that are oblong, stretched, tiny or far from the origin. test/reference.py checks each pixel of the built program's pictures in such views, with Python's own arithmetic and zlib, and allows no wrong or needless pixel. It does the same for joined straight lines in one view, and checks their ink. It needs Python 3.9 or later. Whole figures, with their dots and margins, are compared with a plain model for generated marks and pens (src/picture.tests).
+Generated formulas are compared with exact fractions (src/model.tests), in generated views that are oblong, stretched, tiny or far from the origin. test/reference.py checks each pixel of the built program's pictures in such views, with Python's own arithmetic and zlib, and allows no wrong or needless pixel. It does the same for joined straight lines in one view, and checks their ink. It needs Python 3.9 or later. Whole figures, with their dots and margins, are compared with a plain model for generated marks and pens (src/picture.tests). The numbers are read back from generated figures, and each one's place is compared with every other that it could have (src/frame.tests).
