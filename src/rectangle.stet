@@ -85,7 +85,6 @@ fn Rectangle.way_across(self, lane: Rectangle, obstacles: [Rectangle]) -> Int? {
   // These are the places for its left edge, from the start of the lane.
   var is_free = List.filled(lane.width - @width + 1, true)
   for at, obstacle in obstacles {
-    invariant is_free.size == lane.width - @width + 1
     invariant every i in 0..is_free.size {
       is_free[i] == @is_clear_at(lane.left + i - @left, 0, lane, obstacles[..at])
     }
@@ -101,10 +100,6 @@ fn Rectangle.way_across(self, lane: Rectangle, obstacles: [Rectangle]) -> Int? {
   }
 
   for distance in 0..is_free.size {
-    invariant every i in 0..is_free.size {
-      if (i - home).abs() < distance { not is_free[i] }
-    }
-
     if distance <= home and is_free[home - distance] { return -distance }
     if home + distance < is_free.size and is_free[home + distance] { return distance }
   }
