@@ -442,8 +442,11 @@ fn expect_numbers_aside(area: View, layers: [Layer], pen_width: pen.Width) {
   (numbers, names) = (numbers_of(area, frame), frame.labels.last_items(2))
   shown = pixels_of(layers, frame, pen_width)
   behind = pixels_of(layers, Frame { ..frame, lines: [], labels: [] }, pen_width)
+
+  // The faintest edge of a pale stroke rounds to white, so this has them all in full ink.
   unshaded = layers.map(layer => {
-    Layer { rows: layer.rows.map(runs => runs.filter(run => run.mark != :inside)) }
+    rows = layer.rows.map(runs => runs.filter(run => run.mark != :inside))
+    Layer { rows: rows.map(runs => runs.map(run => Run { ..run, is_strict: false })) }
   })
 
   inked = pixels_of(unshaded, Frame { ..frame, lines: [], labels: [] }, pen_width)
@@ -594,4 +597,9 @@ test "a number that has nowhere to go hides the tick that's in its patch" {
   (x, y) = (frame.plot.left + 50, frame.plot.bottom() + 1)
   expect pixels_of([], frame, 2)[y][x] == axis_color
   expect pixels_of([line], frame, 2)[y][x] != axis_color
+}
+
+test "the whole width of the pen counts, even where pale ink is too faint to show" {
+  area = View { x: model.square_view("0", "1", 122).x, y: model.square_view("-1", "0", 28).y }
+  expect_aside_from([Stroke { ..through(0, :dash), dy: 11, is_strict: true }], area, 32)
 }
