@@ -315,18 +315,29 @@ test "each number and its tick move straight to the axis, and the size and the n
   expect_numbers_moved(fitted(x.text(), y.text(), size))
 }
 
+fn expect_nothing_touches(frame: Frame) {
+  frame.expect_room_for_all()
+
+  // The rest of a cell is for the tail of the y.
+  height = 2 * frame.lettering.middle + 1
+  digits = frame.numbers().map(label => Rectangle { ..label.cell(frame.lettering), height })
+  for (line, ink) in frame.lines {
+    if ink != axis_color { continue }
+    expect not digits.any(cell => cell.overlaps(line))
+    expect not frame.numbers().any(label => label.patch is some(patch) and patch.overlaps(line))
+  }
+}
+
 test "numbers on the axes fit in the picture, and touch no axis, tick or other label" (
   x: NearZero,
   y: NearZero,
   size: Modest,
 ) {
-  frame = on_axes(fitted(x.text(), y.text(), size))
-  frame.expect_room_for_all()
-  for (line, ink) in frame.lines {
-    if ink != axis_color { continue }
-    expect not frame.numbers().any(label => label.cell(frame.lettering).overlaps(line))
-    expect not frame.numbers().any(label => label.patch is some(patch) and patch.overlaps(line))
-  }
+  expect_nothing_touches(on_axes(fitted(x.text(), y.text(), size)))
+}
+
+test "a number that has moved up from a tick doesn't touch it" {
+  expect_nothing_touches(on_axes(fitted("-3..0", "1e5..2e5", 297)))
 }
 
 // Each number is painted as it is on blank paper, and so is a pixel all around its text.
