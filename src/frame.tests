@@ -273,6 +273,9 @@ fn expect_numbers_moved(area: View) {
   has_origin = row is not none and column is not none
   tick = "A".repeat(weight)
 
+  // A long number on one axis may stand where a tick of the other was.
+  unlabeled = Frame { ..frame, labels: [] }
+
   var wanted = List<(Text, Int, Int)>()
   for label in before.numbers() {
     if has_origin and label.text == "0" { continue }
@@ -280,13 +283,15 @@ fn expect_numbers_moved(area: View) {
       wanted.push((label.text, label.left + left, label.top))
       first = place_of(label, area.y) - weight / 2
       expect frame.down(left - weight - 1, first, first + weight) == tick
-      if label.left + left > plot.left { expect frame.color_at(-weight - 1, first) == color.white }
+      if label.left + left > plot.left {
+        expect unlabeled.color_at(-weight - 1, first) == color.white
+      }
     } else {
       wanted.push((label.text, label.left, label.top + bottom - (plot.height - 1)))
       first = place_of(label, area.x) - weight / 2
       expect frame.across(bottom + weight + 1, first, first + weight) == tick
       if bottom < plot.height - 2 * frame.lettering.height {
-        expect frame.color_at(first, plot.height + weight) == color.white
+        expect unlabeled.color_at(first, plot.height + weight) == color.white
       }
     }
   }
@@ -313,6 +318,10 @@ test "each number and its tick move straight to the axis, and the size and the n
   size: Printable,
 ) {
   expect_numbers_moved(fitted(x.text(), y.text(), size))
+}
+
+test "the x ticks leave the border, though a y number reaches over where one was" {
+  expect_numbers_moved(fitted("-8..6", "-1e4..0", 768))
 }
 
 fn expect_nothing_touches(frame: Frame) {
