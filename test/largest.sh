@@ -9,8 +9,8 @@ set -eu
 grep -qF ' 1 on the curve, 0 shaded, 0 unsettled, 0 overflowed' out
 grep -qF '65,535 on the curve, 536,862,720 shaded, 0 unsettled, 0 overflowed' out
 
-# The largest numbers, on shading and under a curve.
-"$PROGRAM" 'y <= -1500' --numbers-on-axes \
+# The largest numbers, on shading and under a curve. The 8000 has to move aside from the other line.
+"$PROGRAM" 'y <= -1500' 'y = 7999.5' --numbers-on-axes \
   --size 65535 --x-range -30000..35535 --y-range -8192..8192 > out
 grep -qF '65,535 on the curve, 438,560,220 shaded, 0 unsettled, 0 overflowed' out
 
