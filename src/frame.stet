@@ -13,8 +13,16 @@ const text_color: Color = 0x282828
 
 type Weight = Int where it >= 1
 
-// A number has a patch, and a lane that the patch may slide along. An axis's name has neither.
-data Label { text: Text, left: Int, top: Int, patch: Rectangle? = none, lane: Rectangle? = none }
+// Some text, and the cell that the font draws it in.
+data Label { text: Text, cell: Rectangle }
+
+// A number on an axis. It stands on a white patch, which may slide within the lane.
+data Number { label: Label, patch: Rectangle, lane: Rectangle }
+
+fn Number.moved_to(self, place: Rectangle) -> Number {
+  cell = @label.cell.moved_by(place.left - @patch.left, place.top - @patch.top)
+  Number { ..self, label: Label { ..@label, cell }, patch: place }
+}
 
 // The row of the x axis and the column of the y axis, for each one that has its numbers and ticks
 // beside it. Otherwise they're on the border.
@@ -33,7 +41,8 @@ pub type Frame {
   weight: Weight,  // how thick the lines are
   lettering: Font,
   lines: List<(Rectangle, Color)> = [],  // Later ones cover earlier ones.
-  labels: List<Label> = [],
+  numbers: List<Number> = [],
+  names: List<Label> = [],  // of the axes
 }
 
 pub fn Frame.new(area: View, numbers_on_axes: Bool = false) -> Frame {
@@ -72,7 +81,7 @@ fn widest(marked: [Tick], lettering: Font) -> Int {
 }
 
 // Where the other axis crosses this one, if that's in view.
-fn origin(marked: [Tick]) -> Int? { marked.first_where(tick => tick.label == "0")?.pixel }
+fn origin(marked: [Tick]) -> Int? { marked.first_where(tick => tick.is_zero)?.pixel }
 
 fn Frame.add_grid(edit self, x_ticks: [Tick], y_ticks: [Tick]) {
   (width, height) = (@plot.width, @plot.height)
@@ -94,13 +103,13 @@ fn Frame.add_numbers(edit self, x_ticks: [Tick], y_ticks: [Tick], numbered: Numb
   // Each axis would strike through the other's 0, so one goes where the two lines of numbers meet.
   shares_zero = numbered.row is not none and numbered.column is not none
   for tick in x_ticks {
-    if shares_zero and tick.label == "0" { continue }
+    if shares_zero and tick.is_zero { continue }
     @add_number(tick.label, tick.pixel, middle, em, @row_near(tick.pixel, x_ticks, middle))
   }
 
   for tick in y_ticks {
     x = right - @lettering.width_of(tick.label) / 2
-    if shares_zero and tick.label == "0" {
+    if shares_zero and tick.is_zero {
       @add_number(tick.label, x, middle, em, @row_near(numbered.right(), x_ticks, middle))
     } else {
       @add_number(tick.label, x, tick.pixel, em, @column_near(tick.pixel, y_ticks, x))
@@ -143,10 +152,10 @@ fn Frame.add_axes(edit self, x_ticks: [Tick], y_ticks: [Tick], numbered: Numbere
   if origin(x_ticks) is some(x) { @add_vertical(x, -tick_length, @plot.height, axis_color) }
   if origin(y_ticks) is some(y) { @add_horizontal(y, 0, @plot.width + tick_length, axis_color) }
 
-  @labels.push(
+  @names.push(
     @label_at("x", @plot.width + 3 * em / 2, (origin(y_ticks) else @plot.height) - em / 8)
   )
-  @labels.push(@label_at("y", origin(x_ticks) else 0, -2 * em))
+  @names.push(@label_at("y", origin(x_ticks) else 0, -2 * em))
 }
 
 // Says whether a line from `first` on has as many pixels before `pixel` as after it, or one more.
@@ -171,8 +180,9 @@ fn Frame.add_horizontal(edit self, y: Int, from: Int, to: Int, ink: Color) {
 }
 
 fn Frame.label_at(self, text: Str, x: Int, y: Int) -> Label {
-  left = @plot.left + x - @lettering.width_of(text) / 2
-  Label { text, left, top: @plot.top + y - @lettering.middle }
+  width = @lettering.width_of(text)
+  (left, top) = (@plot.left + x - width / 2, @plot.top + y - @lettering.middle)
+  Label { text, cell: Rectangle { left, top, width, height: @lettering.height } }
 }
 
 // `leeway` is where the number's middle may slide to.
@@ -193,32 +203,30 @@ fn Frame.add_number(edit self, text: Str, x: Int, y: Int, em: Int, leeway: Recta
   }
 
   whole = Rectangle { left: 0, top: 0, width: @width, height: @height }
-  @labels.push(Label { ..@label_at(text, x, y), patch, lane: lane.cut_to(whole) })
+  @numbers.push(Number { label: @label_at(text, x, y), patch, lane: lane.cut_to(whole) })
 }
 
 // Slides each number that's in the plot to the nearest place that's clear, if it has one. No lane
 // comes near the name of an axis. `ink_within` counts from the plot's top left corner.
 pub fn Frame.with_numbers_aside(self, ink_within: fn(Rectangle) -> List<Rectangle>) -> Frame {
   axes = @lines.filter(((_, ink)) => ink == axis_color).map(((line, _)) => line)
-  var labels = copy @labels
+  var numbers = copy @numbers
 
   // A number that moves may make room for another. None ever moves to a worse place, so this ends.
   loop {
-    before = copy labels
-    for at, home in @labels {
-      (some(patch), some(lane)) = (home.patch, home.lane) else continue
-      if not patch.overlaps(@plot) { continue }
+    before = copy numbers
+    for at, home in @numbers {
+      if not home.patch.overlaps(@plot) { continue }
 
-      var obstacles = ink_within(lane.moved_by(-@plot.left, -@plot.top))
+      var obstacles = ink_within(home.lane.moved_by(-@plot.left, -@plot.top))
         .map(ink => ink.moved_by(@plot.left, @plot.top))
       obstacles.extend(axes)
-      obstacles.extend((labels[..at] + labels[at + 1..]).filter_map(other => other.patch))
-      place = patch.nearest_place(lane, obstacles) else continue
-      (dx, dy) = (place.left - patch.left, place.top - patch.top)
-      labels[at] = Label { ..home, left: home.left + dx, top: home.top + dy, patch: place }
+      obstacles.extend((numbers[..at] + numbers[at + 1..]).map(other => other.patch))
+      place = home.patch.nearest_place(home.lane, obstacles) else continue
+      numbers[at] = home.moved_to(place)
     }
 
-    if labels == before { return Frame { ..self, labels } }
+    if numbers == before { return Frame { ..self, numbers } }
   }
 }
 
@@ -227,9 +235,7 @@ pub fn Frame.with_numbers_aside(self, ink_within: fn(Rectangle) -> List<Rectangl
 pub fn Frame.paint_lines(self, y: Int, edit row: [Color]) {
   row.fill(color.white)
   for (line, ink) in @lines { fill(line, ink, y, edit row) }
-  for label in @labels {
-    if label.patch is some(patch) { fill(patch, color.white, y, edit row) }
-  }
+  for number in @numbers { fill(number.patch, color.white, y, edit row) }
 }
 
 fn fill(part: Rectangle, ink: Color, y: Int, edit row: [Color]) {
@@ -238,13 +244,15 @@ fn fill(part: Rectangle, ink: Color, y: Int, edit row: [Color]) {
 
 // Writes the numbers and the names of the axes over what's in the picture's row `y`.
 pub fn Frame.paint_labels(self, y: Int, edit row: [Color]) {
-  for label in @labels {
-    if label.patch is some(patch) and patch.overlaps(@plot) {
-      @overprint(label, patch, y, edit row)
+  for number in @numbers {
+    if number.patch.overlaps(@plot) {
+      @overprint(number.label, number.patch, y, edit row)
     } else {
-      @write(label, y, edit row[label.left..])
+      @write(number.label, y, edit row[number.label.cell.left..])
     }
   }
+
+  for name in @names { @write(name, y, edit row[name.cell.left..]) }
 }
 
 // In the plot, solid text could hide a solution, and would be lost on a curve or a dark region.
@@ -252,7 +260,7 @@ fn Frame.overprint(self, label: Label, patch: Rectangle, y: Int, edit row: [Colo
   if y < patch.top or y >= patch.top + patch.height { return }
 
   var printed = List.filled(patch.width, color.white)
-  @write(label, y, edit printed[label.left - patch.left..])
+  @write(label, y, edit printed[label.cell.left - patch.left..])
   for x, edit pixel in row[patch.left..patch.left + patch.width] {
     pixel = color.overprint(pixel, printed[x])
   }
@@ -260,7 +268,7 @@ fn Frame.overprint(self, label: Label, patch: Rectangle, y: Int, edit row: [Colo
 
 // Paints what the label has in the picture's row `y`, from the start of `pixels`.
 fn Frame.write(self, label: Label, y: Int, edit pixels: [Color]) {
-  if label.top <= y < label.top + @lettering.height {
-    @lettering.draw(label.text, text_color, y - label.top, edit pixels)
+  if label.cell.top <= y < label.cell.bottom() {
+    @lettering.draw(label.text, text_color, y - label.cell.top, edit pixels)
   }
 }

@@ -31,16 +31,22 @@ test "the axes go through the origin, and the grid through the ticks" {
   expect frame.color_at(101, 7) == color.white and frame.color_at(7, 99) == color.white
 }
 
+fn Frame.number_labels(self) -> List<Label> { @numbers.map(number => number.label) }
+
+fn Frame.cell_of(self, text: Str) -> Rectangle {
+  @number_labels().first_where(label => label.text == text)?.cell else panic("{text} isn't marked")
+}
+
 test "each number is centered on its tick" {
   frame = framed("1..5", "11..15", 400)
-  across = frame.labels.first_where(label => label.text == "2") else panic("2 isn't marked")
-  up = frame.labels.first_where(label => label.text == "14") else panic("14 isn't marked")
+  (across, up) = (frame.cell_of("2"), frame.cell_of("14"))
   expect across.left + frame.lettering.width_of("2") / 2 == frame.plot.left + 100
   expect up.top + frame.lettering.middle == frame.plot.top + 100
 }
 
 test "a stretched axis has more numbers than 0" {
-  expect framed("-5..5", "-0.9..0.9", 800).labels.count(label => label.text.contains("0.")) == 2
+  expect framed("-5..5", "-0.9..0.9", 800).number_labels().count(label => label.text.contains("0."))
+    == 2
 }
 
 test "there's no axis if the origin is out of view" {
@@ -51,8 +57,8 @@ test "there's no axis if the origin is out of view" {
 
 test "each axis has its name at its far end" {
   frame = framed("-1..3", "-3..1", 400)
-  x = frame.labels.first_where(label => label.text == "x") else panic("x isn't named")
-  y = frame.labels.first_where(label => label.text == "y") else panic("y isn't named")
+  expect frame.names.map(name => name.text) == ["x", "y"]
+  (x, y) = (frame.names[0].cell, frame.names[1].cell)
   expect x.left > frame.plot.left + 400 and y.top < frame.plot.top
   expect x.top < frame.plot.top + 100 < x.top + frame.lettering.height
   expect y.left < frame.plot.left + 100 < y.left + frame.lettering.width_of("y")
@@ -61,8 +67,8 @@ test "each axis has its name at its far end" {
 test "each label is painted whole, where it was placed" {
   frame = framed("-1.5..2", "-3e-9..1e-9", each(400, 900))
   var row = List.filled(frame.width, Color(0))
-  for label in frame.labels {
-    cell = label.cell(frame.lettering)
+  for label in frame.number_labels() + frame.names {
+    cell = label.cell
     for y in 0..cell.height {
       var wanted = List.filled(cell.width, color.white)
       frame.lettering.draw(label.text, text_color, y, edit wanted)
@@ -70,10 +76,6 @@ test "each label is painted whole, where it was placed" {
       expect row[cell.left..cell.left + cell.width] == wanted
     }
   }
-}
-
-fn Label.cell(self, lettering: Font) -> Rectangle {
-  Rectangle { left: @left, top: @top, width: lettering.width_of(@text), height: lettering.height }
 }
 
 data Range { start: i32, length: u16, exponent: i8 }
@@ -86,8 +88,13 @@ type Modest = Int where 1 <= it <= 2500
 
 // Everything is inside the picture, and no label touches another.
 fn Frame.expect_room_for_all(self) {
-  cells = @labels.map(label => label.cell(@lettering))
-  for part in cells + @lines.map(line => line.0) + @labels.filter_map(label => label.patch) {
+  labels = @number_labels() + @names
+  for Label { text, cell } in labels {
+    expect (cell.width, cell.height) == (@lettering.width_of(text), @lettering.height)
+  }
+
+  cells = labels.map(label => label.cell)
+  for part in cells + @lines.map(line => line.0) + @numbers.map(number => number.patch) {
     expect part.left >= 0 and part.left + part.width <= @width
     expect part.top >= 0 and part.top + part.height <= @height
   }
@@ -102,8 +109,8 @@ test "everything fits in the picture, and no label touches the plot or another" 
 ) {
   frame = framed(x.text(), y.text(), size)
   frame.expect_room_for_all()
-  expect not frame.labels.any(label => label.cell(frame.lettering).overlaps(frame.plot))
-  expect not frame.labels.any(label => label.patch is some(patch) and patch.overlaps(frame.plot))
+  expect not (frame.number_labels() + frame.names).any(label => label.cell.overlaps(frame.plot))
+  expect not frame.numbers.any(number => number.patch.overlaps(frame.plot))
 }
 
 fn symbol(ink: Color) -> Str {
@@ -148,9 +155,9 @@ test "thick axes and grid lines are centered on their values, and the border jus
     and frame.down(20, size, size + 4) == last_edge
 }
 
-// The pixel that holds a label's value. The very end of the axis is in the last one.
-fn place_of(label: Label, axis: Axis) -> Int {
-  share = model.number(label.text).minus(axis.start).over(axis.end.minus(axis.start))
+// The pixel that holds a number's value. The very end of the axis is in the last one.
+fn place_of(text: Str, axis: Axis) -> Int {
+  share = model.number(text).minus(axis.start).over(axis.end.minus(axis.start))
   pixel = share.times(ratio.whole(axis.pixels)).floor().to_int() else panic("it's far out of view")
   expect 0 <= pixel <= axis.pixels
   min(pixel, axis.pixels - 1)
@@ -162,14 +169,14 @@ fn expect_numbers_in_place(area: View) {
 
   // Just outside the border there's nothing but ticks. This is one, with its value in the middle.
   tick = ".".repeat(weight - weight / 2) + "A".repeat(weight) + ".".repeat(weight / 2 + 1)
-  for label in frame.numbers() {
-    cell = label.cell(frame.lettering)
+  for label in frame.number_labels() {
+    cell = label.cell
     if cell.left + cell.width <= plot.left and cell.top < plot.top + plot.height {
-      y = place_of(label, area.y)
+      y = place_of(label.text, area.y)
       expect cell.top + frame.lettering.middle == plot.top + y
       expect frame.down(-weight - 1, y - weight, y + weight + 1) == tick
     } else {
-      x = place_of(label, area.x)
+      x = place_of(label.text, area.x)
       expect cell.left + cell.width / 2 == plot.left + x
       expect frame.across(plot.height + weight, x - weight, x + weight + 1) == tick
     }
@@ -192,9 +199,9 @@ fn ShortRange.text(self) -> Text { "{@start}e-2..{Int(@start) + @length + 1}e-2"
 // It takes two numbers to show a scale. Only the x axis needs more room for longer ones.
 test "each axis has at least two numbers" (x: ShortRange, y: Range, size: Legible) {
   frame = framed(x.text(), y.text(), size)
-  numbers = frame.numbers()
-  expect numbers.count(label => label.top >= frame.plot.top + frame.plot.height) >= 2
-  expect numbers.count(label => label.top < frame.plot.top + frame.plot.height) >= 2
+  numbers = frame.number_labels()
+  expect numbers.count(label => label.cell.top >= frame.plot.top + frame.plot.height) >= 2
+  expect numbers.count(label => label.cell.top < frame.plot.top + frame.plot.height) >= 2
 }
 
 test "each axis has a number, however small the picture and long the numbers" (
@@ -204,8 +211,8 @@ test "each axis has a number, however small the picture and long the numbers" (
 ) {
   frame = framed(x.text(), y.text(), size)
   bottom = frame.plot.top + frame.plot.height
-  expect frame.numbers().any(label => label.top >= bottom)
-  expect frame.numbers().any(label => label.top < bottom)
+  expect frame.number_labels().any(label => label.cell.top >= bottom)
+  expect frame.number_labels().any(label => label.cell.top < bottom)
 }
 
 test "the numbers stand where their values are at print sizes" {
@@ -216,20 +223,16 @@ fn on_axes(area: View) -> Frame {
   Frame.new(area, numbers_on_axes: true).with_numbers_aside(_ => [])
 }
 
-fn Frame.numbers(self) -> List<Label> {
-  @labels.filter(label => label.text != "x" and label.text != "y")
-}
-
 // It's counted from the plot's top left corner.
 fn Frame.middle_of(self, label: Label) -> (Int, Int) {
   (
-    label.left + @lettering.width_of(label.text) / 2 - @plot.left,
-    label.top + @lettering.middle - @plot.top,
+    label.cell.left + @lettering.width_of(label.text) / 2 - @plot.left,
+    label.cell.top + @lettering.middle - @plot.top,
   )
 }
 
 fn Frame.listed(self) -> Text {
-  @numbers()
+  @number_labels()
     .map(label => {
       (x, y) = @middle_of(label)
       "{label.text}@{x},{y}"
@@ -261,7 +264,7 @@ fn NearZero.text(self) -> Text {
 // The pixel that holds 0, if that's in view.
 fn zero_of(axis: Axis) -> Int? {
   if axis.start.sign() * axis.end.sign() > 0 { return none }
-  place_of(Label { text: "0", left: 0, top: 0 }, axis)
+  place_of("0", axis)
 }
 
 // Slides each number from the border to its axis, where its tick has to be too.
@@ -274,21 +277,21 @@ fn expect_numbers_moved(area: View) {
   tick = "A".repeat(weight)
 
   // A long number on one axis may stand where a tick of the other was.
-  unlabeled = Frame { ..frame, labels: [] }
+  unlabeled = Frame { ..frame, numbers: [], names: [] }
 
   var wanted = List<(Text, Int, Int)>()
-  for label in before.numbers() {
+  for label in before.number_labels() {
     if has_origin and label.text == "0" { continue }
-    if label.top < plot.top + plot.height {
-      wanted.push((label.text, label.left + left, label.top))
-      first = place_of(label, area.y) - weight / 2
+    if label.cell.top < plot.top + plot.height {
+      wanted.push((label.text, label.cell.left + left, label.cell.top))
+      first = place_of(label.text, area.y) - weight / 2
       expect frame.down(left - weight - 1, first, first + weight) == tick
-      if label.left + left > plot.left {
+      if label.cell.left + left > plot.left {
         expect unlabeled.color_at(-weight - 1, first) == color.white
       }
     } else {
-      wanted.push((label.text, label.left, label.top + bottom - (plot.height - 1)))
-      first = place_of(label, area.x) - weight / 2
+      wanted.push((label.text, label.cell.left, label.cell.top + bottom - (plot.height - 1)))
+      first = place_of(label.text, area.x) - weight / 2
       expect frame.across(bottom + weight + 1, first, first + weight) == tick
       if bottom < plot.height - 2 * frame.lettering.height {
         expect unlabeled.color_at(first, plot.height + weight) == color.white
@@ -298,18 +301,19 @@ fn expect_numbers_moved(area: View) {
 
   // This is before any of them makes way for a tick.
   moved = Frame.new(area, numbers_on_axes: true)
-    .numbers()
+    .number_labels()
     .filter(label => not has_origin or label.text != "0")
-  expect moved.map(label => (label.text, label.left, label.top)) == wanted
+  expect moved.map(label => (label.text, label.cell.left, label.cell.top)) == wanted
   if has_origin {
-    [zero] = frame.numbers().filter(label => label.text == "0") else panic("0 isn't there once")
-    cell = zero.cell(frame.lettering)
+    [zero] =
+      frame.number_labels().filter(label => label.text == "0") else panic("0 isn't there once")
+    cell = zero.cell
     expect 0 < plot.left + left - (cell.left + cell.width) < cell.height
     expect 0 < cell.top - (plot.top + bottom) < cell.height
   }
 
   expect (frame.width, frame.height, plot) == (before.width, before.height, before.plot)
-  expect frame.labels.last_items(2) == before.labels.last_items(2)
+  expect frame.names == before.names
 }
 
 test "each number and its tick move straight to the axis, and the size and the names stay" (
@@ -329,11 +333,11 @@ fn expect_nothing_touches(frame: Frame) {
 
   // The rest of a cell is for the tail of the y.
   height = 2 * frame.lettering.middle + 1
-  digits = frame.numbers().map(label => Rectangle { ..label.cell(frame.lettering), height })
+  digits = frame.number_labels().map(label => Rectangle { ..label.cell, height })
   for (line, ink) in frame.lines {
     if ink != axis_color { continue }
     expect not digits.any(cell => cell.overlaps(line))
-    expect not frame.numbers().any(label => label.patch is some(patch) and patch.overlaps(line))
+    expect not frame.numbers.any(number => number.patch.overlaps(line))
   }
 }
 
@@ -352,8 +356,8 @@ test "a number that has moved up from a tick doesn't touch it" {
 // Each number is painted as it is on blank paper, and so is a pixel all around its text.
 fn expect_numbers_clear(frame: Frame) {
   var row = List.filled(frame.width, Color(0))
-  for label in frame.numbers() {
-    cell = label.cell(frame.lettering)
+  for label in frame.number_labels() {
+    cell = label.cell
     for y in -1..=2 * frame.lettering.middle + 1 {
       var wanted = List.filled(cell.width + 2, color.white)
       if y >= 0 {
@@ -383,45 +387,45 @@ test "a patch leaves the tick before it, and the grid line after it" {
 }
 
 // A number as it stands when nothing is in its way, with its own tick and the others on its axis.
-data Number { home: Label, is_on_x: Bool, tick: Int, other_ticks: List<Int> }
+data Mover { home: Number, is_on_x: Bool, tick: Int, other_ticks: List<Int> }
 
-fn numbers_of(area: View, frame: Frame) -> List<Number> {
-  (plot, on_border) = (frame.plot, Frame.new(area).numbers())
+fn numbers_of(area: View, frame: Frame) -> List<Mover> {
+  (plot, on_border) = (frame.plot, Frame.new(area).number_labels())
   x_row = (zero_of(area.y) else (plot.height - 1)) + 1 + plot.top / 2
-  frame.numbers().map(home => {
-    is_on_x = home.top + frame.lettering.middle == plot.top + x_row
+  frame.numbers.map(home => {
+    is_on_x = home.label.cell.top + frame.lettering.middle == plot.top + x_row
     axis = if is_on_x { area.x } else { area.y }
     others = on_border.filter(other => {
-      (other.top >= plot.top + plot.height) == is_on_x and other.text != home.text
+      (other.cell.top >= plot.top + plot.height) == is_on_x and other.text != home.label.text
     })
 
-    other_ticks = others.map(other => place_of(other, axis))
-    Number { home, is_on_x, tick: place_of(home, axis), other_ticks }
+    other_ticks = others.map(other => place_of(other.text, axis))
+    Mover { home, is_on_x, tick: place_of(home.label.text, axis), other_ticks }
   })
 }
 
-fn Label.paper(self) -> Rectangle { @patch else panic("a number has a patch") }
-
-fn Number.slid(self, by_pixels: Int) -> Label {
+fn Mover.slid(self, by_pixels: Int) -> Number {
   (dx, dy) = if @is_on_x { (by_pixels, 0) } else { (0, by_pixels) }
-  patch = @home.paper()
-  Label {
+  (cell, patch) = (@home.label.cell, @home.patch)
+  Number {
     ..@home,
-    left: @home.left + dx,
-    top: @home.top + dy,
+    label: Label {
+      ..@home.label,
+      cell: Rectangle { ..cell, left: cell.left + dx, top: cell.top + dy },
+    },
     patch: Rectangle { ..patch, left: patch.left + dx, top: patch.top + dy },
   }
 }
 
 // Lists each place that's in the picture and nearest to the number's own tick, the best one first.
-fn Number.places(self, frame: Frame) -> List<Label> {
+fn Mover.places(self, frame: Frame) -> List<Number> {
   List
     .filled_by(
       2 * max(frame.width, frame.height),
       i => @slid(if i % 2 == 0 { i / 2 } else { -(i + 1) / 2 }),
     )
-    .filter(label => {
-      (patch, middle) = (label.paper(), frame.middle_of(label))
+    .filter(number => {
+      (patch, middle) = (number.patch, frame.middle_of(number.label))
       at = if @is_on_x { middle.0 } else { middle.1 }
       0 <= patch.left <= frame.width - patch.width
         and 0 <= patch.top <= frame.height - patch.height
@@ -433,16 +437,16 @@ fn pixels_of(layers: [Layer], frame: Frame, pen_width: pen.Width) -> List<List<C
   png_reader.decode(picture.figure(layers, frame, pen_width)).map(row => row.map(rgb => Color(rgb)))
 }
 
-// Says whether the label's patch is `shown` with just its text and what's `behind` it.
-fn Frame.shows(self, label: Label, shown: [List<Color>], behind: [List<Color>]) -> Bool {
-  patch = label.paper()
+// Says whether the number's patch is `shown` with just its text and what's `behind` it.
+fn Frame.shows(self, number: Number, shown: [List<Color>], behind: [List<Color>]) -> Bool {
+  (label, patch) = (number.label, number.patch)
   not patch.height.any_below(i => {
     y = patch.top + (i + patch.height / 2) % patch.height
     var wanted = copy behind[y]
     if patch.overlaps(@plot) {
       @overprint(label, patch, y, edit wanted)
     } else {
-      @write(label, y, edit wanted[label.left..])
+      @write(label, y, edit wanted[label.cell.left..])
     }
 
     end = patch.left + patch.width
@@ -459,9 +463,9 @@ fn is_blank(pixels: [List<Color>], part: Rectangle) -> Bool {
 // Reads each number's place back from the figure, and tries every other place that it could have.
 fn expect_numbers_aside(area: View, layers: [Layer], pen_width: pen.Width) {
   frame = Frame.new(area, numbers_on_axes: true)
-  (numbers, names) = (numbers_of(area, frame), frame.labels.last_items(2))
+  (numbers, bare) = (numbers_of(area, frame), Frame { ..frame, lines: [], numbers: [], names: [] })
   shown = pixels_of(layers, frame, pen_width)
-  behind = pixels_of(layers, Frame { ..frame, lines: [], labels: [] }, pen_width)
+  behind = pixels_of(layers, bare, pen_width)
 
   // The faintest edge of a pale stroke rounds to white, so this has them all in full ink.
   unshaded = layers.map(layer => {
@@ -469,9 +473,9 @@ fn expect_numbers_aside(area: View, layers: [Layer], pen_width: pen.Width) {
     Layer { rows: rows.map(runs => runs.map(run => Run { ..run, is_strict: false })) }
   })
 
-  inked = pixels_of(unshaded, Frame { ..frame, lines: [], labels: [] }, pen_width)
+  inked = pixels_of(unshaded, bare, pen_width)
   placed = numbers.map(number => {
-    found = number.places(frame).filter(label => frame.shows(label, shown, behind))
+    found = number.places(frame).filter(place => frame.shows(place, shown, behind))
     expect found.size == 1
     found[0]
   })
@@ -481,23 +485,21 @@ fn expect_numbers_aside(area: View, layers: [Layer], pen_width: pen.Width) {
   })
 
   for at, number in numbers {
-    best = number.places(frame).first_where(label => {
-      patch = label.paper()
+    best = number.places(frame).first_where(place => {
+      patch = place.patch
       is_blank(inked, patch)
         and not frame.lines.any(((line, ink)) => ink == axis_color and line.overlaps(patch))
-        and not names.any(name => name.cell(frame.lettering).overlaps(label.cell(frame.lettering)))
-        and not placed.size.any_below(
-          other => other != at and placed[other].paper().overlaps(patch)
-        )
+        and not frame.names.any(name => name.cell.overlaps(place.label.cell))
+        and not placed.size.any_below(other => other != at and placed[other].patch.overlaps(patch))
     })
 
-    may_move = number.home.paper().overlaps(frame.plot) and not is_all_ink
+    may_move = number.home.patch.overlaps(frame.plot) and not is_all_ink
     expect placed[at] == if may_move { best else number.home } else { number.home }
   }
 
   // Outside the patches, it's as if there were no numbers.
-  var wanted = pixels_of(layers, Frame { ..frame, labels: copy names }, pen_width)
-  for patch in placed.map(label => label.paper()) {
+  var wanted = pixels_of(layers, Frame { ..frame, numbers: [] }, pen_width)
+  for patch in placed.map(number => number.patch) {
     for y in patch.top..patch.top + patch.height {
       for x in patch.left..patch.left + patch.width { wanted[y][x] = shown[y][x] }
     }
@@ -552,7 +554,7 @@ table Shape | across: Int | down: Int | lean: Int {
 data Stroke { shape: Shape, number: u8, dx: i8, dy: i8, mark: Mark, is_strict: Bool }
 
 fn Stroke.layer(self, frame: Frame) -> Layer {
-  numbers = frame.numbers()
+  numbers = frame.number_labels()
   (x, y) = frame.middle_of(numbers[Int(@number) % numbers.size])
   is_strict = @is_strict and @mark != :inside
   rows: List<List<Run>> = List.filled_by(frame.plot.height, row => {

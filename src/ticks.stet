@@ -3,7 +3,7 @@ import big { Integer }
 import ./ratio { Ratio }
 import ./view { Axis }
 
-pub data Tick { pixel: Int, label: Text }
+pub data Tick { pixel: Int, label: Text, is_zero: Bool }
 
 // `gap_for` says how many pixels apart a label needs the ticks to be.
 pub fn choose(axis: Axis, gap_for: fn(Str) -> Int) -> List<Tick> {
@@ -68,6 +68,7 @@ fn ticks_at(axis: Axis, numbers: [Integer], exponent: Int) -> List<Tick> {
   List.filled_by(numbers.size, i => Tick {
     pixel: pixel_of(axis, ratio.of_integer(numbers[i]).times(unit)),
     label: labels[i],
+    is_zero: numbers[i].is_zero(),
   })
 }
 
