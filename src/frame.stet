@@ -1,4 +1,7 @@
 // What surrounds the plot and lies under it: the margins, the grid, the axes and their labels.
+//
+// Every position counts from the plot's top left corner, as a layer's do, so the top and left
+// margins are negative. Only `render` and `within` know where that is in the picture.
 import ./color
 import ./font { Font }
 import ./png { Color }
@@ -35,12 +38,13 @@ fn NumberedAxes.top(self, plot: Rectangle) -> Int { @row.map(row => row + 1) els
 fn NumberedAxes.right(self) -> Int { @column else 0 }
 
 pub type Frame {
-  pub readonly width: Int,
-  pub readonly height: Int,
   pub readonly plot: Rectangle,
-  weight: Weight,  // how thick the lines are
+  pub readonly picture: Rectangle,  // the plot and its margins
+  weight: Weight,                   // how thick the lines are
   lettering: Font,
-  lines: List<(Rectangle, Color)> = [],  // Later ones cover earlier ones.
+  grid: List<Rectangle> = [],
+  border: List<Rectangle> = [],
+  axes: List<Rectangle> = [],  // and their ticks
   numbers: List<Number> = [],
   names: List<Label> = [],  // of the axes
 }
@@ -55,11 +59,15 @@ pub fn Frame.new(area: View, numbers_on_axes: Bool = false) -> Frame {
   // A label at either end of the x axis sticks out by half its width.
   overhang = widest(x_ticks, lettering) / 2 + em
   left = max(widest(y_ticks, lettering) + 2 * em, overhang)
-  plot = Rectangle { left, top: 3 * em, width: area.x.pixels, height: area.y.pixels }
+  plot = Rectangle { left: 0, top: 0, width: area.x.pixels, height: area.y.pixels }
   var frame = Frame {
-    width: left + plot.width + max(overhang, 3 * em),
-    height: plot.top + plot.height + 3 * em,
     plot,
+    picture: Rectangle {
+      left: -left,
+      top: -3 * em,
+      width: left + plot.width + max(overhang, 3 * em),
+      height: plot.height + 6 * em,
+    },
     weight: max(size / 800, 1),
     lettering,
   }
@@ -85,16 +93,14 @@ fn origin(marked: [Tick]) -> Int? { marked.first_where(tick => tick.is_zero)?.pi
 
 fn Frame.add_grid(edit self, x_ticks: [Tick], y_ticks: [Tick]) {
   (width, height) = (@plot.width, @plot.height)
-  for tick in x_ticks { @add_vertical(tick.pixel, 0, height, grid_color) }
-  for tick in y_ticks { @add_horizontal(tick.pixel, 0, width, grid_color) }
+  for tick in x_ticks { @grid.push(@vertical(tick.pixel, 0, height)) }
+  for tick in y_ticks { @grid.push(@horizontal(tick.pixel, 0, width)) }
 
   // The border's inner edge just touches the plot.
   before = @weight / 2 - @weight
-  for x in [before, width + @weight / 2] {
-    @add_vertical(x, -@weight, height + @weight, border_color)
-  }
+  for x in [before, width + @weight / 2] { @border.push(@vertical(x, -@weight, height + @weight)) }
 
-  for y in [before, height + @weight / 2] { @add_horizontal(y, 0, width, border_color) }
+  for y in [before, height + @weight / 2] { @border.push(@horizontal(y, 0, width)) }
 }
 
 fn Frame.add_numbers(edit self, x_ticks: [Tick], y_ticks: [Tick], numbered: NumberedAxes, em: Int) {
@@ -119,12 +125,12 @@ fn Frame.add_numbers(edit self, x_ticks: [Tick], y_ticks: [Tick], numbered: Numb
 
 // The part of row `y` that's nearer to the tick at `x` than to any other.
 fn Frame.row_near(self, x: Int, marked: [Tick], y: Int) -> Rectangle {
-  (left, width) = stretch_near(x, marked, -@plot.left, @width - @plot.left)
+  (left, width) = stretch_near(x, marked, @picture.left, @picture.right())
   Rectangle { left, top: y, width, height: 1 }
 }
 
 fn Frame.column_near(self, y: Int, marked: [Tick], x: Int) -> Rectangle {
-  (top, height) = stretch_near(y, marked, -@plot.top, @height - @plot.top)
+  (top, height) = stretch_near(y, marked, @picture.top, @picture.bottom())
   Rectangle { left: x, top, width: 1, height }
 }
 
@@ -141,16 +147,14 @@ fn stretch_near(pixel: Int, marked: [Tick], from: Int, to: Int) -> (Int, Int) {
 
 fn Frame.add_axes(edit self, x_ticks: [Tick], y_ticks: [Tick], numbered: NumberedAxes, em: Int) {
   (top, right, tick_length) = (numbered.top(@plot), numbered.right(), em / 2)
-  for tick in x_ticks {
-    @add_vertical(tick.pixel, top, top + tick_length, axis_color)
-  }
+  for tick in x_ticks { @axes.push(@vertical(tick.pixel, top, top + tick_length)) }
 
   for tick in y_ticks {
-    @add_horizontal(tick.pixel, right - tick_length, right, axis_color)
+    @axes.push(@horizontal(tick.pixel, right - tick_length, right))
   }
 
-  if origin(x_ticks) is some(x) { @add_vertical(x, -tick_length, @plot.height, axis_color) }
-  if origin(y_ticks) is some(y) { @add_horizontal(y, 0, @plot.width + tick_length, axis_color) }
+  if origin(x_ticks) is some(x) { @axes.push(@vertical(x, -tick_length, @plot.height)) }
+  if origin(y_ticks) is some(y) { @axes.push(@horizontal(y, 0, @plot.width + tick_length)) }
 
   @names.push(
     @label_at("x", @plot.width + 3 * em / 2, (origin(y_ticks) else @plot.height) - em / 8)
@@ -164,24 +168,22 @@ spec fn is_centered(first: Int, thickness: Int, pixel: Int) -> Bool {
   0 <= after <= before <= after + 1
 }
 
-// These four take the middle of what they add, counted from the plot's top left corner.
-fn Frame.add_vertical(edit self, x: Int, from: Int, to: Int, ink: Color) {
-  claim @lines.last() is some((line, _)) and is_centered(line.left, line.width, @plot.left + x)
+// These four take the middle of what they place.
+fn Frame.vertical(self, x: Int, from: Int, to: Int) -> Rectangle {
+  claim is_centered(result.left, result.width, x)
 
-  left = @plot.left + x - @weight / 2
-  @lines.push((Rectangle { left, top: @plot.top + from, width: @weight, height: to - from }, ink))
+  Rectangle { left: x - @weight / 2, top: from, width: @weight, height: to - from }
 }
 
-fn Frame.add_horizontal(edit self, y: Int, from: Int, to: Int, ink: Color) {
-  claim @lines.last() is some((line, _)) and is_centered(line.top, line.height, @plot.top + y)
+fn Frame.horizontal(self, y: Int, from: Int, to: Int) -> Rectangle {
+  claim is_centered(result.top, result.height, y)
 
-  top = @plot.top + y - @weight / 2
-  @lines.push((Rectangle { left: @plot.left + from, top, width: to - from, height: @weight }, ink))
+  Rectangle { left: from, top: y - @weight / 2, width: to - from, height: @weight }
 }
 
 fn Frame.label_at(self, text: Str, x: Int, y: Int) -> Label {
   width = @lettering.width_of(text)
-  (left, top) = (@plot.left + x - width / 2, @plot.top + y - @lettering.middle)
+  (left, top) = (x - width / 2, y - @lettering.middle)
   Label { text, cell: Rectangle { left, top, width, height: @lettering.height } }
 }
 
@@ -190,8 +192,8 @@ fn Frame.add_number(edit self, text: Str, x: Int, y: Int, em: Int, leeway: Recta
   // There's more room before the text, where a line that came close would look like a minus sign.
   (width, before, after, reach) = (@lettering.width_of(text), em / 3, em / 8, 3 * em / 4)
   patch = Rectangle {
-    left: @plot.left + x - width / 2 - before,
-    top: @plot.top + y - reach,
+    left: x - width / 2 - before,
+    top: y - reach,
     width: before + width + after,
     height: 2 * reach + 1,
   }
@@ -202,14 +204,12 @@ fn Frame.add_number(edit self, text: Str, x: Int, y: Int, em: Int, leeway: Recta
     height: patch.height + leeway.height - 1,
   }
 
-  whole = Rectangle { left: 0, top: 0, width: @width, height: @height }
-  @numbers.push(Number { label: @label_at(text, x, y), patch, lane: lane.cut_to(whole) })
+  @numbers.push(Number { label: @label_at(text, x, y), patch, lane: lane.cut_to(@picture) })
 }
 
 // Slides each number that's in the plot to the nearest place that's clear, if it has one. No lane
-// comes near the name of an axis. `ink_within` counts from the plot's top left corner.
+// comes near the name of an axis.
 pub fn Frame.with_numbers_aside(self, ink_within: fn(Rectangle) -> List<Rectangle>) -> Frame {
-  axes = @lines.filter(((_, ink)) => ink == axis_color).map(((line, _)) => line)
   var numbers = copy @numbers
 
   // A number that moves may make room for another. None ever moves to a worse place, so this ends.
@@ -218,9 +218,8 @@ pub fn Frame.with_numbers_aside(self, ink_within: fn(Rectangle) -> List<Rectangl
     for at, home in @numbers {
       if not home.patch.overlaps(@plot) { continue }
 
-      var obstacles = ink_within(home.lane.moved_by(-@plot.left, -@plot.top))
-        .map(ink => ink.moved_by(@plot.left, @plot.top))
-      obstacles.extend(axes)
+      var obstacles = ink_within(home.lane)
+      obstacles.extend(@axes)
       obstacles.extend((numbers[..at] + numbers[at + 1..]).map(other => other.patch))
       place = home.patch.nearest_place(home.lane, obstacles) else continue
       numbers[at] = home.moved_to(place)
@@ -230,45 +229,77 @@ pub fn Frame.with_numbers_aside(self, ink_within: fn(Rectangle) -> List<Rectangl
   }
 }
 
-// Paints the whole of the picture's row `y`, without its text. A number's white patch hides any
-// line, but it goes under the shading and the ink, so it can't blank a solution.
-pub fn Frame.paint_lines(self, y: Int, edit row: [Color]) {
+// Makes a PNG file. `paint` is given each row of the whole picture, with the background already
+// there, and the text goes over what it paints.
+pub fn Frame.render(self, paint: pure fn(Int, edit [Color])) -> List<u8> {
+  png.encode(@picture.width, @picture.height, (index, edit row) => {
+    y = @picture.top + index
+    @paint_background(y, edit row)
+    paint(y, edit row)
+    @paint_text(y, edit row)
+  })
+}
+
+// `paint` is given the part of the picture's row `y` that's in `area`, if there is one.
+pub inline fn Frame.within(
+  self,
+  area: Rectangle,
+  y: Int,
+  edit row: [Color],
+  paint: fn(edit [Color]),
+) {
+  if area.has_row(y) {
+    paint(edit row[area.left - @picture.left..area.right() - @picture.left])
+  }
+}
+
+// A number's white patch hides any line, but it's under the shading and the ink, so it can't blank
+// a solution.
+pub fn Frame.paint_background(self, y: Int, edit row: [Color]) {
   row.fill(color.white)
-  for (line, ink) in @lines { fill(line, ink, y, edit row) }
-  for number in @numbers { fill(number.patch, color.white, y, edit row) }
+  for line in @grid { @fill(line, grid_color, y, edit row) }
+  for line in @border { @fill(line, border_color, y, edit row) }
+  for line in @axes { @fill(line, axis_color, y, edit row) }
+  for number in @numbers { @fill(number.patch, color.white, y, edit row) }
 }
 
-fn fill(part: Rectangle, ink: Color, y: Int, edit row: [Color]) {
-  if part.top <= y < part.bottom() { row[part.left..part.right()].fill(ink) }
+inline fn Frame.fill(self, area: Rectangle, ink: Color, y: Int, edit row: [Color]) {
+  @within(area, y, edit row, (edit part) => part.fill(ink))
 }
 
-// Writes the numbers and the names of the axes over what's in the picture's row `y`.
-pub fn Frame.paint_labels(self, y: Int, edit row: [Color]) {
+// Writes the numbers and the names of the axes over what's in the row.
+pub fn Frame.paint_text(self, y: Int, edit row: [Color]) {
   for number in @numbers {
     if number.patch.overlaps(@plot) {
-      @overprint(number.label, number.patch, y, edit row)
+      @overprint(number, y, edit row)
     } else {
-      @write(number.label, y, edit row[number.label.cell.left..])
+      @write(number.label, y, edit row)
     }
   }
 
-  for name in @names { @write(name, y, edit row[name.cell.left..]) }
+  for name in @names { @write(name, y, edit row) }
+}
+
+fn Frame.write(self, label: Label, y: Int, edit row: [Color]) {
+  @within(label.cell, y, edit row, (edit part) => {
+    @lettering.draw(label.text, text_color, y - label.cell.top, edit part)
+  })
 }
 
 // In the plot, solid text could hide a solution, and would be lost on a curve or a dark region.
-fn Frame.overprint(self, label: Label, patch: Rectangle, y: Int, edit row: [Color]) {
-  if y < patch.top or y >= patch.top + patch.height { return }
+fn Frame.overprint(self, number: Number, y: Int, edit row: [Color]) {
+  (cell, patch) = (number.label.cell, number.patch)
+  @within(patch, y, edit row, (edit part) => {
+    var printed = List.filled(patch.width, color.white)
+    if cell.has_row(y) {
+      @lettering.draw(
+        number.label.text,
+        text_color,
+        y - cell.top,
+        edit printed[cell.left - patch.left..],
+      )
+    }
 
-  var printed = List.filled(patch.width, color.white)
-  @write(label, y, edit printed[label.cell.left - patch.left..])
-  for x, edit pixel in row[patch.left..patch.left + patch.width] {
-    pixel = color.overprint(pixel, printed[x])
-  }
-}
-
-// Paints what the label has in the picture's row `y`, from the start of `pixels`.
-fn Frame.write(self, label: Label, y: Int, edit pixels: [Color]) {
-  if label.cell.top <= y < label.cell.bottom() {
-    @lettering.draw(label.text, text_color, y - label.cell.top, edit pixels)
-  }
+    for x, edit pixel in part { pixel = color.overprint(pixel, printed[x]) }
+  })
 }

@@ -13,16 +13,15 @@ fn fitted(x: Str, y: Str, size: view.PixelCount) -> View {
 
 fn framed(x: Str, y: Str, size: view.PixelCount) -> Frame { Frame.new(fitted(x, y, size)) }
 
-fn Frame.paint(self, y: Int, edit row: [Color]) {
-  @paint_lines(y, edit row)
-  @paint_labels(y, edit row)
+// The pixels of row `y`, from column `from` up to `to`.
+fn Frame.painted(self, y: Int, from: Int, to: Int) -> List<Color> {
+  var row = List.filled(@picture.width, Color(0))
+  @paint_background(y, edit row)
+  @paint_text(y, edit row)
+  copy row[from - @picture.left..to - @picture.left]
 }
 
-fn Frame.color_at(self, x: Int, y: Int) -> Color {
-  var row = List.filled(@width, Color(0))
-  @paint(@plot.top + y, edit row)
-  row[@plot.left + x]
-}
+fn Frame.color_at(self, x: Int, y: Int) -> Color { @painted(y, x, x + 1)[0] }
 
 test "the axes go through the origin, and the grid through the ticks" {
   frame = framed("-1..3", "-3..1", 400)
@@ -40,8 +39,8 @@ fn Frame.cell_of(self, text: Str) -> Rectangle {
 test "each number is centered on its tick" {
   frame = framed("1..5", "11..15", 400)
   (across, up) = (frame.cell_of("2"), frame.cell_of("14"))
-  expect across.left + frame.lettering.width_of("2") / 2 == frame.plot.left + 100
-  expect up.top + frame.lettering.middle == frame.plot.top + 100
+  expect across.left + frame.lettering.width_of("2") / 2 == 100
+  expect up.top + frame.lettering.middle == 100
 }
 
 test "a stretched axis has more numbers than 0" {
@@ -59,21 +58,19 @@ test "each axis has its name at its far end" {
   frame = framed("-1..3", "-3..1", 400)
   expect frame.names.map(name => name.text) == ["x", "y"]
   (x, y) = (frame.names[0].cell, frame.names[1].cell)
-  expect x.left > frame.plot.left + 400 and y.top < frame.plot.top
-  expect x.top < frame.plot.top + 100 < x.top + frame.lettering.height
-  expect y.left < frame.plot.left + 100 < y.left + frame.lettering.width_of("y")
+  expect x.left > 400 and y.top < 0
+  expect x.top < 100 < x.top + frame.lettering.height
+  expect y.left < 100 < y.left + frame.lettering.width_of("y")
 }
 
 test "each label is painted whole, where it was placed" {
   frame = framed("-1.5..2", "-3e-9..1e-9", each(400, 900))
-  var row = List.filled(frame.width, Color(0))
   for label in frame.number_labels() + frame.names {
     cell = label.cell
     for y in 0..cell.height {
       var wanted = List.filled(cell.width, color.white)
       frame.lettering.draw(label.text, text_color, y, edit wanted)
-      frame.paint(cell.top + y, edit row)
-      expect row[cell.left..cell.left + cell.width] == wanted
+      expect frame.painted(cell.top + y, cell.left, cell.right()) == wanted
     }
   }
 }
@@ -94,9 +91,9 @@ fn Frame.expect_room_for_all(self) {
   }
 
   cells = labels.map(label => label.cell)
-  for part in cells + @lines.map(line => line.0) + @numbers.map(number => number.patch) {
-    expect part.left >= 0 and part.left + part.width <= @width
-    expect part.top >= 0 and part.top + part.height <= @height
+  for part in cells + @grid + @border + @axes + @numbers.map(number => number.patch) {
+    expect part.left >= @picture.left and part.right() <= @picture.right()
+    expect part.top >= @picture.top and part.bottom() <= @picture.bottom()
   }
 
   for at, cell in cells { expect not cells[..at].any(other => other.overlaps(cell)) }
@@ -128,9 +125,7 @@ fn symbol(ink: Color) -> Str {
 }
 
 fn Frame.across(self, y: Int, from: Int, to: Int) -> Text {
-  var row = List.filled(@width, Color(0))
-  @paint(@plot.top + y, edit row)
-  row[@plot.left + from..@plot.left + to].map(ink => symbol(ink)).join("")
+  @painted(y, from, to).map(ink => symbol(ink)).join("")
 }
 
 fn Frame.down(self, x: Int, from: Int, to: Int) -> Text {
@@ -171,13 +166,13 @@ fn expect_numbers_in_place(area: View) {
   tick = ".".repeat(weight - weight / 2) + "A".repeat(weight) + ".".repeat(weight / 2 + 1)
   for label in frame.number_labels() {
     cell = label.cell
-    if cell.left + cell.width <= plot.left and cell.top < plot.top + plot.height {
+    if cell.left + cell.width <= 0 and cell.top < plot.height {
       y = place_of(label.text, area.y)
-      expect cell.top + frame.lettering.middle == plot.top + y
+      expect cell.top + frame.lettering.middle == y
       expect frame.down(-weight - 1, y - weight, y + weight + 1) == tick
     } else {
       x = place_of(label.text, area.x)
-      expect cell.left + cell.width / 2 == plot.left + x
+      expect cell.left + cell.width / 2 == x
       expect frame.across(plot.height + weight, x - weight, x + weight + 1) == tick
     }
   }
@@ -200,8 +195,8 @@ fn ShortRange.text(self) -> Text { "{@start}e-2..{Int(@start) + @length + 1}e-2"
 test "each axis has at least two numbers" (x: ShortRange, y: Range, size: Legible) {
   frame = framed(x.text(), y.text(), size)
   numbers = frame.number_labels()
-  expect numbers.count(label => label.cell.top >= frame.plot.top + frame.plot.height) >= 2
-  expect numbers.count(label => label.cell.top < frame.plot.top + frame.plot.height) >= 2
+  expect numbers.count(label => label.cell.top >= frame.plot.height) >= 2
+  expect numbers.count(label => label.cell.top < frame.plot.height) >= 2
 }
 
 test "each axis has a number, however small the picture and long the numbers" (
@@ -210,7 +205,7 @@ test "each axis has a number, however small the picture and long the numbers" (
   size: Modest,
 ) {
   frame = framed(x.text(), y.text(), size)
-  bottom = frame.plot.top + frame.plot.height
+  bottom = frame.plot.height
   expect frame.number_labels().any(label => label.cell.top >= bottom)
   expect frame.number_labels().any(label => label.cell.top < bottom)
 }
@@ -223,12 +218,8 @@ fn on_axes(area: View) -> Frame {
   Frame.new(area, numbers_on_axes: true).with_numbers_aside(_ => [])
 }
 
-// It's counted from the plot's top left corner.
 fn Frame.middle_of(self, label: Label) -> (Int, Int) {
-  (
-    label.cell.left + @lettering.width_of(label.text) / 2 - @plot.left,
-    label.cell.top + @lettering.middle - @plot.top,
-  )
+  (label.cell.left + @lettering.width_of(label.text) / 2, label.cell.top + @lettering.middle)
 }
 
 fn Frame.listed(self) -> Text {
@@ -282,13 +273,11 @@ fn expect_numbers_moved(area: View) {
   var wanted = List<(Text, Int, Int)>()
   for label in before.number_labels() {
     if has_origin and label.text == "0" { continue }
-    if label.cell.top < plot.top + plot.height {
+    if label.cell.top < plot.height {
       wanted.push((label.text, label.cell.left + left, label.cell.top))
       first = place_of(label.text, area.y) - weight / 2
       expect frame.down(left - weight - 1, first, first + weight) == tick
-      if label.cell.left + left > plot.left {
-        expect unlabeled.color_at(-weight - 1, first) == color.white
-      }
+      if label.cell.left + left > 0 { expect unlabeled.color_at(-weight - 1, first) == color.white }
     } else {
       wanted.push((label.text, label.cell.left, label.cell.top + bottom - (plot.height - 1)))
       first = place_of(label.text, area.x) - weight / 2
@@ -308,11 +297,11 @@ fn expect_numbers_moved(area: View) {
     [zero] =
       frame.number_labels().filter(label => label.text == "0") else panic("0 isn't there once")
     cell = zero.cell
-    expect 0 < plot.left + left - (cell.left + cell.width) < cell.height
-    expect 0 < cell.top - (plot.top + bottom) < cell.height
+    expect 0 < left - (cell.left + cell.width) < cell.height
+    expect 0 < cell.top - bottom < cell.height
   }
 
-  expect (frame.width, frame.height, plot) == (before.width, before.height, before.plot)
+  expect (frame.picture, plot) == (before.picture, before.plot)
   expect frame.names == before.names
 }
 
@@ -334,8 +323,7 @@ fn expect_nothing_touches(frame: Frame) {
   // The rest of a cell is for the tail of the y.
   height = 2 * frame.lettering.middle + 1
   digits = frame.number_labels().map(label => Rectangle { ..label.cell, height })
-  for (line, ink) in frame.lines {
-    if ink != axis_color { continue }
+  for line in frame.axes {
     expect not digits.any(cell => cell.overlaps(line))
     expect not frame.numbers.any(number => number.patch.overlaps(line))
   }
@@ -355,7 +343,6 @@ test "a number that has moved up from a tick doesn't touch it" {
 
 // Each number is painted as it is on blank paper, and so is a pixel all around its text.
 fn expect_numbers_clear(frame: Frame) {
-  var row = List.filled(frame.width, Color(0))
   for label in frame.number_labels() {
     cell = label.cell
     for y in -1..=2 * frame.lettering.middle + 1 {
@@ -364,8 +351,7 @@ fn expect_numbers_clear(frame: Frame) {
         frame.lettering.draw(label.text, text_color, y, edit wanted[1..])
       }
 
-      frame.paint(cell.top + y, edit row)
-      expect row[cell.left - 1..cell.left + cell.width + 1] == wanted
+      expect frame.painted(cell.top + y, cell.left - 1, cell.right() + 1) == wanted
     }
   }
 }
@@ -391,12 +377,12 @@ data Mover { home: Number, is_on_x: Bool, tick: Int, other_ticks: List<Int> }
 
 fn numbers_of(area: View, frame: Frame) -> List<Mover> {
   (plot, on_border) = (frame.plot, Frame.new(area).number_labels())
-  x_row = (zero_of(area.y) else (plot.height - 1)) + 1 + plot.top / 2
+  x_row = (zero_of(area.y) else (plot.height - 1)) + 1 - frame.picture.top / 2
   frame.numbers.map(home => {
-    is_on_x = home.label.cell.top + frame.lettering.middle == plot.top + x_row
+    is_on_x = home.label.cell.top + frame.lettering.middle == x_row
     axis = if is_on_x { area.x } else { area.y }
     others = on_border.filter(other => {
-      (other.cell.top >= plot.top + plot.height) == is_on_x and other.text != home.label.text
+      (other.cell.top >= plot.height) == is_on_x and other.text != home.label.text
     })
 
     other_ticks = others.map(other => place_of(other.text, axis))
@@ -421,14 +407,14 @@ fn Mover.slid(self, by_pixels: Int) -> Number {
 fn Mover.places(self, frame: Frame) -> List<Number> {
   List
     .filled_by(
-      2 * max(frame.width, frame.height),
+      2 * max(frame.picture.width, frame.picture.height),
       i => @slid(if i % 2 == 0 { i / 2 } else { -(i + 1) / 2 }),
     )
     .filter(number => {
       (patch, middle) = (number.patch, frame.middle_of(number.label))
       at = if @is_on_x { middle.0 } else { middle.1 }
-      0 <= patch.left <= frame.width - patch.width
-        and 0 <= patch.top <= frame.height - patch.height
+      frame.picture.left <= patch.left <= frame.picture.right() - patch.width
+        and frame.picture.top <= patch.top <= frame.picture.bottom() - patch.height
         and @other_ticks.all(other => (at - @tick).abs() < (at - other).abs())
     })
 }
@@ -439,19 +425,23 @@ fn pixels_of(layers: [Layer], frame: Frame, pen_width: pen.Width) -> List<List<C
 
 // Says whether the number's patch is `shown` with just its text and what's `behind` it.
 fn Frame.shows(self, number: Number, shown: [List<Color>], behind: [List<Color>]) -> Bool {
-  (label, patch) = (number.label, number.patch)
+  patch = @in_file(number.patch)
   not patch.height.any_below(i => {
     y = patch.top + (i + patch.height / 2) % patch.height
     var wanted = copy behind[y]
-    if patch.overlaps(@plot) {
-      @overprint(label, patch, y, edit wanted)
+    if number.patch.overlaps(@plot) {
+      @overprint(number, @picture.top + y, edit wanted)
     } else {
-      @write(label, y, edit wanted[label.cell.left..])
+      @write(number.label, @picture.top + y, edit wanted)
     }
 
     end = patch.left + patch.width
     shown[y][patch.left..end] != wanted[patch.left..end]
   })
+}
+
+fn Frame.in_file(self, part: Rectangle) -> Rectangle {
+  part.moved_by(-@picture.left, -@picture.top)
 }
 
 fn is_blank(pixels: [List<Color>], part: Rectangle) -> Bool {
@@ -463,7 +453,10 @@ fn is_blank(pixels: [List<Color>], part: Rectangle) -> Bool {
 // Reads each number's place back from the figure, and tries every other place that it could have.
 fn expect_numbers_aside(area: View, layers: [Layer], pen_width: pen.Width) {
   frame = Frame.new(area, numbers_on_axes: true)
-  (numbers, bare) = (numbers_of(area, frame), Frame { ..frame, lines: [], numbers: [], names: [] })
+  (numbers, bare) = (
+    numbers_of(area, frame),
+    Frame { ..frame, grid: [], border: [], axes: [], numbers: [], names: [] },
+  )
   shown = pixels_of(layers, frame, pen_width)
   behind = pixels_of(layers, bare, pen_width)
 
@@ -487,8 +480,8 @@ fn expect_numbers_aside(area: View, layers: [Layer], pen_width: pen.Width) {
   for at, number in numbers {
     best = number.places(frame).first_where(place => {
       patch = place.patch
-      is_blank(inked, patch)
-        and not frame.lines.any(((line, ink)) => ink == axis_color and line.overlaps(patch))
+      is_blank(inked, frame.in_file(patch))
+        and not frame.axes.any(line => line.overlaps(patch))
         and not frame.names.any(name => name.cell.overlaps(place.label.cell))
         and not placed.size.any_below(other => other != at and placed[other].patch.overlaps(patch))
     })
@@ -499,7 +492,7 @@ fn expect_numbers_aside(area: View, layers: [Layer], pen_width: pen.Width) {
 
   // Outside the patches, it's as if there were no numbers.
   var wanted = pixels_of(layers, Frame { ..frame, numbers: [] }, pen_width)
-  for patch in placed.map(number => number.patch) {
+  for patch in placed.map(number => frame.in_file(number.patch)) {
     for y in patch.top..patch.top + patch.height {
       for x in patch.left..patch.left + patch.width { wanted[y][x] = shown[y][x] }
     }
@@ -616,7 +609,7 @@ test "a number that has nowhere to go hides the tick that's in its patch" {
   expect_numbers_aside(area, [line], 2)
 
   // This is the tick of -1.
-  (x, y) = (frame.plot.left + 50, frame.plot.bottom() + 1)
+  (x, y) = (50 - frame.picture.left, frame.plot.bottom() + 1 - frame.picture.top)
   expect pixels_of([], frame, 2)[y][x] == axis_color
   expect pixels_of([line], frame, 2)[y][x] != axis_color
 }

@@ -93,9 +93,11 @@ fn blue_around(x: Int, y: Int) -> Text {
     .join("\n")
 }
 
+// Where the plot is in a saved picture.
 fn plot_of(x: Str, y: Str, size: view.PixelCount) -> Rectangle {
   (some(across), some(up)) = (Span.read(x), Span.read(y)) else panic("those aren't spans")
-  Frame.new(view.fit(across, up, size)).plot
+  laid_out = Frame.new(view.fit(across, up, size))
+  laid_out.plot.moved_by(-laid_out.picture.left, -laid_out.picture.top)
 }
 
 fn report(text: Str, on_the_curve: Int) -> CommandResult {

@@ -3,7 +3,6 @@ import ./color { white }
 import ./frame { Frame }
 import ./pen { Pen }
 import ./png { Color }
-import ./rectangle { Rectangle }
 import ./specks
 import ./subdivide { Layer, Run }
 
@@ -19,18 +18,17 @@ pub fn figure(layers: [Layer], surround: Frame, pen_width: pen.Width) -> List<u8
   dots = layers.map(layer => specks.of(layer))
   (line_inks, dot_inks) = (inks_of(layers), inks_of(dots))
   plot = surround.plot
-  inside = Rectangle { ..plot, left: 0, top: 0 }
 
   // The numbers at the ends of the axes would flee to the margins, and leave the others on ink.
   is_all_ink = layers.any(layer => inked_pixels(layer) == plot.width * plot.height)
   cleared = surround.with_numbers_aside(lane => {
     if is_all_ink { return [lane] }
-    layers.flat_map(layer => line_pen.strokes_within(layer, lane.cut_to(inside)))
+    layers.flat_map(layer => line_pen.strokes_within(layer, lane.cut_to(plot)))
       + dots.flat_map(layer => dot_pen.strokes_within(layer, lane))
   })
 
-  render(cleared, (y, edit row) => {
-    within(plot, y, edit row, (edit inner) => {
+  cleared.render((y, edit row) => {
+    surround.within(plot, y, edit row, (edit inner) => {
       for index, layer in layers {
         tint = color.mix(white, color.hue_of_formula(index).color, shade_opacity)
         shade(layer, tint, y, edit inner)
@@ -44,7 +42,14 @@ pub fn figure(layers: [Layer], surround: Frame, pen_width: pen.Width) -> List<u8
     // Dots go over every curve, and only they reach into the margins.
     for ink in dot_inks {
       layer = dots[ink.formula]
-      dot_pen.draw(layer, run => ink.is_for(run), ink.color, y, edit row, left: plot.left)
+      dot_pen.draw(
+        layer,
+        run => ink.is_for(run),
+        ink.color,
+        y,
+        edit row,
+        left: -surround.picture.left,
+      )
     }
   })
 }
@@ -81,8 +86,8 @@ const proof_overflow: Color = 0x9000d0
 // Shows each pixel's own mark. What's settled is gray, and the rest is colored and highlighted.
 pub fn proof_copy(layers: [Layer], surround: Frame) -> List<u8> {
   (fine_pen, highlighter) = (Pen.new(1), Pen.new(13))
-  render(surround, (y, edit row) => {
-    within(surround.plot, y, edit row, (edit inner) => {
+  surround.render((y, edit row) => {
+    surround.within(surround.plot, y, edit row, (edit inner) => {
       shade_evenly(layers, proof_shade, y, edit inner)
       for layer in layers {
         highlighter.draw(layer, run => not run.mark.is_settled, proof_highlight, y, edit inner)
@@ -124,19 +129,4 @@ fn shade_evenly(layers: [Layer], tint: Color, y: Int, edit row: [Color]) {
 
 inline fn tinted(pixel: Color, tint: Color) -> Color {
   if pixel == white { tint } else { color.filter(pixel, tint) }
-}
-
-// `paint` is given each row of the whole picture, and its number counted from the plot's top. The
-// grid and the axes are already there, and the text goes over what it paints.
-fn render(surround: Frame, paint: pure fn(Int, edit [Color])) -> List<u8> {
-  png.encode(surround.width, surround.height, (y, edit row) => {
-    surround.paint_lines(y, edit row)
-    paint(y - surround.plot.top, edit row)
-    surround.paint_labels(y, edit row)
-  })
-}
-
-// `paint` is given the plot's part of a row from `render`, if it has one.
-fn within(plot: Rectangle, y: Int, edit row: [Color], paint: fn(edit [Color])) {
-  if 0 <= y < plot.height { paint(edit row[plot.left..plot.left + plot.width]) }
 }

@@ -1,6 +1,7 @@
 import ./formula { Relation }
 import ./model
 import ./png_reader
+import ./rectangle { Rectangle }
 import ./subdivide { Mark, Run }
 import ./view
 
@@ -26,9 +27,15 @@ fn layer_of(relation: Relation, marks: [Mark?]) -> Layer {
   Layer { rows }
 }
 
-fn pixels_of(file: [u8]) -> List<Int> { pixels_within(surround().plot, file) }
+fn pixels_of(file: [u8]) -> List<Int> { pixels_within(surround(), file) }
 
-fn pixels_within(plot: Rectangle, file: [u8]) -> List<Int> {
+// Where the plot is in a saved picture.
+fn plot_in_file(around: Frame) -> Rectangle {
+  around.plot.moved_by(-around.picture.left, -around.picture.top)
+}
+
+fn pixels_within(around: Frame, file: [u8]) -> List<Int> {
+  plot = plot_in_file(around)
   png_reader.decode(file)[plot.top..plot.top + side]
     .flat_map(row => copy row[plot.left..plot.left + side])
 }
@@ -56,7 +63,7 @@ test "a pale dot goes over its own formula's full curve" {
   layer.rows[6].push(run_at(6, :boundary, :less))
   around = first_quadrant(12, 12)
   shown = png_reader.decode(figure([layer], around, 3))
-  expect shown[around.plot.top + 2][around.plot.left + 6] == 0x819ecc
+  expect shown[plot_in_file(around).top + 2][plot_in_file(around).left + 6] == 0x819ecc
 }
 
 test "regions overlap, and a later one doesn't cover a curve" {
@@ -129,7 +136,7 @@ test "the proof copy has the colors that README.md gives, however many formulas 
 
   // The axes cross in the middle of this plot.
   crossed = Frame.new(model.square_view("-1", "1", side))
-  shown = pixels_within(crossed.plot, proof_copy(layers, crossed))
+  shown = pixels_within(crossed, proof_copy(layers, crossed))
   for at in 0..side * side {
     marks = drawn.filter_map(((_, all)) => all.get(at) else none)
     (blank, shaded) = if at % side == 1 or at / side == 1 {
@@ -231,14 +238,14 @@ fn stamped(centers: [(Int, Int)], width: Int, x: Int, y: Int) -> u8 {
 
 // Works out each pixel of the whole picture by itself, margins and all.
 fn expect_plain_figure(blots: [Blot], around: Frame, pen_width: pen.Width) {
-  plot = around.plot
+  plot = plot_in_file(around)
   inked = blots.map(blot => blot.pixels(plot))
   shown = png_reader.decode(figure(blots.map(blot => blot.layer(plot)), around, pen_width))
-  expect shown.size == around.height
+  expect shown.size == around.picture.height
 
-  var row = List.filled(around.width, white)
-  for top in 0..around.height {
-    around.paint_lines(top, edit row)
+  var row = List.filled(around.picture.width, white)
+  for top in 0..around.picture.height {
+    around.paint_background(top - plot.top, edit row)
     for left, edit pixel in row {
       (x, y) = (left - plot.left, top - plot.top)
       is_in_plot = 0 <= x < plot.width and 0 <= y < plot.height
@@ -261,7 +268,7 @@ fn expect_plain_figure(blots: [Blot], around: Frame, pen_width: pen.Width) {
       }
     }
 
-    around.paint_labels(top, edit row)
+    around.paint_text(top - plot.top, edit row)
     expect shown[top] == row.map(pixel => Int(pixel))
   }
 }
@@ -292,7 +299,7 @@ test "no curve hides any part of a dot, whatever the order of the formulas" (
   pen_width: pen.Width,
 ) {
   around = first_quadrant(width, height)
-  plot = around.plot
+  plot = plot_in_file(around)
   dots = blots.map(blot => blot.pixels(plot)).filter(pixels => is_dot(pixels))
   no_curve = Layer { rows: List.filled(height, []) }
   only_dots = blots.map(blot => if is_dot(blot.pixels(plot)) { blot.layer(plot) } else { no_curve })
@@ -331,8 +338,9 @@ fn all_over(mark: Mark, relation: Relation) -> Layer {
 
 fn numbered_plot(layers: [Layer], pen_width: pen.Width = 1) -> List<Int> {
   around = numbered()
-  png_reader.decode(figure(layers, around, pen_width))[around.plot.top..around.plot.top + 100]
-    .flat_map(row => copy row[around.plot.left..around.plot.left + 100])
+  png_reader.decode(figure(layers, around, pen_width))[
+    plot_in_file(around).top..plot_in_file(around).top + 100
+  ].flat_map(row => copy row[plot_in_file(around).left..plot_in_file(around).left + 100])
 }
 
 // How much more red, green and blue `a` has than `b`.

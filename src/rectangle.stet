@@ -5,6 +5,8 @@ pub data Rectangle { left: Int, top: Int, width: Int, height: Int }
 pub fn Rectangle.right(self) -> Int { @left + @width }
 pub fn Rectangle.bottom(self) -> Int { @top + @height }
 
+pub fn Rectangle.has_row(self, y: Int) -> Bool { @top <= y < @bottom() }
+
 pub fn Rectangle.overlaps(self, other: Rectangle) -> Bool {
   max(@left, other.left) < min(@right(), other.right())
     and max(@top, other.top) < min(@bottom(), other.bottom())
