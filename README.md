@@ -64,7 +64,7 @@ Stet's claims can only name rational points, so the last step is an argument on 
 Some small steps of the drawing are proved too:
 - The list of numbers that's chosen for an axis is never empty (src/ticks.stet).
 - Given a number's patch, the stretch that it may slide along and the rectangles in its way, the search finds a place in that stretch that overlaps none of them, whenever there is one. No such place is nearer, and a tie goes up or left (`nearest_place` in src/rectangle.stet).
-- A grid line, axis or tick of any thickness is centered on the pixel that's chosen for it, to within half a pixel (src/frame.stet).
+- A grid line, axis or tick of any thickness is centered on the pixel that's chosen for it, to within half a pixel (src/layout.stet).
 - Blending a number over a colored pixel never gives pure white. The least of the result's red, green and blue is at least 112 out of 255 on the number's patch, and at most 40 on a solid stroke of its text (`overprint` in src/color.stet). That doesn't prove that the number can be read, or that the color can be seen through it.
 
 ## What's only tested

@@ -1,17 +1,19 @@
+import ./layout
 import ./model
 import ./pen
 import ./picture
 import ./png_reader
 import ./ratio
+import ./sliding
 import ./subdivide { Layer, Mark, Run }
-import ./view { Axis, Span }
+import ./view { Axis, Span, View }
 
 fn fitted(x: Str, y: Str, size: view.PixelCount) -> View {
   (some(across), some(up)) = (Span.read(x), Span.read(y)) else panic("those aren't spans")
   view.fit(across, up, size)
 }
 
-fn framed(x: Str, y: Str, size: view.PixelCount) -> Frame { Frame.new(fitted(x, y, size)) }
+fn framed(x: Str, y: Str, size: view.PixelCount) -> Frame { layout.frame_for(fitted(x, y, size)) }
 
 // The pixels of row `y`, from column `from` up to `to`.
 fn Frame.painted(self, y: Int, from: Int, to: Int) -> List<Color> {
@@ -50,7 +52,7 @@ test "a stretched axis has more numbers than 0" {
 
 test "there's no axis if the origin is out of view" {
   (low, high) = each(("1", "2"), ("0.1", "0.9"), ("-20", "-0.01"))
-  frame = Frame.new(model.square_view(low, high, each(60, 200)))
+  frame = layout.frame_for(model.square_view(low, high, each(60, 200)))
   expect not frame.plot.width.any_below(i => frame.color_at(i, i) == axis_color)
 }
 
@@ -159,8 +161,8 @@ fn place_of(text: Str, axis: Axis) -> Int {
 }
 
 fn expect_numbers_in_place(area: View) {
-  frame = Frame.new(area)
-  (plot, weight) = (frame.plot, frame.weight)
+  frame = layout.frame_for(area)
+  (plot, weight) = (frame.plot, frame.grid[0].width)
 
   // Just outside the border there's nothing but ticks. This is one, with its value in the middle.
   tick = ".".repeat(weight - weight / 2) + "A".repeat(weight) + ".".repeat(weight / 2 + 1)
@@ -215,7 +217,7 @@ test "the numbers stand where their values are at print sizes" {
 }
 
 fn on_axes(area: View) -> Frame {
-  Frame.new(area, numbers_on_axes: true).with_numbers_aside(_ => [])
+  sliding.numbers_aside(layout.frame_for(area, numbers_on_axes: true), _ => [])
 }
 
 fn Frame.middle_of(self, label: Label) -> (Int, Int) {
@@ -260,8 +262,8 @@ fn zero_of(axis: Axis) -> Int? {
 
 // Slides each number from the border to its axis, where its tick has to be too.
 fn expect_numbers_moved(area: View) {
-  (before, frame) = (Frame.new(area), on_axes(area))
-  (plot, weight) = (frame.plot, frame.weight)
+  (before, frame) = (layout.frame_for(area), on_axes(area))
+  (plot, weight) = (frame.plot, frame.grid[0].width)
   (row, column) = (zero_of(area.y), zero_of(area.x))
   (bottom, left) = (row else (plot.height - 1), column else 0)
   has_origin = row is not none and column is not none
@@ -289,7 +291,7 @@ fn expect_numbers_moved(area: View) {
   }
 
   // This is before any of them makes way for a tick.
-  moved = Frame.new(area, numbers_on_axes: true)
+  moved = layout.frame_for(area, numbers_on_axes: true)
     .number_labels()
     .filter(label => not has_origin or label.text != "0")
   expect moved.map(label => (label.text, label.cell.left, label.cell.top)) == wanted
@@ -376,7 +378,7 @@ test "a patch leaves the tick before it, and the grid line after it" {
 data Mover { home: Number, is_on_x: Bool, tick: Int, other_ticks: List<Int> }
 
 fn numbers_of(area: View, frame: Frame) -> List<Mover> {
-  (plot, on_border) = (frame.plot, Frame.new(area).number_labels())
+  (plot, on_border) = (frame.plot, layout.frame_for(area).number_labels())
   x_row = (zero_of(area.y) else (plot.height - 1)) + 1 - frame.picture.top / 2
   frame.numbers.map(home => {
     is_on_x = home.label.cell.top + frame.lettering.middle == x_row
@@ -452,7 +454,7 @@ fn is_blank(pixels: [List<Color>], part: Rectangle) -> Bool {
 
 // Reads each number's place back from the figure, and tries every other place that it could have.
 fn expect_numbers_aside(area: View, layers: [Layer], pen_width: pen.Width) {
-  frame = Frame.new(area, numbers_on_axes: true)
+  frame = layout.frame_for(area, numbers_on_axes: true)
   (numbers, bare) = (
     numbers_of(area, frame),
     Frame { ..frame, grid: [], border: [], axes: [], numbers: [], names: [] },
@@ -563,7 +565,7 @@ fn Stroke.layer(self, frame: Frame) -> Layer {
 }
 
 fn expect_aside_from(strokes: [Stroke], area: View, pen_width: pen.Width) {
-  frame = Frame.new(area, numbers_on_axes: true)
+  frame = layout.frame_for(area, numbers_on_axes: true)
   expect_numbers_aside(area, strokes.map(stroke => stroke.layer(frame)), pen_width)
 }
 
@@ -604,7 +606,7 @@ test "numbers move aside at print sizes, with thick ticks" {
 
 test "a number that has nowhere to go hides the tick that's in its patch" {
   area = fitted("-2..0", "1000000..1000001", 100)
-  frame = Frame.new(area, numbers_on_axes: true)
+  frame = layout.frame_for(area, numbers_on_axes: true)
   line = Layer { rows: List.filled(50, [Run { start: 70, end: 71, mark: :boundary }]) }
   expect_numbers_aside(area, [line], 2)
 

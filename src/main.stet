@@ -6,7 +6,7 @@ import system
 import ./color
 import ./compile { DivisionByZero }
 import ./formula
-import ./frame { Frame }
+import ./layout
 import ./pen
 import ./picture
 import ./subdivide { Layer }
@@ -65,9 +65,9 @@ fn run(options: Options) {
   compiled = texts.map(text => prepare(text, area))
   layers = compiled.map(code => subdivide.plot(code, area, options.effort))
 
-  (surround, pen_width) = (Frame.new(area), options.pen else max(options.size / 400, 2))
+  (surround, pen_width) = (layout.frame_for(area), options.pen else max(options.size / 400, 2))
   figure = if options.numbers_on_axes {
-    picture.figure(layers, Frame.new(area, numbers_on_axes: true), pen_width)
+    picture.figure(layers, layout.frame_for(area, numbers_on_axes: true), pen_width)
   } else {
     picture.figure(layers, surround, pen_width)
   }

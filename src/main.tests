@@ -96,7 +96,7 @@ fn blue_around(x: Int, y: Int) -> Text {
 // Where the plot is in a saved picture.
 fn plot_of(x: Str, y: Str, size: view.PixelCount) -> Rectangle {
   (some(across), some(up)) = (Span.read(x), Span.read(y)) else panic("those aren't spans")
-  laid_out = Frame.new(view.fit(across, up, size))
+  laid_out = layout.frame_for(view.fit(across, up, size))
   laid_out.plot.moved_by(-laid_out.picture.left, -laid_out.picture.top)
 }
 

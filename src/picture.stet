@@ -3,6 +3,7 @@ import ./color { white }
 import ./frame { Frame }
 import ./pen { Pen }
 import ./png { Color }
+import ./sliding
 import ./specks
 import ./subdivide { Layer, Run }
 
@@ -21,7 +22,7 @@ pub fn figure(layers: [Layer], surround: Frame, pen_width: pen.Width) -> List<u8
 
   // The numbers at the ends of the axes would flee to the margins, and leave the others on ink.
   is_all_ink = layers.any(layer => inked_pixels(layer) == plot.width * plot.height)
-  cleared = surround.with_numbers_aside(lane => {
+  cleared = sliding.numbers_aside(surround, lane => {
     if is_all_ink { return [lane] }
     layers.flat_map(layer => line_pen.strokes_within(layer, lane.cut_to(plot)))
       + dots.flat_map(layer => dot_pen.strokes_within(layer, lane))

@@ -1,4 +1,5 @@
 import ./formula { Relation }
+import ./layout
 import ./model
 import ./png_reader
 import ./rectangle { Rectangle }
@@ -10,7 +11,7 @@ const side = 3
 // Each axis has a grid line, so this plot has a row and a column to spare for them, after the rest.
 fn surround() -> Frame {
   falling = model.square_view("1", "2", side + 1).y
-  Frame.new(view.View { x: falling, y: falling })
+  layout.frame_for(view.View { x: falling, y: falling })
 }
 
 fn run_at(x: Int, mark: Mark, relation: Relation) -> Run {
@@ -135,7 +136,7 @@ test "the proof copy has the colors that README.md gives, however many formulas 
   is_highlighted = layers.any(layer => layer.count(:unsettled) + layer.count(:overflow) > 0)
 
   // The axes cross in the middle of this plot.
-  crossed = Frame.new(model.square_view("-1", "1", side))
+  crossed = layout.frame_for(model.square_view("-1", "1", side))
   shown = pixels_within(crossed, proof_copy(layers, crossed))
   for at in 0..side * side {
     marks = drawn.filter_map(((_, all)) => all.get(at) else none)
@@ -275,7 +276,7 @@ fn expect_plain_figure(blots: [Blot], around: Frame, pen_width: pen.Width) {
 
 // The axes and their numbers are at this plot's left and bottom edges.
 fn first_quadrant(width: Across, height: Across) -> Frame {
-  Frame.new(view.View {
+  layout.frame_for(view.View {
     x: model.square_view("0", "4", width).x,
     y: model.square_view("0", "4", height).y,
   })
@@ -329,7 +330,7 @@ test "ink is drawn the same way in the middle, on each edge and in each corner" 
 
 // The 0 is inside this plot, and the other numbers are across its border.
 fn numbered() -> Frame {
-  Frame.new(model.square_view("-1", "1", 100), numbers_on_axes: true)
+  layout.frame_for(model.square_view("-1", "1", 100), numbers_on_axes: true)
 }
 
 fn all_over(mark: Mark, relation: Relation) -> Layer {
