@@ -60,7 +60,7 @@ pub fn Pen.strokes_within(self, layer: Layer, area: Rectangle) -> List<Rectangle
     dy = gap(y, y + 1, area.top, area.bottom())
     for run in layer.rows[y] {
       dx = gap(run.start, run.end, area.left, area.right())
-      if run.mark == :inside or dx > reach or @opacities[dy][dx] == 0 { continue }
+      if not run.mark.is_ink or dx > reach or @opacities[dy][dx] == 0 { continue }
 
       (across, down) = (@spread(dy), @spread(dx))
       width = Int(run.end - run.start) + 2 * across

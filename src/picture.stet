@@ -12,7 +12,6 @@ const shade_opacity = 52
 // A strict inequality leaves out its edge. Dashes would leave solutions blank, so it's paler.
 const strict_edge_opacity = 140
 
-// Any pixel that may hold a solution is inked, unless it's proved to be inside a region.
 pub fn figure(layers: [Layer], surround: Frame, pen_width: pen.Width) -> List<u8> {
   // The thinnest pen adds nothing to any pixel, and the others make dots several times their width.
   (line_pen, dot_pen) = (Pen.new(pen_width), Pen.new(5 * pen_width - 4))
@@ -21,7 +20,8 @@ pub fn figure(layers: [Layer], surround: Frame, pen_width: pen.Width) -> List<u8
   plot = surround.plot
 
   // The numbers at the ends of the axes would flee to the margins, and leave the others on ink.
-  is_all_ink = layers.any(layer => inked_pixels(layer) == plot.width * plot.height)
+  is_all_ink =
+    layers.any(layer => layer.count_where(run => run.mark.is_ink) == plot.width * plot.height)
   cleared = sliding.numbers_aside(surround, lane => {
     if is_all_ink { return [lane] }
     layers.flat_map(layer => line_pen.strokes_within(layer, lane.cut_to(plot)))
@@ -55,14 +55,10 @@ pub fn figure(layers: [Layer], surround: Frame, pen_width: pen.Width) -> List<u8
   })
 }
 
-fn inked_pixels(layer: Layer) -> Int {
-  layer.count(:boundary) + layer.count(:unsettled) + layer.count(:overflow)
-}
-
 // One formula's pale ink, or its full ink.
 data Ink { formula: Size, is_strict: Bool, color: Color }
 
-fn Ink.is_for(self, run: Run) -> Bool { run.mark != :inside and run.is_strict == @is_strict }
+fn Ink.is_for(self, run: Run) -> Bool { run.mark.is_ink and run.is_strict == @is_strict }
 
 // Lists the inks that the layers have, from the bottom up. A formula's pale ink is under its full.
 fn inks_of(layers: [Layer]) -> List<Ink> {

@@ -8,7 +8,7 @@ const max_side = 2
 // all that's in view of a curve.
 pub fn of(layer: Layer) -> Layer {
   rows = List.filled_by(layer.rows.size, y => {
-    layer.rows[y].filter(run => run.mark != :inside and is_speck(layer, run, y))
+    layer.rows[y].filter(run => run.mark.is_ink and is_speck(layer, run, y))
   })
 
   Layer { rows }
@@ -21,7 +21,7 @@ fn is_speck(layer: Layer, run: Run, y: Int) -> Bool {
     runs = layer.rows[row]
     for near in runs[runs.partition_point(other => other.end <= from)..] {
       if near.start >= to { break }
-      if near.mark == :inside { continue }
+      if not near.mark.is_ink { continue }
       (left, right) = (min(left, near.start), max(right, near.end))
       (top, bottom) = (min(top, row), max(bottom, row + 1))
       if max(right - left, bottom - top) > max_side { return false }

@@ -12,12 +12,17 @@ import ./view { View, units_per_pixel }
 
 part joined, proofs/joined, proofs/subdivide
 
-// What's known of a pixel. One that has no mark is proved to hold no solution.
-pub table Mark | is_settled: Bool {
-  inside       | true  // Every point satisfies the formula.
-  boundary     | true  // It has a point of the curve, or points on both sides of the region's edge.
-  unsettled    | false  // It may or may not hold a solution.
-  overflow     | false  // The same, because the arithmetic overflowed.
+// What's known of a pixel. One that has no mark is proved to hold no solution. The figure inks any
+// pixel that may hold one, unless it's proved to be inside a region.
+pub table Mark | is_settled: Bool | is_ink: Bool {
+  // Every point satisfies the formula.
+  inside       | true             | false
+  // It has a point of the curve, or points on both sides of the region's edge.
+  boundary     | true             | true
+  // It may or may not hold a solution.
+  unsettled    | false            | true
+  // The same, because the arithmetic overflowed.
+  overflow     | false            | true
 }
 
 // The pixels of a row from `start` up to, but not including, `end`. `is_strict` says that any edge
@@ -270,6 +275,9 @@ inline fn settle(
   }
 }
 
-pub fn Layer.count(self, mark: Mark) -> Int {
-  @rows.sum(runs => runs.sum(run => if run.mark == mark { Int(run.end - run.start) } else { 0 }))
+pub fn Layer.count(self, mark: Mark) -> Int { @count_where(run => run.mark == mark) }
+
+// Counts the pixels of the runs that are `chosen`.
+pub fn Layer.count_where(self, chosen: fn(Run) -> Bool) -> Int {
+  @rows.sum(runs => runs.sum(run => if chosen(run) { Int(run.end - run.start) } else { 0 }))
 }
