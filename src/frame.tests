@@ -217,7 +217,7 @@ test "the numbers stand where their values are at print sizes" {
 }
 
 fn on_axes(area: View) -> Frame {
-  sliding.numbers_aside(layout.frame_for(area, numbers_on_axes: true), _ => [])
+  sliding.numbers_aside(layout.frame_for(area, numbers_on_axes: true), [])
 }
 
 fn Frame.middle_of(self, label: Label) -> (Int, Int) {

@@ -52,15 +52,20 @@ pub fn Pen.draw(
   }
 }
 
-// For each run that has ink, gives the least rectangle around what the pen paints of it in `area`.
-pub fn Pen.strokes_within(self, layer: Layer, area: Rectangle) -> List<Rectangle> {
+// For each `chosen` run, gives the least rectangle around what the pen paints of it in `area`.
+pub fn Pen.strokes_within(
+  self,
+  layer: Layer,
+  chosen: fn(Run) -> Bool,
+  area: Rectangle,
+) -> List<Rectangle> {
   reach = @opacities.size - 1
   var strokes = List<Rectangle>()
   for y in max(area.top - reach, 0)..min(area.bottom() + reach, layer.rows.size) {
     dy = gap(y, y + 1, area.top, area.bottom())
     for run in layer.rows[y] {
       dx = gap(run.start, run.end, area.left, area.right())
-      if not run.mark.is_ink or dx > reach or @opacities[dy][dx] == 0 { continue }
+      if not chosen(run) or dx > reach or @opacities[dy][dx] == 0 { continue }
 
       (across, down) = (@spread(dy), @spread(dx))
       width = Int(run.end - run.start) + 2 * across

@@ -174,7 +174,12 @@ test "each formula has its own ink and its own dots, and only a strict edge is p
   point = layer_of(relation, [none, none, none, none, :boundary])
   layers = List.filled(index, layer_of(:equal, [])) + [point]
   hue = color.Hue.all[index % 6].color
-  ink = if relation is :less | :greater { color.mix(white, hue, strict_edge_opacity) } else { hue }
+  ink = if relation is :less | :greater {
+    color.mix(white, hue, inking.strict_edge_opacity)
+  } else {
+    hue
+  }
+
   expect pixels_of(figure(layers, surround(), 2)) == List.filled(side * side, Int(ink))
 }
 
@@ -224,7 +229,11 @@ fn Blot.layer(self, plot: Rectangle) -> Layer {
 
 fn Blot.ink(self, index: Int) -> Color {
   hue = color.Hue.all[index].color
-  if @relation is :less | :greater { color.mix(white, hue, strict_edge_opacity) } else { hue }
+  if @relation is :less | :greater {
+    color.mix(white, hue, inking.strict_edge_opacity)
+  } else {
+    hue
+  }
 }
 
 fn is_dot(pixels: [(Int, Int)]) -> Bool {
