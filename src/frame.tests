@@ -1,19 +1,11 @@
+import ./fixtures { Sheet, figure_sheet, fitted, framed }
 import ./layout
 import ./model
 import ./pen
-import ./picture
-import ./png_reader
 import ./ratio
 import ./sliding
 import ./subdivide { Layer, Mark, Run }
-import ./view { Axis, Span, View }
-
-fn fitted(x: Str, y: Str, size: view.PixelCount) -> View {
-  (some(across), some(up)) = (Span.read(x), Span.read(y)) else panic("those aren't spans")
-  view.fit(across, up, size)
-}
-
-fn framed(x: Str, y: Str, size: view.PixelCount) -> Frame { layout.frame_for(fitted(x, y, size)) }
+import ./view { Axis, View }
 
 // The pixels of row `y`, from column `from` up to `to`.
 fn Frame.painted(self, y: Int, from: Int, to: Int) -> List<Color> {
@@ -421,35 +413,31 @@ fn Mover.places(self, frame: Frame) -> List<Number> {
     })
 }
 
-fn pixels_of(layers: [Layer], frame: Frame, pen_width: pen.Width) -> List<List<Color>> {
-  png_reader.decode(picture.figure(layers, frame, pen_width)).map(row => row.map(rgb => Color(rgb)))
-}
-
 // Says whether the number's patch is `shown` with just its text and what's `behind` it.
-fn Frame.shows(self, number: Number, shown: [List<Color>], behind: [List<Color>]) -> Bool {
-  patch = @in_file(number.patch)
+fn Frame.shows(self, number: Number, shown: Sheet, behind: Sheet) -> Bool {
+  (cell, patch) = (number.label.cell, number.patch)
+  is_in_plot = patch.overlaps(@plot)
+
+  // The middle rows come first, since they soon rule out a wrong place.
   not patch.height.any_below(i => {
     y = patch.top + (i + patch.height / 2) % patch.height
-    var wanted = copy behind[y]
-    if number.patch.overlaps(@plot) {
-      @overprint(number, @picture.top + y, edit wanted)
-    } else {
-      @write(number.label, @picture.top + y, edit wanted)
+    under = behind.row_of(patch, y).map(rgb => Color(rgb))
+    var printed = if is_in_plot { List.filled(patch.width, color.white) } else { copy under }
+    if cell.has_row(y) {
+      @lettering.draw(
+        number.label.text,
+        text_color,
+        y - cell.top,
+        edit printed[cell.left - patch.left..],
+      )
     }
 
-    end = patch.left + patch.width
-    shown[y][patch.left..end] != wanted[patch.left..end]
+    wanted = List.filled_by(patch.width, x => {
+      Int(if is_in_plot { color.overprint(under[x], printed[x]) } else { printed[x] })
+    })
+
+    shown.row_of(patch, y) != wanted
   })
-}
-
-fn Frame.in_file(self, part: Rectangle) -> Rectangle {
-  part.moved_by(-@picture.left, -@picture.top)
-}
-
-fn is_blank(pixels: [List<Color>], part: Rectangle) -> Bool {
-  pixels[part.top..part.bottom()].all(
-    row => row[part.left..part.right()].all(rgb => rgb == color.white)
-  )
 }
 
 // Reads each number's place back from the figure, and tries every other place that it could have.
@@ -459,8 +447,8 @@ fn expect_numbers_aside(area: View, layers: [Layer], pen_width: pen.Width) {
     numbers_of(area, frame),
     Frame { ..frame, grid: [], border: [], axes: [], numbers: [], names: [] },
   )
-  shown = pixels_of(layers, frame, pen_width)
-  behind = pixels_of(layers, bare, pen_width)
+  shown = figure_sheet(layers, frame, pen_width)
+  behind = figure_sheet(layers, bare, pen_width)
 
   // The faintest edge of a pale stroke rounds to white, so this has them all in full ink.
   unshaded = layers.map(layer => {
@@ -468,7 +456,7 @@ fn expect_numbers_aside(area: View, layers: [Layer], pen_width: pen.Width) {
     Layer { rows: rows.map(runs => runs.map(run => Run { ..run, is_strict: false })) }
   })
 
-  inked = pixels_of(unshaded, bare, pen_width)
+  inked = figure_sheet(unshaded, bare, pen_width)
   placed = numbers.map(number => {
     found = number.places(frame).filter(place => frame.shows(place, shown, behind))
     expect found.size == 1
@@ -482,7 +470,7 @@ fn expect_numbers_aside(area: View, layers: [Layer], pen_width: pen.Width) {
   for at, number in numbers {
     best = number.places(frame).first_where(place => {
       patch = place.patch
-      is_blank(inked, frame.in_file(patch))
+      inked.within(patch).all(rgb => rgb == color.white)
         and not frame.axes.any(line => line.overlaps(patch))
         and not frame.names.any(name => name.cell.overlaps(place.label.cell))
         and not placed.size.any_below(other => other != at and placed[other].patch.overlaps(patch))
@@ -493,14 +481,14 @@ fn expect_numbers_aside(area: View, layers: [Layer], pen_width: pen.Width) {
   }
 
   // Outside the patches, it's as if there were no numbers.
-  var wanted = pixels_of(layers, Frame { ..frame, numbers: [] }, pen_width)
-  for patch in placed.map(number => frame.in_file(number.patch)) {
-    for y in patch.top..patch.top + patch.height {
-      for x in patch.left..patch.left + patch.width { wanted[y][x] = shown[y][x] }
+  unnumbered = figure_sheet(layers, Frame { ..frame, numbers: [] }, pen_width)
+  for y in frame.picture.top..frame.picture.bottom() {
+    for x in frame.picture.left..frame.picture.right() {
+      if shown.at(x, y) == unnumbered.at(x, y) { continue }
+      pixel = Rectangle { left: x, top: y, width: 1, height: 1 }
+      expect placed.any(number => number.patch.overlaps(pixel))
     }
   }
-
-  for y, row in shown { expect row == wanted[y] }
 }
 
 type Side = Int where 1 <= it <= 260
@@ -611,9 +599,9 @@ test "a number that has nowhere to go hides the tick that's in its patch" {
   expect_numbers_aside(area, [line], 2)
 
   // This is the tick of -1.
-  (x, y) = (50 - frame.picture.left, frame.plot.bottom() + 1 - frame.picture.top)
-  expect pixels_of([], frame, 2)[y][x] == axis_color
-  expect pixels_of([line], frame, 2)[y][x] != axis_color
+  (x, y) = (50, frame.plot.bottom() + 1)
+  expect figure_sheet([], frame, 2).at(x, y) == axis_color
+  expect figure_sheet([line], frame, 2).at(x, y) != axis_color
 }
 
 test "the whole width of the pen counts, even where pale ink is too faint to show" {

@@ -1,15 +1,27 @@
 // These tests run the real main on a simulated machine.
 import server/scenarios { CommandResult, read_file, read_file_bytes, run_command, write_file }
+import ./fixtures { Sheet, framed }
 import ./font
 import ./png_reader
 import ./rectangle { Rectangle }
 
 fn with_tool(scene: fn()) { scenarios.run(main, autostart: false, scene) }
 
-fn colors_in(name: Str) -> Set<Int> {
-  file = read_file_bytes(name) else panic("{name} wasn't saved")
-  Set.of(png_reader.decode(file).flat_map(row => row))
+fn saved_rows(name: Str = "figure.png") -> List<List<Int>> {
+  png_reader.decode(read_file_bytes(name) else panic("{name} wasn't saved"))
 }
+
+// Reads back a picture that was drawn at this size, with these ranges.
+fn saved_sheet(
+  size: view.PixelCount,
+  x: Str = "-5..5",
+  y: Str = "-5..5",
+  name: Str = "figure.png",
+) -> Sheet {
+  Sheet(saved_rows(name), framed(x, y, size))
+}
+
+fn colors_in(name: Str) -> Set<Int> { Set.of(saved_rows(name).flat_map(row => row)) }
 
 test "it saves both pictures, and reports on each formula" with scenarios {
   with_tool(() => {
@@ -64,41 +76,31 @@ test "every formula is in both pictures, wherever it comes in the list" with sce
   formulas = List.filled_by(7, i => if i == at { "(x-4.1)^2+(y-0.1)^2=0" } else { "0=1" })
   with_tool(() => {
     expect run_command("{formulas.join(" ")} --size 20 --y-range -1..1").exit_code == 0
-    file = read_file_bytes("figure.png") else panic("it wasn't saved")
 
     // It's drawn as a dot, and not just as its one pixel.
     ink = Int(color.hue_of_formula(at).color)
-    expect png_reader.decode(file).sum(row => row.count(pixel => pixel == ink)) > 9
+    expect saved_rows().sum(row => row.count(pixel => pixel == ink)) > 9
     expect colors_in("proof.png").has(0xe00000)
   })
 }
 
-// Cuts out the figure's square of pixels around one of them. Blue ink is #, and a trace of it is +.
-fn blue_around(x: Int, y: Int) -> Text {
-  file = read_file_bytes("figure.png") else panic("it wasn't saved")
-  png_reader.decode(file)[y - 4..y + 5]
-    .map(row => {
-      row[x - 4..x + 5]
-        .map(pixel => {
-          if pixel == color.Hue.blue.color {
-            "#"
-          } else if pixel & 0xff > pixel >> 16 {
-            "+"
-          } else {
-            "."
-          }
-        })
-        .join("")
+// Sketches the square of pixels around one of them. Blue ink is #, and a trace of it is +.
+fn blue_around(figure: Sheet, x: Int, y: Int) -> Text {
+  figure.within(Rectangle { left: x - 4, top: y - 4, width: 9, height: 9 })
+    .map(pixel => if pixel == color.Hue.blue.color {
+      "#"
+    } else if is_bluish(pixel) {
+      "+"
+    } else {
+      "."
     })
+    .chunks(9)
+    .map(row => row.join(""))
     .join("\n")
 }
 
-// Where the plot is in a saved picture.
-fn plot_of(x: Str, y: Str, size: view.PixelCount) -> Rectangle {
-  (some(across), some(up)) = (Span.read(x), Span.read(y)) else panic("those aren't spans")
-  laid_out = layout.frame_for(view.fit(across, up, size))
-  laid_out.plot.moved_by(-laid_out.picture.left, -laid_out.picture.top)
-}
+// Gray has as much blue as red.
+fn is_bluish(pixel: Int) -> Bool { pixel & 0xff > pixel >> 16 }
 
 fn report(text: Str, on_the_curve: Int) -> CommandResult {
   CommandResult {
@@ -121,8 +123,7 @@ const dot_on_one_pixel = """
 test "an isolated point in the plot's corner is a whole dot" with scenarios {
   with_tool(() => {
     expect run_command("x^2+y^2=0 --x-range 0..4 --y-range 0..4") == report("x^2+y^2=0", 1)
-    plot = plot_of("0..4", "0..4", 800)
-    expect blue_around(plot.left, plot.top + 799) == dot_on_one_pixel
+    expect blue_around(saved_sheet(800, "0..4", "0..4"), 0, 799) == dot_on_one_pixel
   })
 }
 
@@ -132,8 +133,7 @@ test "an isolated point on the plot's edge is a whole dot" with scenarios {
       == report("y^2 = x^2(x - 1)", 254)
 
     // The origin is on the line between two rows.
-    plot = plot_of("0..3", "-5..5", 200)
-    expect blue_around(plot.left, plot.top + 100) == """
+    expect blue_around(saved_sheet(200, x: "0..3"), 0, 100) == """
       ...+++...
       ..+###+..
       .+#####+.
@@ -150,8 +150,7 @@ test "an isolated point on the plot's edge is a whole dot" with scenarios {
 test "a curve that only grazes the view is a whole dot" with scenarios {
   with_tool(() => {
     expect run_command("x+y=10") == report("x+y=10", 1)
-    plot = plot_of("-5..5", "-5..5", 800)
-    expect blue_around(plot.left + 799, plot.top) == dot_on_one_pixel
+    expect blue_around(saved_sheet(800), 799, 0) == dot_on_one_pixel
   })
 }
 
@@ -186,12 +185,11 @@ test "the effort and the pen are the ones asked for" with scenarios {
 
     for (option, width) in [("--pen 1", 1), ("--pen 5", 5), ("", 2)] {
       expect run_command("'x = 2.25' --size 20 {option}").exit_code == 0
-      file = read_file_bytes("figure.png") else panic("it wasn't saved")
-      row = png_reader.decode(file)[35]
+      row = saved_rows()[35]
 
-      // An even pen has half a pixel's ink on each side, and gray has as much blue as red.
+      // An even pen has half a pixel's ink on each side.
       expect row.count(pixel => pixel == color.Hue.blue.color) == width - 1 + width % 2
-      expect row.count(pixel => pixel & 0xff > pixel >> 16) == width + 1 - width % 2
+      expect row.count(pixel => is_bluish(pixel)) == width + 1 - width % 2
     }
   })
 }
@@ -323,15 +321,9 @@ fn expect_settled(formulas: [(Str, Int, Int, Int)], options: Str = "") {
 test "a chain is a strip, whose strict edge is pale and whose other edge is full" with scenarios {
   with_tool(() => {
     expect_settled([("-1 < x <= 2", 200, 2900, 0), ("0.03 < y - x < 0.04", 199, 0, 0)])
-    expect (figure_at(40, 5), figure_at(70, 5)) == (0x819ecc, 0x1a4fa3)
+    figure = saved_sheet(100)
+    expect (figure.at(40, 5), figure.at(70, 5)) == (0x819ecc, 0x1a4fa3)
   })
-}
-
-// The color of a pixel of the default view, at size 100.
-fn figure_at(column: Int, row: Int) -> Int {
-  plot = plot_of("-5..5", "-5..5", 100)
-  file = read_file_bytes("figure.png") else panic("it wasn't saved")
-  png_reader.decode(file)[plot.top + row][plot.left + column]
 }
 
 test "a badly joined formula is refused with its column, and nothing is saved" with scenarios {
@@ -362,14 +354,16 @@ test "regions, arcs and piecewise functions are settled" with scenarios {
     expect_settled([("(x^2+y^2<=4 or (x-2)^2+y^2<=4) and y>=-1", 190, 1524, 0)])
 
     // The tint is the same in one disc, in both, and where one's edge is inside the other.
-    expect [45, 55, 69].map(column => figure_at(column, 45)) == [0xd0dbec; 3]
+    figure = saved_sheet(100)
+    expect [45, 55, 69].map(column => figure.at(column, 45)) == [0xd0dbec; 3]
   })
 }
 
 test "two curves have dots where they cross" with scenarios {
   with_tool(() => {
     expect_settled([("y=x^2", 150, 0, 0), ("y=x+2", 240, 0, 0), ("y=x^2 and y=x+2", 8, 0, 0)])
-    expect [figure_at(37, 40), figure_at(72, 10)] == [Int(color.Hue.green.color); 2]
+    figure = saved_sheet(100)
+    expect [figure.at(37, 40), figure.at(72, 10)] == [Int(color.Hue.green.color); 2]
   })
 }
 
@@ -423,23 +417,17 @@ test "--numbers-on-axes has to be spelled right, and takes no value" with scenar
   })
 }
 
-// The plot's pixels in the default view at size 150, which has -5, 0 and 5 along its axes.
-fn numbered_plot(arguments: Str) -> List<Int> {
-  expect run_command("--numbers-on-axes --size 150 {arguments}").exit_code == 0
-  plot = plot_of("-5..5", "-5..5", 150)
-  file = read_file_bytes("figure.png") else panic("it wasn't saved")
-  png_reader.decode(file)[plot.top..plot.top + 150]
-    .flat_map(row => copy row[plot.left..plot.left + 150])
-}
-
+// At this size, the default view has -5, 0 and 5 along its axes.
 test "a number's patch blanks no part of a region or a curve" with scenarios {
   with_tool(() => {
-    expect not numbered_plot("y<9").has(0xffffff)
+    expect run_command("--numbers-on-axes --size 150 y<9").exit_code == 0
+    expect not saved_sheet(150).plot_pixels().has(0xffffff)
 
     // These go through the middle of the 0.
-    pixels = numbered_plot("x=-0.7 y=-1.1 --pen 1")
+    expect run_command("--numbers-on-axes --size 150 x=-0.7 y=-1.1 --pen 1").exit_code == 0
+    figure = saved_sheet(150)
     for at in 0..150 {
-      expect pixels[150 * at + 64] != 0xffffff and pixels[150 * 91 + at] != 0xffffff
+      expect figure.at(64, at) != 0xffffff and figure.at(at, 91) != 0xffffff
     }
   })
 }
@@ -458,9 +446,8 @@ test "`xor` is refused with its column, and nothing is saved" with scenarios {
 // Each of the figure's pixels that has exactly the first formula's color.
 fn blue_pixels(arguments: Str) -> List<(Int, Int)> {
   expect run_command("--size 200 {arguments}").exit_code == 0
-  file = read_file_bytes("figure.png") else panic("it wasn't saved")
   var found = List<(Int, Int)>()
-  for y, row in png_reader.decode(file) {
+  for y, row in saved_rows() {
     for x, pixel in row {
       if pixel == color.Hue.blue.color { found.push((x, y)) }
     }
@@ -494,31 +481,29 @@ test "later curves don't bury an isolated point" with scenarios {
 }
 
 // Says whether the picture has any text to the left of its plot, and any below it.
-fn has_numbers(name: Str, plot: Rectangle) -> (Bool, Bool) {
-  rows = png_reader.decode(read_file_bytes(name) else panic("it wasn't saved"))
-  bottom = plot.top + plot.height
-  (
-    rows[..bottom].any(row => row[..plot.left - 6].has(0x282828)),
-    rows[bottom + 9..].any(row => row.has(0x282828)),
-  )
+fn has_numbers(sheet: Sheet) -> (Bool, Bool) {
+  (whole, bottom) = (sheet.whole, sheet.plot.bottom())
+  left = Rectangle { ..whole, width: -whole.left - 6, height: bottom - whole.top }
+  below = Rectangle { ..whole, top: bottom + 9, height: whole.bottom() - (bottom + 9) }
+  (sheet.within(left).has(0x282828), sheet.within(below).has(0x282828))
 }
 
 test "each axis of a small figure has a number, in both pictures" with scenarios {
   with_tool(() => {
     expect run_command("--size 200 y=1.5+x/20 --y-range 1.1..1.9") == report("y=1.5+x/20", 238)
     for name in ["figure.png", "proof.png"] {
-      expect has_numbers(name, plot_of("-5..5", "1.1..1.9", 200)) == (true, true)
+      expect has_numbers(saved_sheet(200, y: "1.1..1.9", name: name)) == (true, true)
     }
 
     expect run_command("x^2=2 --x-range 1.414211..1.414219 --size 300").exit_code == 0
     for name in ["figure.png", "proof.png"] {
-      expect has_numbers(name, plot_of("1.414211..1.414219", "-5..5", 300)) == (true, true)
+      expect has_numbers(saved_sheet(300, x: "1.414211..1.414219", name: name)) == (true, true)
     }
   })
 }
 
 // Lists the middle of each place where a figure of size 800 has this text, as on blank paper.
-fn places_of(text: Str, plot: Rectangle) -> List<(Int, Int)> {
+fn places_of(text: Str, figure: Sheet) -> List<(Int, Int)> {
   lettering = font.Font.new(12)
   width = lettering.width_of(text)
   wanted = List.filled_by(2 * lettering.middle, y => {
@@ -527,12 +512,12 @@ fn places_of(text: Str, plot: Rectangle) -> List<(Int, Int)> {
     row.map(pixel => Int(pixel))
   })
 
-  rows = png_reader.decode(read_file_bytes("figure.png") else panic("it wasn't saved"))
   var found = List<(Int, Int)>()
-  for top in 0..rows.size - wanted.size {
-    for left in 0..rows[0].size - width {
-      if not wanted.size.any_below(y => rows[top + y][left..left + width] != wanted[y]) {
-        found.push((left + width / 2 - plot.left, top + lettering.middle - plot.top))
+  for top in figure.whole.top..figure.whole.bottom() - wanted.size {
+    for left in figure.whole.left..figure.whole.right() - width {
+      cell = Rectangle { left, top, width, height: wanted.size }
+      if not wanted.size.any_below(y => figure.row_of(cell, top + y) != wanted[y]) {
+        found.push((left + width / 2, top + lettering.middle))
       }
     }
   }
@@ -546,7 +531,7 @@ test "a tick doesn't strike the lowest y number" with scenarios {
 
   with_tool(() => {
     expect run_command("--numbers-on-axes x=1 --x-range {x} --y-range {y}") == report("x=1", 800)
-    expect places_of(lowest, plot_of(x, y, 800)).map(place => place.1) == [790]
+    expect places_of(lowest, saved_sheet(800, x, y)).map(place => place.1) == [790]
   })
 }
 
@@ -567,8 +552,8 @@ test "a number moves aside from the curve at its own intercept" with scenarios {
     }
 
     // Each digit is there four times, on both sides of both axes.
-    plot = plot_of("-5..5", "-5..5", 800)
-    for digit in ["1", "3", "4"] { expect places_of(digit, plot).size == 4 }
+    figure = saved_sheet(800)
+    for digit in ["1", "3", "4"] { expect places_of(digit, figure).size == 4 }
 
     // A curve would be faded where it went behind a patch.
     colors = colors_in("figure.png")
@@ -581,12 +566,12 @@ test "a number moves aside from the curve at its own intercept" with scenarios {
 test "no number moves if a formula inks the whole plot" with scenarios {
   with_tool(() => {
     expect run_command("--numbers-on-axes 0=1 --size 200").exit_code == 0
-    blank = png_reader.decode(read_file_bytes("figure.png") else panic("it wasn't saved"))
+    blank = saved_rows()
     expect run_command("'y = 10^99999 x' --numbers-on-axes --size 200") == CommandResult {
       stdout: "blue: y = 10^99999 x\n  pixels: 0 on the curve, 0 shaded, 0 unsettled, 40,000 overflowed\n",
     }
 
-    shown = png_reader.decode(read_file_bytes("figure.png") else panic("it wasn't saved"))
+    shown = saved_rows()
     for y, row in blank {
       for x, pixel in row {
         expect (pixel == 0x282828) == (shown[y][x] is 0x282828 | 0x123367)

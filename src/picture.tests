@@ -1,3 +1,4 @@
+import ./fixtures { Sheet, figure_sheet }
 import ./formula { Relation }
 import ./layout
 import ./model
@@ -28,25 +29,22 @@ fn layer_of(relation: Relation, marks: [Mark?]) -> Layer {
   Layer { rows }
 }
 
-fn pixels_of(file: [u8]) -> List<Int> { pixels_within(surround(), file) }
+const marked_part = Rectangle { left: 0, top: 0, width: side, height: side }
 
-// Where the plot is in a saved picture.
-fn plot_in_file(around: Frame) -> Rectangle {
-  around.plot.moved_by(-around.picture.left, -around.picture.top)
+fn figure_pixels(layers: [Layer], pen_width: pen.Width) -> List<Int> {
+  figure_sheet(layers, surround(), pen_width).within(marked_part)
 }
 
-fn pixels_within(around: Frame, file: [u8]) -> List<Int> {
-  plot = plot_in_file(around)
-  png_reader.decode(file)[plot.top..plot.top + side]
-    .flat_map(row => copy row[plot.left..plot.left + side])
+fn proof_pixels(layers: [Layer], frame: Frame = surround()) -> List<Int> {
+  Sheet(png_reader.decode(proof_copy(layers, frame)), frame).within(marked_part)
 }
 
 const one_of_each: List<Mark?> = [none, :inside, :boundary, :unsettled, :overflow]
 
 test "the figure shades what's inside, and inks all else that's marked" {
-  expect pixels_of(figure([layer_of(:at_most, one_of_each)], surround(), 1))[..5]
+  expect figure_pixels([layer_of(:at_most, one_of_each)], 1)[..5]
     == [0xffffff, 0xd0dbec, 0x1a4fa3, 0x1a4fa3, 0x1a4fa3]
-  expect pixels_of(figure([layer_of(:less, one_of_each)], surround(), 1))[..5]
+  expect figure_pixels([layer_of(:less, one_of_each)], 1)[..5]
     == [0xffffff, 0xd0dbec, 0x819ecc, 0x819ecc, 0x819ecc]
 }
 
@@ -54,17 +52,15 @@ test "one formula has both inks, and a wide pen never pales a full pixel" {
   (pale, full) = (0x819ecc, 0x1a4fa3)
   var layer = layer_of(:less, [:boundary])
   layer.rows[0].extend([run_at(1, :boundary, :at_most), run_at(2, :boundary, :less)])
-  expect pixels_of(figure([layer], surround(), 1))[..3] == [pale, full, pale]
-  expect pixels_of(figure([layer], surround(), each(2, 3, 9)))[1] == full
+  expect figure_pixels([layer], 1)[..3] == [pale, full, pale]
+  expect figure_pixels([layer], each(2, 3, 9))[1] == full
 }
 
 test "a pale dot goes over its own formula's full curve" {
   var layer = Layer { rows: List.filled(12, []) }
   layer.rows[2].push(Run { start: 0, end: 12, mark: :boundary })
   layer.rows[6].push(run_at(6, :boundary, :less))
-  around = first_quadrant(12, 12)
-  shown = png_reader.decode(figure([layer], around, 3))
-  expect shown[plot_in_file(around).top + 2][plot_in_file(around).left + 6] == 0x819ecc
+  expect figure_sheet([layer], first_quadrant(12, 12), 3).at(6, 2) == 0x819ecc
 }
 
 test "regions overlap, and a later one doesn't cover a curve" {
@@ -72,19 +68,18 @@ test "regions overlap, and a later one doesn't cover a curve" {
     layer_of(:at_most, [:inside, :boundary, none]),
     layer_of(:at_most, [:inside, :inside, :inside]),
   ]
-  expect pixels_of(figure(layers, surround(), 1))[..3] == [0xc5b5c1, 0x1a4fa3, 0xf2d3d1]
+  expect figure_pixels(layers, 1)[..3] == [0xc5b5c1, 0x1a4fa3, 0xf2d3d1]
 }
 
 test "the proof copy tells the marks apart" {
-  expect pixels_of(proof_copy([layer_of(:less, one_of_each[..3])], surround()))[..3]
-    == [0xffffff, 0xe8e8e8, 0x303030]
-  expect pixels_of(proof_copy([layer_of(:less, one_of_each)], surround()))[2..6]
+  expect proof_pixels([layer_of(:less, one_of_each[..3])])[..3] == [0xffffff, 0xe8e8e8, 0x303030]
+  expect proof_pixels([layer_of(:less, one_of_each)])[2..6]
     == [0x303030, 0xe00000, 0x9000d0, 0xffe97a]
 }
 
 test "a curve shows in the proof copy where many regions overlap" {
   regions = List.filled(16, layer_of(:at_most, [:inside, :inside]))
-  expect pixels_of(proof_copy(regions + [layer_of(:equal, [:boundary])], surround()))[..3]
+  expect proof_pixels(regions + [layer_of(:equal, [:boundary])])[..3]
     == [0x303030, 0xe8e8e8, 0xffffff]
 }
 
@@ -92,13 +87,13 @@ type Drawn = List<(Relation, List<Mark?>)> where it.size <= 8
 
 test "no mark is lost, whatever is drawn with it" (drawn: Drawn, pen_width: pen.Width) {
   layers = drawn.map(((relation, marks)) => layer_of(relation, marks))
-  blank = pixels_of(figure([], surround(), pen_width))
-  shown = pixels_of(figure(layers, surround(), pen_width))
-  proof_pixels = pixels_of(proof_copy(layers, surround()))
+  blank = figure_pixels([], pen_width)
+  shown = figure_pixels(layers, pen_width)
+  in_proof = proof_pixels(layers)
   for at in 0..side * side {
     marks = drawn.filter_map(((_, all)) => all.get(at) else none)
     if not marks.is_empty() { expect shown[at] != blank[at] }
-    expect (proof_pixels[at] is 0xe00000 | 0x9000d0)
+    expect (in_proof[at] is 0xe00000 | 0x9000d0)
       == marks.any(mark => mark is :unsettled | :overflow)
   }
 }
@@ -107,9 +102,9 @@ test "a pixel is only shaded if it's inside a region, and only black if it's on 
   drawn: Drawn,
 ) {
   layers = drawn.map(((relation, marks)) => layer_of(relation, marks))
-  blank = pixels_of(figure([], surround(), 1))
-  shown = pixels_of(figure(layers, surround(), 1))
-  proof_pixels = pixels_of(proof_copy(layers, surround()))
+  blank = figure_pixels([], 1)
+  shown = figure_pixels(layers, 1)
+  in_proof = proof_pixels(layers)
 
   // The highlighter is wider than this plot.
   is_highlighted = layers.any(layer => layer.count(:unsettled) + layer.count(:overflow) > 0)
@@ -118,11 +113,11 @@ test "a pixel is only shaded if it's inside a region, and only black if it's on 
     if marks.is_empty() { expect shown[at] == blank[at] }
     if marks.any(mark => mark is :unsettled | :overflow) { continue }
 
-    expect (proof_pixels[at] == 0x303030) == marks.has(:boundary)
+    expect (in_proof[at] == 0x303030) == marks.has(:boundary)
     if marks.has(:boundary) { continue }
 
-    expect (proof_pixels[at] == 0xffe97a) == is_highlighted
-    if not is_highlighted { expect (proof_pixels[at] != blank[at]) == marks.has(:inside) }
+    expect (in_proof[at] == 0xffe97a) == is_highlighted
+    if not is_highlighted { expect (in_proof[at] != blank[at]) == marks.has(:inside) }
   }
 }
 
@@ -137,7 +132,7 @@ test "the proof copy has the colors that README.md gives, however many formulas 
 
   // The axes cross in the middle of this plot.
   crossed = layout.frame_for(model.square_view("-1", "1", side))
-  shown = pixels_within(crossed, proof_copy(layers, crossed))
+  shown = proof_pixels(layers, crossed)
   for at in 0..side * side {
     marks = drawn.filter_map(((_, all)) => all.get(at) else none)
     (blank, shaded) = if at % side == 1 or at / side == 1 {
@@ -165,8 +160,8 @@ test "the proof copy has the colors that README.md gives, however many formulas 
 
 test "an isolated point is drawn as a dot, unless the pen is the thinnest" {
   point = layer_of(:equal, [none, none, none, none, :unsettled])
-  expect pixels_of(figure([point], surround(), 2)).count(pixel => pixel == 0x1a4fa3) == 9
-  expect pixels_of(figure([point], surround(), 1)).count(pixel => pixel != 0xffffff) == 1
+  expect figure_pixels([point], 2).count(pixel => pixel == 0x1a4fa3) == 9
+  expect figure_pixels([point], 1).count(pixel => pixel != 0xffffff) == 1
 }
 
 test "each formula has its own ink and its own dots, and only a strict edge is pale" {
@@ -180,7 +175,7 @@ test "each formula has its own ink and its own dots, and only a strict edge is p
     hue
   }
 
-  expect pixels_of(figure(layers, surround(), 2)) == List.filled(side * side, Int(ink))
+  expect figure_pixels(layers, 2) == List.filled(side * side, Int(ink))
 }
 
 type Across = Int where 1 <= it <= 12
@@ -248,16 +243,15 @@ fn stamped(centers: [(Int, Int)], width: Int, x: Int, y: Int) -> u8 {
 
 // Works out each pixel of the whole picture by itself, margins and all.
 fn expect_plain_figure(blots: [Blot], around: Frame, pen_width: pen.Width) {
-  plot = plot_in_file(around)
+  plot = around.plot
   inked = blots.map(blot => blot.pixels(plot))
-  shown = png_reader.decode(figure(blots.map(blot => blot.layer(plot)), around, pen_width))
-  expect shown.size == around.picture.height
+  shown = figure_sheet(blots.map(blot => blot.layer(plot)), around, pen_width)
 
   var row = List.filled(around.picture.width, white)
-  for top in 0..around.picture.height {
-    around.paint_background(top - plot.top, edit row)
-    for left, edit pixel in row {
-      (x, y) = (left - plot.left, top - plot.top)
+  for y in around.picture.top..around.picture.bottom() {
+    around.paint_background(y, edit row)
+    for column, edit pixel in row {
+      x = around.picture.left + column
       is_in_plot = 0 <= x < plot.width and 0 <= y < plot.height
       for at, blot in blots {
         if is_in_plot and blot.shape == :hole and not inked[at].has((x, y)) {
@@ -278,8 +272,8 @@ fn expect_plain_figure(blots: [Blot], around: Frame, pen_width: pen.Width) {
       }
     }
 
-    around.paint_text(top - plot.top, edit row)
-    expect shown[top] == row.map(pixel => Int(pixel))
+    around.paint_text(y, edit row)
+    expect shown.row_of(around.picture, y) == row.map(pixel => Int(pixel))
   }
 }
 
@@ -309,16 +303,16 @@ test "no curve hides any part of a dot, whatever the order of the formulas" (
   pen_width: pen.Width,
 ) {
   around = first_quadrant(width, height)
-  plot = plot_in_file(around)
+  plot = around.plot
   dots = blots.map(blot => blot.pixels(plot)).filter(pixels => is_dot(pixels))
   no_curve = Layer { rows: List.filled(height, []) }
   only_dots = blots.map(blot => if is_dot(blot.pixels(plot)) { blot.layer(plot) } else { no_curve })
-  alone = png_reader.decode(figure(only_dots, around, pen_width))
-  shown = png_reader.decode(figure(blots.map(blot => blot.layer(plot)), around, pen_width))
-  for top, row in shown {
-    for left, pixel in row {
-      if dots.any(dot => stamped(dot, 5 * pen_width - 4, left - plot.left, top - plot.top) == 255) {
-        expect pixel == alone[top][left]
+  alone = figure_sheet(only_dots, around, pen_width)
+  shown = figure_sheet(blots.map(blot => blot.layer(plot)), around, pen_width)
+  for y in around.picture.top..around.picture.bottom() {
+    for x in around.picture.left..around.picture.right() {
+      if dots.any(dot => stamped(dot, 5 * pen_width - 4, x, y) == 255) {
+        expect shown.at(x, y) == alone.at(x, y)
       }
     }
   }
@@ -346,13 +340,6 @@ fn all_over(mark: Mark, relation: Relation) -> Layer {
   Layer { rows: List.filled(100, [Run { ..run_at(0, mark, relation), end: 100 }]) }
 }
 
-fn numbered_plot(layers: [Layer], pen_width: pen.Width = 1) -> List<Int> {
-  around = numbered()
-  png_reader.decode(figure(layers, around, pen_width))[
-    plot_in_file(around).top..plot_in_file(around).top + 100
-  ].flat_map(row => copy row[plot_in_file(around).left..plot_in_file(around).left + 100])
-}
-
 // How much more red, green and blue `a` has than `b`.
 fn excess(a: Int, b: Int) -> List<Int> {
   [16, 8, 0].map(shift => ((a >> shift) & 0xff) - ((b >> shift) & 0xff))
@@ -362,15 +349,16 @@ test "every ink shows all through a number, at least as plainly as the grid does
   (index, relation) = (each(0..6), each(Relation.less, Relation.equal))
   layers =
     List.filled(index, Layer { rows: List.filled(100, []) }) + [all_over(:boundary, relation)]
-  blank = numbered_plot([])
-  for at, pixel in numbered_plot(layers) {
+  blank = figure_sheet([], numbered(), 1).plot_pixels()
+  for at, pixel in figure_sheet(layers, numbered(), 1).plot_pixels() {
     expect excess(pixel, blank[at]).any(difference => difference.abs() >= 0xff - 0xec)
   }
 }
 
 test "a number is darker than its patch on any ink, and under any number of regions" {
   layers = List.filled(each(1, 2, 3, 4, 5, 6, 16, 40), all_over(each(:inside, :overflow), :equal))
-  (blank, shown) = (numbered_plot([]), numbered_plot(layers))
+  blank = figure_sheet([], numbered(), 1).plot_pixels()
+  shown = figure_sheet(layers, numbered(), 1).plot_pixels()
 
   // This is the hole in the 0.
   ground = shown[100 * 66 + 39]
@@ -396,8 +384,8 @@ test "a dot is whole under a number that has nowhere to go" {
   line.rows[73].push(Run { start: 0, end: 100, mark: :boundary })
 
   plot = numbered().plot
-  blank = numbered_plot([line], 2)
-  for at, pixel in numbered_plot([line, blot.layer(plot)], 2) {
+  blank = figure_sheet([line], numbered(), 2).plot_pixels()
+  for at, pixel in figure_sheet([line, blot.layer(plot)], numbered(), 2).plot_pixels() {
     expect (pixel != blank[at]) == (stamped(blot.pixels(plot), 6, at % 100, at / 100) > 0)
   }
 }

@@ -33,7 +33,7 @@ type Side = Int where 1 <= it <= 7
 type Scattered = List<(u8, u8, subdivide.Mark)> where it.size <= 6
 
 // Moves the marks right and down by `margin`, and leaves as much room on their other sides.
-fn layer_of(marks: Scattered, side: Side, margin: Int) -> Layer {
+fn padded_layer(marks: Scattered, side: Side, margin: Int) -> Layer {
   var rows = List.filled(side + 2 * margin, List<Run>())
   for at in 0..side * side {
     (x, y) = (at % side, at / side)
@@ -45,7 +45,7 @@ fn layer_of(marks: Scattered, side: Side, margin: Int) -> Layer {
 }
 
 test "the same marks are specks at the edge as in the middle" (marks: Scattered, side: Side) {
-  in_middle = of(layer_of(marks, side, 5)).rows[5..5 + side]
+  in_middle = of(padded_layer(marks, side, 5)).rows[5..5 + side]
     .map(runs => runs.map(run => Run { ..run, start: run.start - 5, end: run.end - 5 }))
-  expect of(layer_of(marks, side, 0)).rows == in_middle
+  expect of(padded_layer(marks, side, 0)).rows == in_middle
 }
