@@ -7,6 +7,39 @@ import ./rectangle { Rectangle }
 
 fn with_tool(scene: fn()) { scenarios.run(main, autostart: false, scene) }
 
+// Runs the command as it would be typed. `run_command` takes a leading word such as x=2 for an
+// environment variable, even in quotes, so an option that changes nothing goes in front of one.
+fn eqplot(arguments: Str) -> CommandResult {
+  name = arguments.trim().trim_prefix("'").cut('=').0
+  is_like_variable = name.bytes.all(byte => byte.is_letter() or byte.is_digit())
+  run_command(if is_like_variable { "-o figure.png {arguments}" } else { copy arguments })
+}
+
+data Counts {
+  formula: Str,
+  on_curve: Int = 0,
+  shaded: Int = 0,
+  unsettled: Int = 0,
+  overflowed: Int = 0,
+}
+
+const color_names: List<Text> = ["blue", "red", "green", "purple", "orange", "teal"]
+
+// Draws the formulas, and expects the run to succeed and print just their counts. `options` go
+// after the formulas on the command line, and `before` goes in front of them.
+fn expect_counts(all: [Counts], options: Str = "", before: Str = "") {
+  var stdout = ""
+  for index, counts in all {
+    stdout.add("{color_names[index % 6]}: {counts.formula}\n")
+    stdout.add("  pixels: {counts.on_curve.with_commas()} on the curve, ")
+    stdout.add("{counts.shaded.with_commas()} shaded, {counts.unsettled.with_commas()} unsettled, ")
+    stdout.add("{counts.overflowed.with_commas()} overflowed\n")
+  }
+
+  formulas = all.map(counts => "'{counts.formula}'").join(" ")
+  expect eqplot("{before} {formulas} {options}") == CommandResult { stdout }
+}
+
 fn saved_rows(name: Str = "figure.png") -> List<List<Int>> {
   png_reader.decode(read_file_bytes(name) else panic("{name} wasn't saved"))
 }
@@ -21,24 +54,22 @@ fn saved_sheet(
   Sheet(saved_rows(name), framed(x, y, size))
 }
 
+fn expect_no_default_files() {
+  expect read_file_bytes("figure.png") is none and read_file_bytes("proof.png") is none
+}
+
 fn colors_in(name: Str) -> Set<Int> { Set.of(saved_rows(name).flat_map(row => row)) }
 
 test "it saves both pictures, and reports on each formula" with scenarios {
   with_tool(() => {
-    expect run_command(
-      "x^2+y^2<=4 -(x-1.1)^2=(y-1.1)^2 y=x^99999 --x-range -2.5..2.5 --y-range -2.5..2.5 --size 5"
+    expect_counts(
+      [
+        Counts { formula: "x^2+y^2<=4", on_curve: 16, shaded: 5 },
+        Counts { formula: "-(x-1.1)^2=(y-1.1)^2", unsettled: 1 },
+        Counts { formula: "y=x^99999", overflowed: 25 },
+      ],
+      "--x-range -2.5..2.5 --y-range -2.5..2.5 --size 5",
     )
-      == CommandResult {
-        stdout: """
-          blue: x^2+y^2<=4
-            pixels: 16 on the curve, 5 shaded, 0 unsettled, 0 overflowed
-          red: -(x-1.1)^2=(y-1.1)^2
-            pixels: 0 on the curve, 0 shaded, 1 unsettled, 0 overflowed
-          green: y=x^99999
-            pixels: 0 on the curve, 0 shaded, 0 unsettled, 25 overflowed
-
-          """,
-      }
 
     expect colors_in("figure.png").has(color.Hue.green.color)
     expect colors_in("proof.png").has_all(Set.of([0xe00000, 0x9000d0]))
@@ -48,15 +79,13 @@ test "it saves both pictures, and reports on each formula" with scenarios {
 test "a formula that overflows everywhere is inked over the others, and the run succeeds"
     with scenarios {
   with_tool(() => {
-    expect run_command("--size 100 y=x 'y = 10^99999 x'") == CommandResult {
-      stdout: """
-        blue: y=x
-          pixels: 298 on the curve, 0 shaded, 0 unsettled, 0 overflowed
-        red: y = 10^99999 x
-          pixels: 0 on the curve, 0 shaded, 0 unsettled, 10,000 overflowed
-
-        """,
-    }
+    expect_counts(
+      [
+        Counts { formula: "y=x", on_curve: 298 },
+        Counts { formula: "y = 10^99999 x", overflowed: 10_000 },
+      ],
+      "--size 100",
+    )
 
     colors = colors_in("figure.png")
     expect colors.has(color.Hue.red.color) and not colors.has(color.Hue.blue.color)
@@ -65,9 +94,9 @@ test "a formula that overflows everywhere is inked over the others, and the run 
 
 test "the pictures go where they're told" with scenarios {
   with_tool(() => {
-    expect run_command("'y = x' --size 9 -o a.png --proof b.png").exit_code == 0
+    expect eqplot("'y = x' --size 9 -o a.png --proof b.png").exit_code == 0
     expect colors_in("a.png").has(color.Hue.blue.color) and colors_in("b.png").has(0x303030)
-    expect read_file_bytes("figure.png") is none and read_file_bytes("proof.png") is none
+    expect_no_default_files()
   })
 }
 
@@ -75,7 +104,7 @@ test "every formula is in both pictures, wherever it comes in the list" with sce
   at = each(0..7)
   formulas = List.filled_by(7, i => if i == at { "(x-4.1)^2+(y-0.1)^2=0" } else { "0=1" })
   with_tool(() => {
-    expect run_command("{formulas.join(" ")} --size 20 --y-range -1..1").exit_code == 0
+    expect eqplot("{formulas.join(" ")} --size 20 --y-range -1..1").exit_code == 0
 
     // It's drawn as a dot, and not just as its one pixel.
     ink = Int(color.hue_of_formula(at).color)
@@ -102,12 +131,6 @@ fn blue_around(figure: Sheet, x: Int, y: Int) -> Text {
 // Gray has as much blue as red.
 fn is_bluish(pixel: Int) -> Bool { pixel & 0xff > pixel >> 16 }
 
-fn report(text: Str, on_the_curve: Int) -> CommandResult {
-  CommandResult {
-    stdout: "blue: {text}\n  pixels: {on_the_curve} on the curve, 0 shaded, 0 unsettled, 0 overflowed\n",
-  }
-}
-
 const dot_on_one_pixel = """
   .........
   ...+++...
@@ -122,15 +145,17 @@ const dot_on_one_pixel = """
 
 test "an isolated point in the plot's corner is a whole dot" with scenarios {
   with_tool(() => {
-    expect run_command("x^2+y^2=0 --x-range 0..4 --y-range 0..4") == report("x^2+y^2=0", 1)
+    expect_counts([Counts { formula: "x^2+y^2=0", on_curve: 1 }], "--x-range 0..4 --y-range 0..4")
     expect blue_around(saved_sheet(800, "0..4", "0..4"), 0, 799) == dot_on_one_pixel
   })
 }
 
 test "an isolated point on the plot's edge is a whole dot" with scenarios {
   with_tool(() => {
-    expect run_command("'y^2 = x^2(x - 1)' --x-range 0..3 --size 200")
-      == report("y^2 = x^2(x - 1)", 254)
+    expect_counts(
+      [Counts { formula: "y^2 = x^2(x - 1)", on_curve: 254 }],
+      "--x-range 0..3 --size 200",
+    )
 
     // The origin is on the line between two rows.
     expect blue_around(saved_sheet(200, x: "0..3"), 0, 100) == """
@@ -149,15 +174,17 @@ test "an isolated point on the plot's edge is a whole dot" with scenarios {
 
 test "a curve that only grazes the view is a whole dot" with scenarios {
   with_tool(() => {
-    expect run_command("x+y=10") == report("x+y=10", 1)
+    expect_counts([Counts { formula: "x+y=10", on_curve: 1 }])
     expect blue_around(saved_sheet(800), 799, 0) == dot_on_one_pixel
   })
 }
 
 test "a dot may be larger than the whole picture" with scenarios {
   with_tool(() => {
-    expect run_command("x^2+y^2=0 --x-range 0..4 --y-range 0..4 --size 10 --pen 255")
-      == report("x^2+y^2=0", 1)
+    expect_counts(
+      [Counts { formula: "x^2+y^2=0", on_curve: 1 }],
+      "--x-range 0..4 --y-range 0..4 --size 10 --pen 255",
+    )
 
     // Nothing is left of the paper or the lines, but the text is there.
     colors = colors_in("figure.png")
@@ -166,25 +193,27 @@ test "a dot may be larger than the whole picture" with scenarios {
   })
 }
 
-fn counts(command: Str) -> Text {
-  run_command(command).stdout.cut_text("pixels: ").1?.trim() else ""
-}
-
 test "each range goes to its own axis, and is -5..5 unless it's given" with scenarios {
   with_tool(() => {
-    expect counts("'x > 0.5' --size 10 --y-range 0..3").starts_with("3 on the curve, 12 shaded")
-    expect counts("'y > 0.5' --size 10 --x-range 0..3").starts_with("3 on the curve, 12 shaded")
+    expect_counts(
+      [Counts { formula: "x > 0.5", on_curve: 3, shaded: 12 }],
+      "--size 10 --y-range 0..3",
+    )
+    expect_counts(
+      [Counts { formula: "y > 0.5", on_curve: 3, shaded: 12 }],
+      "--size 10 --x-range 0..3",
+    )
   })
 }
 
 test "the effort and the pen are the ones asked for" with scenarios {
   with_tool(() => {
-    loop_plot = "'(x - 1.1)^2 + (y - 7/3)^2 = 1e-10' --size 10"
-    expect counts(loop_plot).starts_with("1 on the curve, 0 shaded, 0 unsettled")
-    expect counts("{loop_plot} --effort 8").starts_with("0 on the curve, 0 shaded, 1 unsettled")
+    formula = "(x - 1.1)^2 + (y - 7/3)^2 = 1e-10"
+    expect_counts([Counts { formula, on_curve: 1 }], "--size 10")
+    expect_counts([Counts { formula, unsettled: 1 }], "--size 10 --effort 8")
 
     for (option, width) in [("--pen 1", 1), ("--pen 5", 5), ("", 2)] {
-      expect run_command("'x = 2.25' --size 20 {option}").exit_code == 0
+      expect eqplot("'x = 2.25' --size 20 {option}").exit_code == 0
       row = saved_rows()[35]
 
       // An even pen has half a pixel's ink on each side.
@@ -196,7 +225,7 @@ test "the effort and the pen are the ones asked for" with scenarios {
 
 test "the proof copy never replaces the figure" with scenarios {
   with_tool(() => {
-    expect run_command("'y = x' --size 9 -o ./proof.png")
+    expect eqplot("'y = x' --size 9 -o ./proof.png")
       == refusal("the proof copy would replace the figure, so give --proof another name")
     expect colors_in("proof.png").has(color.Hue.blue.color)
   })
@@ -208,21 +237,21 @@ fn refusal(message: Str) -> CommandResult {
 
 test "a bad formula is named, and nothing is saved" with scenarios {
   with_tool(() => {
-    expect run_command("'y = x' y=1/x")
+    expect eqplot("'y = x' y=1/x")
       == refusal("\"y=1/x\", column 5: a polynomial can't be divided by x or y")
-    expect run_command("'y = x/0'") == refusal("\"y = x/0\": division by zero")
+    expect eqplot("'y = x/0'") == refusal("\"y = x/0\": division by zero")
     for text in ["0 = 0 or y = x/0", "y = 10^99999 and x/0 > 1", "1/0 < x and 0 = 1"] {
-      expect run_command("'{text}'") == refusal("\"{text}\": division by zero")
+      expect eqplot("'{text}'") == refusal("\"{text}\": division by zero")
     }
 
-    expect read_file_bytes("figure.png") is none
+    expect_no_default_files()
   })
 }
 
 test "a bad option is refused by its name" with scenarios {
   option = each("--x-range 2..1", "--size 0", "--size 65536", "--pen 0", "--effort 0", "--sise 9")
   with_tool(() => {
-    outcome = run_command("'y = x' {option}")
+    outcome = eqplot("'y = x' {option}")
     expect outcome.exit_code == 2 and outcome.stderr.contains(option.cut(' ').0)
   })
 }
@@ -233,9 +262,9 @@ fn no_such_option(argument: Str) -> CommandResult {
 
 test "a mistyped option is refused, and isn't drawn" with scenarios {
   with_tool(() => {
-    expect run_command("'y = x' --x=1") == no_such_option("--x=1")
-    expect run_command("'y = x' --szie 100") == no_such_option("--szie")
-    expect read_file_bytes("figure.png") is none and read_file_bytes("proof.png") is none
+    expect eqplot("'y = x' --x=1") == no_such_option("--x=1")
+    expect eqplot("'y = x' --szie 100") == no_such_option("--szie")
+    expect_no_default_files()
   })
 }
 
@@ -273,7 +302,7 @@ test "anything else that begins with two minus signs is refused by name, and rep
   (start, end) = (before.map(word => word.typed).join(" "), after.map(word => word.typed).join(" "))
   with_tool(() => {
     for name in ["figure.png", "proof.png"] { write_file(name, "earlier") }
-    expect run_command("{start} {if is_after_options { "--" } else { "" }} '{mistyped}' {end}")
+    expect eqplot("{start} {if is_after_options { "--" } else { "" }} '{mistyped}' {end}")
       == no_such_option(mistyped)
     expect read_file("figure.png") == "earlier" and read_file("proof.png") == "earlier"
   })
@@ -281,46 +310,43 @@ test "anything else that begins with two minus signs is refused by name, and rep
 
 test "a formula may begin with one minus sign, and have two elsewhere" with scenarios {
   with_tool(() => {
-    expect run_command("-x=1 '- -x=1' y=--x --size=100") == CommandResult {
-      stdout: """
-        blue: -x=1
-          pixels: 200 on the curve, 0 shaded, 0 unsettled, 0 overflowed
-        red: - -x=1
-          pixels: 200 on the curve, 0 shaded, 0 unsettled, 0 overflowed
-        green: y=--x
-          pixels: 298 on the curve, 0 shaded, 0 unsettled, 0 overflowed
+    expect_counts(
+      [
+        Counts { formula: "-x=1", on_curve: 200 },
+        Counts { formula: "- -x=1", on_curve: 200 },
+        Counts { formula: "y=--x", on_curve: 298 },
+      ],
+      "--size=100",
+    )
+  })
+}
 
-        """,
-    }
+test "formulas may come after the options, or after `--`" with scenarios {
+  with_tool(() => {
+    lines = [Counts { formula: "x=1", on_curve: 200 }, Counts { formula: "y=x", on_curve: 298 }]
+    expect_counts(lines, before: "--size 100{each("", " --")}")
+    expect eqplot("-- y=xory=-x") == eqplot("y=xory=-x")
   })
 }
 
 test "a picture that can't be saved is reported" with scenarios {
   with_tool(() => {
-    expect run_command("'y = x' --size 9 --proof missing/a.png") == CommandResult {
+    expect eqplot("'y = x' --size 9 --proof missing/a.png") == CommandResult {
       exit_code: 3,
       stderr: "eqplot: \"missing/a.png\": no such file or folder\n",
     }
   })
 }
 
-// Each formula comes with how many pixels are on the curve, shaded and overflowed.
-fn expect_settled(formulas: [(Str, Int, Int, Int)], options: Str = "") {
-  var stdout = ""
-  for index, (text, on_curve, shaded, overflowed) in formulas {
-    stdout.add("{color.Hue.all[index].name}: {text}\n  pixels: {on_curve} on the curve, ")
-    stdout.add(
-      "{shaded.with_commas()} shaded, 0 unsettled, {overflowed.with_commas()} overflowed\n"
-    )
-  }
-
-  quoted = formulas.map(((text, _, _, _)) => "'{text}'").join(" ")
-  expect run_command("--size 100 {quoted} {options}") == CommandResult { stdout }
-}
-
 test "a chain is a strip, whose strict edge is pale and whose other edge is full" with scenarios {
   with_tool(() => {
-    expect_settled([("-1 < x <= 2", 200, 2900, 0), ("0.03 < y - x < 0.04", 199, 0, 0)])
+    expect_counts(
+      [
+        Counts { formula: "-1 < x <= 2", on_curve: 200, shaded: 2900 },
+        Counts { formula: "0.03 < y - x < 0.04", on_curve: 199 },
+      ],
+      "--size 100",
+    )
     figure = saved_sheet(100)
     expect (figure.at(40, 5), figure.at(70, 5)) == (0x819ecc, 0x1a4fa3)
   })
@@ -328,30 +354,39 @@ test "a chain is a strip, whose strict edge is pale and whose other edge is full
 
 test "a badly joined formula is refused with its column, and nothing is saved" with scenarios {
   with_tool(() => {
-    expect run_command("'0 < x > y'") == refusal(
+    expect eqplot("'0 < x > y'") == refusal(
       "\"0 < x > y\", column 7: a chain has to point one way, so join the comparisons with `and`"
     )
-    expect read_file_bytes("figure.png") is none and read_file_bytes("proof.png") is none
+    expect_no_default_files()
   })
 }
 
 test "a pixel is only overflowed if the other comparisons don't decide it" with scenarios {
   with_tool(() => {
-    expect_settled([
-      ("y = 10^99999 x and x > 4", 0, 0, 1000),
-      ("x <= 4 or y < 10^99999 x", 0, 9000, 1000),
-    ])
+    expect_counts(
+      [
+        Counts { formula: "y = 10^99999 x and x > 4", overflowed: 1000 },
+        Counts { formula: "x <= 4 or y < 10^99999 x", shaded: 9000, overflowed: 1000 },
+      ],
+      "--size 100",
+    )
   })
 }
 
 test "regions, arcs and piecewise functions are settled" with scenarios {
   with_tool(() => {
-    expect_settled(
-      [("x>=0 and y>=0 and x+2y<=8 and 3x+y<=9", 144, 825, 0)],
-      "--x-range -1..9 --y-range -1..9",
+    expect_counts(
+      [Counts { formula: "x>=0 and y>=0 and x+2y<=8 and 3x+y<=9", on_curve: 144, shaded: 825 }],
+      "--size 100 --x-range -1..9 --y-range -1..9",
     )
-    expect_settled([("y = x^2 and -2 <= x < 4/3 or y = 4 - x and x >= 4/3", 207, 0, 0)])
-    expect_settled([("(x^2+y^2<=4 or (x-2)^2+y^2<=4) and y>=-1", 190, 1524, 0)])
+    expect_counts(
+      [Counts { formula: "y = x^2 and -2 <= x < 4/3 or y = 4 - x and x >= 4/3", on_curve: 207 }],
+      "--size 100",
+    )
+    expect_counts(
+      [Counts { formula: "(x^2+y^2<=4 or (x-2)^2+y^2<=4) and y>=-1", on_curve: 190, shaded: 1524 }],
+      "--size 100",
+    )
 
     // The tint is the same in one disc, in both, and where one's edge is inside the other.
     figure = saved_sheet(100)
@@ -361,7 +396,14 @@ test "regions, arcs and piecewise functions are settled" with scenarios {
 
 test "two curves have dots where they cross" with scenarios {
   with_tool(() => {
-    expect_settled([("y=x^2", 150, 0, 0), ("y=x+2", 240, 0, 0), ("y=x^2 and y=x+2", 8, 0, 0)])
+    expect_counts(
+      [
+        Counts { formula: "y=x^2", on_curve: 150 },
+        Counts { formula: "y=x+2", on_curve: 240 },
+        Counts { formula: "y=x^2 and y=x+2", on_curve: 8 },
+      ],
+      "--size 100",
+    )
     figure = saved_sheet(100)
     expect [figure.at(37, 40), figure.at(72, 10)] == [Int(color.Hue.green.color); 2]
   })
@@ -369,40 +411,38 @@ test "two curves have dots where they cross" with scenarios {
 
 test "lines that share a pixel are told apart" with scenarios {
   with_tool(() => {
-    expect_settled([
-      ("y = x + 0.03 and y = x + 0.06", 0, 0, 0),
-      ("0.04 <= x <= 0.03", 0, 0, 0),
-      ("x <= 0.06 or x >= 0.03", 0, 10_000, 0),
-      ("x>=0 and y>=0 and x+y<=0", 4, 0, 0),
-    ])
+    expect_counts(
+      [
+        Counts { formula: "y = x + 0.03 and y = x + 0.06" },
+        Counts { formula: "0.04 <= x <= 0.03" },
+        Counts { formula: "x <= 0.06 or x >= 0.03", shaded: 10_000 },
+        Counts { formula: "x>=0 and y>=0 and x+y<=0", on_curve: 4 },
+      ],
+      "--size 100",
+    )
   })
 }
 
 test "numbers on the axes change neither the counts nor the proof copy" with scenarios {
-  (text, options, on_curve, shaded, has_axis) = each(
-    ("(x-2.5)^2+(y-2.5)^2<=4", "", "1,284", "79,740", true),
+  (formula, options, on_curve, shaded, has_axis) = each(
+    ("(x-2.5)^2+(y-2.5)^2<=4", "", 1284, 79_740, true),
     (
       "x>=0 and y>=0 and x+2y<=8 and 3x+y<=9",
       "--x-range -1..9 --y-range -1..9 --size 300",
-      "424",
-      "7,575",
+      424,
+      7575,
       true,
     ),
-    ("x=2", "--y-range 1..6 --size 400", "400", "0", true),
-    ("y=x", "--x-range 1..5 --y-range 1..5 --size 200", "598", "0", false),
-    ("xy=1", "--x-range 0..4 --y-range 0..4 --size 200", "380", "0", true),
+    ("x=2", "--y-range 1..6 --size 400", 400, 0, true),
+    ("y=x", "--x-range 1..5 --y-range 1..5 --size 200", 598, 0, false),
+    ("xy=1", "--x-range 0..4 --y-range 0..4 --size 200", 380, 0, true),
   )
 
-  stdout =
-    "blue: {text}\n  pixels: {on_curve} on the curve, {shaded} shaded, 0 unsettled, 0 overflowed\n"
+  counts = [Counts { formula, on_curve, shaded }]
   with_tool(() => {
-    // A formula never comes first, where run_command would take x=2 for an environment variable.
-    expect run_command("-o a.png --proof b.png '{text}' {options}") == CommandResult { stdout }
-    for command in [
-      "-o figure.png '{text}' {options} --numbers-on-axes",
-      "--numbers-on-axes '{text}' {options}",
-    ] {
-      expect run_command(command) == CommandResult { stdout }
+    expect_counts(counts, "{options} -o a.png --proof b.png")
+    for (before, after) in [("", "--numbers-on-axes"), ("--numbers-on-axes", "")] {
+      expect_counts(counts, "{options} {after}", before)
       expect read_file_bytes("proof.png") == read_file_bytes("b.png")
       expect (read_file_bytes("figure.png") != read_file_bytes("a.png")) == has_axis
     }
@@ -411,8 +451,8 @@ test "numbers on the axes change neither the counts nor the proof copy" with sce
 
 test "--numbers-on-axes has to be spelled right, and takes no value" with scenarios {
   with_tool(() => {
-    expect run_command("'x = 2' --numbers-on-axis") == no_such_option("--numbers-on-axis")
-    outcome = run_command("'x = 2' --numbers-on-axes=1")
+    expect eqplot("x=2 --numbers-on-axis") == no_such_option("--numbers-on-axis")
+    outcome = eqplot("x=2 --numbers-on-axes=1")
     expect outcome.exit_code == 2 and outcome.stderr.contains("--numbers-on-axes")
   })
 }
@@ -420,11 +460,11 @@ test "--numbers-on-axes has to be spelled right, and takes no value" with scenar
 // At this size, the default view has -5, 0 and 5 along its axes.
 test "a number's patch blanks no part of a region or a curve" with scenarios {
   with_tool(() => {
-    expect run_command("--numbers-on-axes --size 150 y<9").exit_code == 0
+    expect eqplot("y<9 --size 150 --numbers-on-axes").exit_code == 0
     expect not saved_sheet(150).plot_pixels().has(0xffffff)
 
     // These go through the middle of the 0.
-    expect run_command("--numbers-on-axes --size 150 x=-0.7 y=-1.1 --pen 1").exit_code == 0
+    expect eqplot("x=-0.7 y=-1.1 --pen 1 --size 150 --numbers-on-axes").exit_code == 0
     figure = saved_sheet(150)
     for at in 0..150 {
       expect figure.at(64, at) != 0xffffff and figure.at(at, 91) != 0xffffff
@@ -436,16 +476,16 @@ const xor_reason = "only `and` and `or` join comparisons, so write `x or` if tha
 
 test "`xor` is refused with its column, and nothing is saved" with scenarios {
   with_tool(() => {
-    expect run_command("'x>1 xor y>1'") == refusal("\"x>1 xor y>1\", column 5: {xor_reason}")
-    expect run_command("-- y=xory=-x") == refusal("\"y=xory=-x\", column 3: {xor_reason}")
-    expect read_file_bytes("figure.png") is none and read_file_bytes("proof.png") is none
-    expect_settled([("x>1ory>1", 121, 6279, 0)])
+    expect eqplot("'x>1 xor y>1'") == refusal("\"x>1 xor y>1\", column 5: {xor_reason}")
+    expect eqplot("y=xory=-x") == refusal("\"y=xory=-x\", column 3: {xor_reason}")
+    expect_no_default_files()
+    expect_counts([Counts { formula: "x>1ory>1", on_curve: 121, shaded: 6279 }], "--size 100")
   })
 }
 
 // Each of the figure's pixels that has exactly the first formula's color.
 fn blue_pixels(arguments: Str) -> List<(Int, Int)> {
-  expect run_command("--size 200 {arguments}").exit_code == 0
+  expect eqplot("{arguments} --size 200").exit_code == 0
   var found = List<(Int, Int)>()
   for y, row in saved_rows() {
     for x, pixel in row {
@@ -466,17 +506,11 @@ test "later curves don't bury an isolated point" with scenarios {
     point = blue_pixels("'y^2=x^2(x-1)' {near_origin}")
     expect point.size == 32 and blue_pixels("'y^2=x^2(x-1)' xy=0 {near_origin}") == point
 
-    expect run_command("-- 'x=1 and y=1' x=1 y=1") == CommandResult {
-      stdout: """
-        blue: x=1 and y=1
-          pixels: 4 on the curve, 0 shaded, 0 unsettled, 0 overflowed
-        red: x=1
-          pixels: 1,600 on the curve, 0 shaded, 0 unsettled, 0 overflowed
-        green: y=1
-          pixels: 1,600 on the curve, 0 shaded, 0 unsettled, 0 overflowed
-
-        """,
-    }
+    expect_counts([
+      Counts { formula: "x=1 and y=1", on_curve: 4 },
+      Counts { formula: "x=1", on_curve: 1600 },
+      Counts { formula: "y=1", on_curve: 1600 },
+    ])
   })
 }
 
@@ -490,12 +524,15 @@ fn has_numbers(sheet: Sheet) -> (Bool, Bool) {
 
 test "each axis of a small figure has a number, in both pictures" with scenarios {
   with_tool(() => {
-    expect run_command("--size 200 y=1.5+x/20 --y-range 1.1..1.9") == report("y=1.5+x/20", 238)
+    expect_counts(
+      [Counts { formula: "y=1.5+x/20", on_curve: 238 }],
+      "--size 200 --y-range 1.1..1.9",
+    )
     for name in ["figure.png", "proof.png"] {
       expect has_numbers(saved_sheet(200, y: "1.1..1.9", name: name)) == (true, true)
     }
 
-    expect run_command("x^2=2 --x-range 1.414211..1.414219 --size 300").exit_code == 0
+    expect eqplot("x^2=2 --x-range 1.414211..1.414219 --size 300").exit_code == 0
     for name in ["figure.png", "proof.png"] {
       expect has_numbers(saved_sheet(300, x: "1.414211..1.414219", name: name)) == (true, true)
     }
@@ -530,26 +567,25 @@ test "a tick doesn't strike the lowest y number" with scenarios {
     each(("-3.3..3.3", "100000..500000", "100000"), ("-3..3", "-500000..-100000", "-500000"))
 
   with_tool(() => {
-    expect run_command("--numbers-on-axes x=1 --x-range {x} --y-range {y}") == report("x=1", 800)
+    expect_counts(
+      [Counts { formula: "x=1", on_curve: 800 }],
+      "--numbers-on-axes --x-range {x} --y-range {y}",
+    )
     expect places_of(lowest, saved_sheet(800, x, y)).map(place => place.1) == [790]
   })
 }
 
 test "a number moves aside from the curve at its own intercept" with scenarios {
   with_tool(() => {
-    expect run_command("--numbers-on-axes y=4 y=-4 x=1 x^2+y^2=9") == CommandResult {
-      stdout: """
-        blue: y=4
-          pixels: 1,600 on the curve, 0 shaded, 0 unsettled, 0 overflowed
-        red: y=-4
-          pixels: 1,600 on the curve, 0 shaded, 0 unsettled, 0 overflowed
-        green: x=1
-          pixels: 1,600 on the curve, 0 shaded, 0 unsettled, 0 overflowed
-        purple: x^2+y^2=9
-          pixels: 1,932 on the curve, 0 shaded, 0 unsettled, 0 overflowed
-
-        """,
-    }
+    expect_counts(
+      [
+        Counts { formula: "y=4", on_curve: 1600 },
+        Counts { formula: "y=-4", on_curve: 1600 },
+        Counts { formula: "x=1", on_curve: 1600 },
+        Counts { formula: "x^2+y^2=9", on_curve: 1932 },
+      ],
+      "--numbers-on-axes",
+    )
 
     // Each digit is there four times, on both sides of both axes.
     figure = saved_sheet(800)
@@ -565,12 +601,12 @@ test "a number moves aside from the curve at its own intercept" with scenarios {
 
 test "no number moves if a formula inks the whole plot" with scenarios {
   with_tool(() => {
-    expect run_command("--numbers-on-axes 0=1 --size 200").exit_code == 0
+    expect eqplot("0=1 --numbers-on-axes --size 200").exit_code == 0
     blank = saved_rows()
-    expect run_command("'y = 10^99999 x' --numbers-on-axes --size 200") == CommandResult {
-      stdout: "blue: y = 10^99999 x\n  pixels: 0 on the curve, 0 shaded, 0 unsettled, 40,000 overflowed\n",
-    }
-
+    expect_counts(
+      [Counts { formula: "y = 10^99999 x", overflowed: 40_000 }],
+      "--numbers-on-axes --size 200",
+    )
     shown = saved_rows()
     for y, row in blank {
       for x, pixel in row {
