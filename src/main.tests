@@ -117,7 +117,7 @@ test "the proof copy never replaces the figure" with scenarios {
 
 test "a picture that can't be saved is reported" with scenarios {
   with_tool(() => {
-    expect eqplot("'y = x' --size 9 --proof missing/a.png") == CommandResult {
+    expect eqplot("y=x --size 9 --proof missing/a.png") == CommandResult {
       exit_code: 3,
       stderr: "eqplot: \"missing/a.png\": no such file or folder\n",
     }
@@ -136,6 +136,16 @@ test "each range goes to its own axis, and is -5..5 unless it's given" with scen
       [Counts { formula: "y > 0.5", on_curve: 3, shaded: 12 }],
       "--size 10 --x-range 0..3",
     )
+  })
+}
+
+test "a view that's ten times as wide as it's tall is stretched" with scenarios {
+  with_tool(() => {
+    expect_counts(
+      [Counts { formula: "y<x/10", on_curve: 62, shaded: 276 }],
+      "--y-range 0..1 --size 100",
+    )
+    expect saved_sheet(100, y: "0..1").plot.height == 25
   })
 }
 
@@ -187,10 +197,15 @@ fn no_such_option(argument: Str) -> CommandResult {
 
 test "a bad formula is named, and nothing is saved" with scenarios {
   with_tool(() => {
-    expect eqplot("'y = x' y=1/x")
+    expect eqplot("y=x y=1/x")
       == refusal("\"y=1/x\", column 5: a polynomial can't be divided by x or y")
     expect eqplot("'y = x/0'") == refusal("\"y = x/0\": division by zero")
-    for text in ["0 = 0 or y = x/0", "y = 10^99999 and x/0 > 1", "1/0 < x and 0 = 1"] {
+    for text in [
+      "0 = 0 or y = x/0",
+      "y = 10^99999 and x/0 > 1",
+      "1/0 < x and 0 = 1",
+      "y=10^99999+x/(0.1+0.2-0.3)",
+    ] {
       expect eqplot("'{text}'") == refusal("\"{text}\": division by zero")
     }
 
@@ -280,7 +295,51 @@ test "anything else that begins with two minus signs is refused by name, and rep
   })
 }
 
-// ---- Joined formulas ----
+// ---- Reading and judging formulas ----
+
+test "a tiny loop, a point and nothing are told apart, given the effort" with scenarios {
+  with_tool(() => {
+    tiny_loop = "(x-1/3)^2+(y-1/7)^2=1e-9"
+    expect_counts(
+      [
+        Counts { formula: tiny_loop, on_curve: 1 },
+        Counts { formula: "(x-1/3)^2+(y-1/7)^2=0", unsettled: 1 },
+        Counts { formula: "(x-1/3)^2+(y-1/7)^2=-1e-9" },
+      ],
+      "--size 100",
+    )
+    expect_counts([Counts { formula: tiny_loop, unsettled: 1 }], "--size 100 --effort 8")
+  })
+}
+
+test "each formula is read as it's written, and the seventh is blue again" with scenarios {
+  with_tool(() => {
+    expect_counts(
+      [
+        Counts { formula: "y=x^1/2", on_curve: 200 },
+        Counts { formula: "y=+-x", on_curve: 298 },
+        Counts { formula: "x≤-4", on_curve: 100, shaded: 1000 },
+        Counts { formula: "y≥4.05", on_curve: 100, shaded: 900 },
+        Counts { formula: "xy=2", on_curve: 198 },
+        Counts { formula: "x^2+y^2<1", on_curve: 76, shaded: 268 },
+        Counts { formula: "y=x^3-3x", on_curve: 230 },
+      ],
+      "--size 100",
+    )
+  })
+}
+
+test "a forgotten `and` makes a chain, and a seam is unsettled" with scenarios {
+  with_tool(() => {
+    expect_counts(
+      [
+        Counts { formula: "x>=0 y>=0", on_curve: 100, shaded: 5000 },
+        Counts { formula: "x<1 or x>=1", shaded: 9900, unsettled: 100 },
+      ],
+      "--size 100",
+    )
+  })
+}
 
 test "a chain is a strip, whose strict edge is pale and whose other edge is full" with scenarios {
   with_tool(() => {
