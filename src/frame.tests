@@ -152,6 +152,16 @@ fn place_of(text: Str, axis: Axis) -> Int {
   min(pixel, axis.pixels - 1)
 }
 
+// The x numbers stand in one row, half a top margin below the `x_axis` that they've moved to, or
+// else below the plot. This is for a number that hasn't slid.
+fn is_on_x(frame: Frame, label: Label, x_axis: Int? = none) -> Bool {
+  row = (x_axis else (frame.plot.height - 1)) + 1 - frame.picture.top / 2
+  if frame.middle_of(label).1 == row { return true }
+
+  expect label.cell.top < frame.plot.height
+  false
+}
+
 fn expect_numbers_in_place(area: View) {
   frame = layout.frame_for(area)
   (plot, weight) = (frame.plot, frame.grid[0].width)
@@ -160,7 +170,8 @@ fn expect_numbers_in_place(area: View) {
   tick = ".".repeat(weight - weight / 2) + "A".repeat(weight) + ".".repeat(weight / 2 + 1)
   for label in frame.number_labels() {
     cell = label.cell
-    if cell.left + cell.width <= 0 and cell.top < plot.height {
+    if not is_on_x(frame, label) {
+      expect cell.right() <= 0
       y = place_of(label.text, area.y)
       expect cell.top + frame.lettering.middle == y
       expect frame.down(-weight - 1, y - weight, y + weight + 1) == tick
@@ -189,8 +200,8 @@ fn ShortRange.text(self) -> Text { "{@start}e-2..{Int(@start) + @length + 1}e-2"
 test "each axis has at least two numbers" (x: ShortRange, y: Range, size: Legible) {
   frame = framed(x.text(), y.text(), size)
   numbers = frame.number_labels()
-  expect numbers.count(label => label.cell.top >= frame.plot.height) >= 2
-  expect numbers.count(label => label.cell.top < frame.plot.height) >= 2
+  expect numbers.count(label => is_on_x(frame, label)) >= 2
+  expect numbers.count(label => not is_on_x(frame, label)) >= 2
 }
 
 test "each axis has a number, however small the picture and long the numbers" (
@@ -199,9 +210,8 @@ test "each axis has a number, however small the picture and long the numbers" (
   size: Modest,
 ) {
   frame = framed(x.text(), y.text(), size)
-  bottom = frame.plot.height
-  expect frame.number_labels().any(label => label.cell.top >= bottom)
-  expect frame.number_labels().any(label => label.cell.top < bottom)
+  expect frame.number_labels().any(label => is_on_x(frame, label))
+  expect frame.number_labels().any(label => not is_on_x(frame, label))
 }
 
 test "the numbers stand where their values are at print sizes" {
@@ -267,7 +277,7 @@ fn expect_numbers_moved(area: View) {
   var wanted = List<(Text, Int, Int)>()
   for label in before.number_labels() {
     if has_origin and label.text == "0" { continue }
-    if label.cell.top < plot.height {
+    if not is_on_x(before, label) {
       wanted.push((label.text, label.cell.left + left, label.cell.top))
       first = place_of(label.text, area.y) - weight / 2
       expect frame.down(left - weight - 1, first, first + weight) == tick
@@ -367,25 +377,24 @@ test "a patch leaves the tick before it, and the grid line after it" {
 }
 
 // A number as it stands when nothing is in its way, with its own tick and the others on its axis.
-data Mover { home: Number, is_on_x: Bool, tick: Int, other_ticks: List<Int> }
+data Mover { home: Number, slides_across: Bool, tick: Int, other_ticks: List<Int> }
 
-fn numbers_of(area: View, frame: Frame) -> List<Mover> {
-  (plot, on_border) = (frame.plot, layout.frame_for(area).number_labels())
-  x_row = (zero_of(area.y) else (plot.height - 1)) + 1 - frame.picture.top / 2
+fn movers_of(area: View, frame: Frame) -> List<Mover> {
+  on_border = layout.frame_for(area)
   frame.numbers.map(home => {
-    is_on_x = home.label.cell.top + frame.lettering.middle == x_row
-    axis = if is_on_x { area.x } else { area.y }
-    others = on_border.filter(other => {
-      (other.cell.top >= plot.height) == is_on_x and other.text != home.label.text
+    slides_across = is_on_x(frame, home.label, zero_of(area.y))
+    axis = if slides_across { area.x } else { area.y }
+    others = on_border.number_labels().filter(other => {
+      is_on_x(on_border, other) == slides_across and other.text != home.label.text
     })
 
     other_ticks = others.map(other => place_of(other.text, axis))
-    Mover { home, is_on_x, tick: place_of(home.label.text, axis), other_ticks }
+    Mover { home, slides_across, tick: place_of(home.label.text, axis), other_ticks }
   })
 }
 
 fn Mover.slid(self, by_pixels: Int) -> Number {
-  (dx, dy) = if @is_on_x { (by_pixels, 0) } else { (0, by_pixels) }
+  (dx, dy) = if @slides_across { (by_pixels, 0) } else { (0, by_pixels) }
   (cell, patch) = (@home.label.cell, @home.patch)
   Number {
     ..@home,
@@ -406,7 +415,7 @@ fn Mover.places(self, frame: Frame) -> List<Number> {
     )
     .filter(number => {
       (patch, middle) = (number.patch, frame.middle_of(number.label))
-      at = if @is_on_x { middle.0 } else { middle.1 }
+      at = if @slides_across { middle.0 } else { middle.1 }
       frame.picture.left <= patch.left <= frame.picture.right() - patch.width
         and frame.picture.top <= patch.top <= frame.picture.bottom() - patch.height
         and @other_ticks.all(other => (at - @tick).abs() < (at - other).abs())
@@ -443,10 +452,8 @@ fn Frame.shows(self, number: Number, shown: Sheet, behind: Sheet) -> Bool {
 // Reads each number's place back from the figure, and tries every other place that it could have.
 fn expect_numbers_aside(area: View, layers: [Layer], pen_width: pen.Width) {
   frame = layout.frame_for(area, numbers_on_axes: true)
-  (numbers, bare) = (
-    numbers_of(area, frame),
-    Frame { ..frame, grid: [], border: [], axes: [], numbers: [], names: [] },
-  )
+  movers = movers_of(area, frame)
+  bare = Frame { ..frame, grid: [], border: [], axes: [], numbers: [], names: [] }
   shown = figure_sheet(layers, frame, pen_width)
   behind = figure_sheet(layers, bare, pen_width)
 
@@ -457,8 +464,8 @@ fn expect_numbers_aside(area: View, layers: [Layer], pen_width: pen.Width) {
   })
 
   inked = figure_sheet(unshaded, bare, pen_width)
-  placed = numbers.map(number => {
-    found = number.places(frame).filter(place => frame.shows(place, shown, behind))
+  placed = movers.map(mover => {
+    found = mover.places(frame).filter(place => frame.shows(place, shown, behind))
     expect found.size == 1
     found[0]
   })
@@ -467,8 +474,8 @@ fn expect_numbers_aside(area: View, layers: [Layer], pen_width: pen.Width) {
     layer.rows.all(runs => runs.sum(run => Int(run.end - run.start)) == frame.plot.width)
   })
 
-  for at, number in numbers {
-    best = number.places(frame).first_where(place => {
+  for at, mover in movers {
+    best = mover.places(frame).first_where(place => {
       patch = place.patch
       inked.within(patch).all(rgb => rgb == color.white)
         and not frame.axes.any(line => line.overlaps(patch))
@@ -476,8 +483,8 @@ fn expect_numbers_aside(area: View, layers: [Layer], pen_width: pen.Width) {
         and not placed.size.any_below(other => other != at and placed[other].patch.overlaps(patch))
     })
 
-    may_move = number.home.patch.overlaps(frame.plot) and not is_all_ink
-    expect placed[at] == if may_move { best else number.home } else { number.home }
+    may_move = mover.home.patch.overlaps(frame.plot) and not is_all_ink
+    expect placed[at] == if may_move { best else mover.home } else { mover.home }
   }
 
   // Outside the patches, it's as if there were no numbers.
