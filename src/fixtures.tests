@@ -5,6 +5,7 @@ import ./pen
 import ./picture
 import ./png_reader
 import ./rectangle { Rectangle }
+import ./sliding
 import ./subdivide { Layer }
 import ./view { PixelCount, Span, View }
 
@@ -16,6 +17,28 @@ pub fn fitted(x: Str, y: Str, size: PixelCount) -> View {
 
 // That view's frame, with the numbers on the border.
 pub fn framed(x: Str, y: Str, size: PixelCount) -> Frame { layout.frame_for(fitted(x, y, size)) }
+
+// The numbers are on the axes, and have slid aside from the ticks.
+pub fn on_axes(area: View) -> Frame {
+  sliding.numbers_aside(layout.frame_for(area, numbers_on_axes: true), [])
+}
+
+// A range for generated tests, which may be tiny, huge or far from the origin.
+pub data Range { start: i32, length: u16, exponent: i8 }
+
+pub fn Range.text(self) -> Text {
+  "{@start}e{@exponent}..{Int(@start) + @length + 1}e{@exponent}"
+}
+
+// A Range seldom has 0 in it. This mostly does, and often at an end or just beyond one.
+pub data NearZero { below: u8, above: u8, shift: i8, exponent: i8 }
+
+pub fn NearZero.text(self) -> Text {
+  low = Int(@shift) % 3 - @below
+  "{low}e{@exponent}..{low + max(Int(@below) + @above, 1)}e{@exponent}"
+}
+
+pub type Modest = Int where 1 <= it <= 2500
 
 // A picture that's been read back. As in its frame, positions count from the plot's corner.
 pub data Sheet { rows: List<List<Int>>, whole: Rectangle, plot: Rectangle }
