@@ -40,6 +40,22 @@ fn Band.narrow(edit self, whole: Logic, block: Block) -> Logic {
   }
 }
 
+// What's left of the effort, in one search of a pixel.
+type Budget { blocks_left: Int }
+
+// The pixel itself is the first block that's tried.
+inline fn Budget.new(effort: Effort) -> Budget { Budget { blocks_left: effort - 1 } }
+
+// Pays for trying the block's four quarters. Returns false if it can't, or if the block is as small
+// as the grid allows.
+inline fn Budget.pay_to_split(edit self, block: Block) -> Bool {
+  claim if result { block.side > 1 }
+
+  if block.side <= 1 or @blocks_left < 4 { return false }
+  @blocks_left -= 4
+  true
+}
+
 // What's left of a formula in a pixel, and the mark that it earns.
 data Ruling { rest: Logic, mark: Mark? }
 
@@ -76,8 +92,8 @@ fn Band.judge_joined(edit self, whole: Logic, pixel: Block) -> (Mark?, Bool) {
     return (mark, false)
   }
 
-  var effort_left = @effort - 1
-  (mark, @is_edge_strict(ruling.rest, pixel, edit effort_left))
+  var budget = Budget.new(@effort)
+  (mark, @is_edge_strict(ruling.rest, pixel, edit budget))
 }
 
 inline fn Band.settle_alone(edit self, at: Size, pixel: Block) -> Mark? {
@@ -163,7 +179,7 @@ fn Band.settle_together(edit self, whole: Logic, pixel: Block) -> Mark? {
   claim @conditions() == conditions
   claim is_true_mark(result, goal, pixel.box())
 
-  var seen = Evidence {}, is_in_doubt = false, effort_left = @effort - 1, queue = Deque<Block>()
+  var seen = Evidence {}, is_in_doubt = false, budget = Budget.new(@effort), queue = Deque<Block>()
   queue.push_back(pixel)
   while queue.pop_front() is some(block) {
     invariant @conditions() == conditions, can_be_halved_within(pixel, queue.items())
@@ -182,8 +198,7 @@ fn Band.settle_together(edit self, whole: Logic, pixel: Block) -> Mark? {
     seen = seen.union(more)
     if seen.has_solution and seen.has_exception { return :boundary }
 
-    if rest.is_open() and block.side > 1 and effort_left >= 4 {
-      effort_left -= 4
+    if rest.is_open() and budget.pay_to_split(block) {
       quarters = block.quarters()
       for at, quarter in quarters {
         invariant queue.items() == later + quarters[..at]
@@ -259,15 +274,13 @@ fn Band.is_crossed(edit self, rest: Logic, block: Block) -> Bool {
 
 // Says whether all of the edge in the block is shown to come from strict comparisons. Another one's
 // line may cross the block without being part of the edge, and it takes splitting to see that.
-fn Band.is_edge_strict(edit self, rest: Logic, block: Block, edit effort_left: Int) -> Bool {
+fn Band.is_edge_strict(edit self, rest: Logic, block: Block, edit budget: Budget) -> Bool {
   claim @conditions() == (old self).conditions()
 
   if not rest.has(at => not @is_strict(at)) { return true }
-  if not rest.is_open() or block.side == 1 or effort_left < 4 { return false }
+  if not rest.is_open() or not budget.pay_to_split(block) { return false }
 
-  effort_left -= 4
-  block.quarters()
-    .all(quarter => @is_edge_strict(@narrow(rest, quarter), quarter, edit effort_left))
+  block.quarters().all(quarter => @is_edge_strict(@narrow(rest, quarter), quarter, edit budget))
 }
 
 fn Band.is_strict(self, at: Size) -> Bool { @surveyors[at].relation.is_strict() }

@@ -226,7 +226,7 @@ inline fn settle(
     == (survey.Surveyor.survey returned none or survey.Surveyor.corner_signs returned none)
 
   relation = surveyor.relation
-  var possible = Signs {}, seen = Signs {}, effort_left = effort - 1
+  var possible = Signs {}, seen = Signs {}, budget = Budget.new(effort)
   var next: Block? = pixel  // Most pixels are settled without the queue.
   queue.clear()
   while next is some(block) {
@@ -250,8 +250,7 @@ inline fn settle(
     proof truth.boundary_is_true(goal, pixel.box(), seen)
     if is_uncertain and seen.prove_boundary(relation) { return :boundary }
 
-    if is_uncertain and block.side > 1 and effort_left >= 4 {
-      effort_left -= 4
+    if is_uncertain and budget.pay_to_split(block) {
       quarters = findings.block.quarters()
       for at, quarter in quarters {
         invariant queue.items() == rest + quarters[..at]
