@@ -59,22 +59,34 @@ inline fn Budget.pay_to_split(edit self, block: Block) -> Bool {
 // What's left of a formula in a pixel, and the mark that it earns.
 data Ruling { rest: Logic, mark: Mark? }
 
-// Returns the pixel's mark, and whether any edge in it is strict.
-inline fn Band.judge(edit self, whole: Logic, pixel: Block) -> (Mark?, Bool) {
-  spec conditions = (old self).conditions()
-  proved require is_power_of_two(pixel.side)
-  claim @conditions() == conditions
-  claim is_true_mark(result.0, meaning(whole, conditions), pixel.box())
+// A pixel's mark, and whether any edge in it comes from a strict comparison.
+data Judgment { mark: Mark, is_strict: Bool }
 
-  :comparison(at) = whole else return @judge_joined(whole, pixel)
-  (@settle_alone(at, pixel), @is_strict(at))
+// Only ink can be strict, so the edge is only looked into where there is some.
+inline fn Judgment.new(mark: Mark, is_edge_strict: fn() -> Bool) -> Judgment {
+  claim result.mark == mark
+
+  Judgment { mark, is_strict: mark.is_ink and is_edge_strict() }
 }
 
-fn Band.judge_joined(edit self, whole: Logic, pixel: Block) -> (Mark?, Bool) {
+// Returns none if the pixel holds no solution.
+inline fn Band.judge(edit self, whole: Logic, pixel: Block) -> Judgment? {
   spec conditions = (old self).conditions()
   proved require is_power_of_two(pixel.side)
   claim @conditions() == conditions
-  claim is_true_mark(result.0, meaning(whole, conditions), pixel.box())
+  claim is_true_mark(result?.mark, meaning(whole, conditions), pixel.box())
+
+  // `judge_joined` would give the same answer for one comparison, but that's the usual case, and
+  // going that way made a formula that overflows everywhere 30% slower.
+  :comparison(at) = whole else return @judge_joined(whole, pixel)
+  Judgment.new(try @settle_alone(at, pixel), () => @is_strict(at))
+}
+
+fn Band.judge_joined(edit self, whole: Logic, pixel: Block) -> Judgment? {
+  spec conditions = (old self).conditions()
+  proved require is_power_of_two(pixel.side)
+  claim @conditions() == conditions
+  claim is_true_mark(result?.mark, meaning(whole, conditions), pixel.box())
 
   ruling = @settle_each(whole, pixel)
   var mark = ruling.mark
@@ -88,12 +100,11 @@ fn Band.judge_joined(edit self, whole: Logic, pixel: Block) -> (Mark?, Bool) {
     meaning(whole, conditions),
     pixel.box(),
   )
-  if mark is none | some(:inside) or not ruling.rest.has(at => @is_strict(at)) {
-    return (mark, false)
-  }
 
   var budget = Budget.new(@effort)
-  (mark, @is_edge_strict(ruling.rest, pixel, edit budget))
+  Judgment.new(try mark, () => {
+    ruling.rest.has(at => @is_strict(at)) and @is_edge_strict(ruling.rest, pixel, edit budget)
+  })
 }
 
 inline fn Band.settle_alone(edit self, at: Size, pixel: Block) -> Mark? {

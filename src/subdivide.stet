@@ -142,10 +142,10 @@ fn Band.fill(
   if left >= @width or row >= rows.size { return }
 
   if side == 1 {
-    (found, is_strict) = @judge(whole, block)
+    found = @judge(whole, block)
     proof findings_carry_over(meaning(whole, conditions), goal, block.box())
-    if found is some(mark) {
-      add_run(edit rows[row], left, left + 1, mark, is_strict and mark != :inside)
+    if found is some(judgment) {
+      add_run(edit rows[row], left, left + 1, judgment.mark, judgment.is_strict)
     }
 
     return
