@@ -73,6 +73,6 @@ The proofs stop short of what's typed and of what's saved, so none of the rules 
 - **After the marks:** choosing pale or full ink, painting the pixels, finding the dots and drawing them over the curves, the printed counts, and the PNG files.
 - **The axes:** choosing the numbers, finding their pixels, working out how far each may slide and what's in its way, and placing and painting the lines, the numbers and their patches. So it's only tested that every axis shows a number, that numbers end up clear of ink and ticks, that a patch never hides a solution, and that the numbers can be read.
 - **That pixels get settled.** Marking every pixel as unsettled would satisfy the proofs. It's only tested that the bounds are narrow, that overflow takes huge numbers, and that where just one of a formula's comparisons is in doubt, it's settled as it would be alone.
-- **Which pixels are called overflowed, and not just unsettled.** One part is proved: a single comparison is called overflowed in a pixel just when some of the bounds that it needs there couldn't be worked out (`settle` in src/subdivide.stet).
+- **Which pixels are called overflowed, and not just unsettled.** One part is proved: a single comparison is called overflowed in a pixel just when some of the bounds that it needs there couldn't be worked out (`settle` in src/judge.stet).
 
 Generated formulas are compared with exact fractions (src/model.tests), in generated views that are oblong, stretched, tiny or far from the origin. test/reference.py checks each pixel of the built program's pictures in such views, with Python's own arithmetic and zlib, and allows no wrong or needless pixel. It does the same for joined straight lines in one view, and checks their ink. It needs Python 3.9 or later. Whole figures, with their dots and margins, are compared with a plain model for generated marks and pens (src/picture.tests). The numbers are read back from generated figures, and each one's place is compared with every other that it could have (src/frame.tests).

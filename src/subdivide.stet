@@ -1,4 +1,5 @@
 // Decides what each pixel holds, by splitting the blocks that their bounds leave in doubt.
+// This file goes from the whole plot down to single pixels, and judge.stet takes over there.
 import ./compile { Compiled }
 import ./logic { Joint, Logic }
 import ./polynomial { Box, Polynomial, Position }
@@ -10,7 +11,7 @@ import ./truth {
 }
 import ./view { View, units_per_pixel }
 
-part joined, proofs/joined, proofs/subdivide
+part judge, proofs/joined, proofs/subdivide
 
 // What's known of a pixel. One that has no mark is proved to hold no solution. The figure inks any
 // pixel that may hold one, unless it's proved to be inside a region.
@@ -189,6 +190,45 @@ fn Band.fill(
   }
 }
 
+// Returns what's left of the formula once the comparisons that the block's bounds decide are gone.
+fn Band.narrow(edit self, whole: Logic, block: Block) -> Logic {
+  spec conditions = (old self).conditions()
+  spec goal = meaning(whole, conditions)
+  claim @conditions() == conditions
+  claim stands_for(meaning(result, conditions), goal, block.box())
+
+  proof stands_for_itself(goal, block.box())
+  match whole {
+    :known(_) | :overflowed(_) => whole
+    :comparison(at) => {
+      edit surveyor = @surveyors[at]
+
+      // The parts of a block that overflows may not overflow themselves.
+      findings = surveyor.survey(surveyor.with_trends(block)) else return :comparison(at)
+      surveyor.remember_trends(findings.block)
+      proof {
+        truth.verdict_is_true(conditions[at], block.box(), findings.possible)
+        verdict_stands_for(goal, block.box())
+      }
+
+      match findings.possible.verdict(surveyor.relation) {
+        :outside => :known(false)
+        :inside => :known(true)
+        :uncertain => :comparison(at)
+      }
+    }
+    :joined(joint, a, b) => {
+      first = @narrow(a, block)
+      proof join_stands_for(joint, a, b, first, b, conditions, block.box())
+      if first == :known(joint.deciding) { return first }
+
+      second = @narrow(b, block)
+      proof join_stands_for(joint, a, b, first, second, conditions, block.box())
+      logic.join(joint, first, second)
+    }
+  }
+}
+
 fn add_run(edit runs: List<Run>, start: Int, end: Int, mark: Mark, is_strict: Bool) {
   proved require 0 <= start < end
   claim every goal: Statement {
@@ -207,70 +247,6 @@ fn add_run(edit runs: List<Run>, start: Int, end: Int, mark: Mark, is_strict: Bo
     last.end = u16(end)
   } else {
     runs.push(Run { start: u16(start), end: u16(end), mark, is_strict })
-  }
-}
-
-// Splits a pixel, largest parts first, until it's settled for one comparison or the effort is
-// spent. Returns none if it holds no solution.
-inline fn settle(
-  edit surveyor: Surveyor,
-  pixel: Block,
-  effort: Effort,
-  edit queue: Deque<Block>,
-) -> Mark? {
-  spec goal = condition_of(old surveyor)
-  proved require pixel.has_true_trends(goal.f), is_power_of_two(pixel.side)
-  claim condition_of(surveyor) == goal
-  claim is_true_mark(result, :single(goal), pixel.box())
-  claim (result == :overflow)
-    == (survey.Surveyor.survey returned none or survey.Surveyor.corner_signs returned none)
-
-  relation = surveyor.relation
-  var possible = Signs {}, seen = Signs {}, budget = Budget.new(effort)
-  var next: Block? = pixel  // Most pixels are settled without the queue.
-  queue.clear()
-  while next is some(block) {
-    invariant are_parts_of(pixel, parts_left(next, queue.items()), goal.f)
-    invariant is_accounted_for(pixel.box(), possible, parts_left(next, queue.items()), goal.f)
-
-    // A boundary rests on this.
-    invariant seen.occur(goal.f, pixel.box())
-
-    spec rest = queue.items()
-    findings = surveyor.survey(block) else return :overflow
-    is_uncertain = findings.possible.verdict(relation) == :uncertain
-    proof seen_in_part(goal.f, pixel.box(), seen, block.box(), findings.seen)
-    seen = seen.union(findings.seen)
-
-    // Splitting never lands on a crossing or a cusp that's exactly at the pixel's corner.
-    if is_uncertain and block.side == pixel.side and not seen.prove_boundary(relation) {
-      seen = seen.union(surveyor.corner_signs(pixel) else return :overflow)
-    }
-
-    proof truth.boundary_is_true(goal, pixel.box(), seen)
-    if is_uncertain and seen.prove_boundary(relation) { return :boundary }
-
-    if is_uncertain and budget.pay_to_split(block) {
-      quarters = findings.block.quarters()
-      for at, quarter in quarters {
-        invariant queue.items() == rest + quarters[..at]
-
-        queue.push_back(quarter)
-      }
-
-      proof splitting_loses_nothing(pixel, possible, block, rest, findings.block, quarters, goal.f)
-    } else {
-      proof judging_loses_nothing(pixel.box(), possible, block, rest, findings.possible, goal.f)
-      possible = possible.union(findings.possible)
-    }
-
-    next = queue.pop_front()
-  }
-
-  match possible.verdict(relation) {
-    :outside => none
-    :inside => :inside
-    :uncertain => if seen.prove_boundary(relation) { :boundary } else { :unsettled }
   }
 }
 

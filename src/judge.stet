@@ -1,63 +1,16 @@
-// Judges a whole formula in a block or a pixel, from what's found of its comparisons.
+// Judges one pixel, given what's left of the formula once the blocks around it have decided what
+// they can. To settle a pixel is to split it until its mark is proved, or its budget is spent.
+//
+// `judge` is the way in. If just one comparison is left, `settle_alone` finds that one's surveyor
+// and has `settle` do the splitting. Otherwise `judge_joined` takes up to three steps:
+// 1. `settle_each` runs `settle_alone` on each comparison, and drops those that turn out to be true
+//    or false all over the pixel. If no more than one is left, that gives the mark.
+// 2. If several are left, `settle_together` splits the pixel again for all of them at once, since
+//    they may hold at different points. If it can't tell, the pixel stays unsettled or overflowed.
+// 3. If the pixel is inked, `is_edge_strict` chooses between pale and full ink.
+//
+// Each of those searches starts with a whole `Budget`.
 part of subdivide
-
-// Returns what's left of the formula once the comparisons that the block's bounds decide are gone.
-fn Band.narrow(edit self, whole: Logic, block: Block) -> Logic {
-  spec conditions = (old self).conditions()
-  spec goal = meaning(whole, conditions)
-  claim @conditions() == conditions
-  claim stands_for(meaning(result, conditions), goal, block.box())
-
-  proof stands_for_itself(goal, block.box())
-  match whole {
-    :known(_) | :overflowed(_) => whole
-    :comparison(at) => {
-      edit surveyor = @surveyors[at]
-
-      // The parts of a block that overflows may not overflow themselves.
-      findings = surveyor.survey(surveyor.with_trends(block)) else return :comparison(at)
-      surveyor.remember_trends(findings.block)
-      proof {
-        truth.verdict_is_true(conditions[at], block.box(), findings.possible)
-        verdict_stands_for(goal, block.box())
-      }
-
-      match findings.possible.verdict(surveyor.relation) {
-        :outside => :known(false)
-        :inside => :known(true)
-        :uncertain => :comparison(at)
-      }
-    }
-    :joined(joint, a, b) => {
-      first = @narrow(a, block)
-      proof join_stands_for(joint, a, b, first, b, conditions, block.box())
-      if first == :known(joint.deciding) { return first }
-
-      second = @narrow(b, block)
-      proof join_stands_for(joint, a, b, first, second, conditions, block.box())
-      logic.join(joint, first, second)
-    }
-  }
-}
-
-// What's left of the effort, in one search of a pixel.
-type Budget { blocks_left: Int }
-
-// The pixel itself is the first block that's tried.
-inline fn Budget.new(effort: Effort) -> Budget { Budget { blocks_left: effort - 1 } }
-
-// Pays for trying the block's four quarters. Returns false if it can't, or if the block is as small
-// as the grid allows.
-inline fn Budget.pay_to_split(edit self, block: Block) -> Bool {
-  claim if result { block.side > 1 }
-
-  if block.side <= 1 or @blocks_left < 4 { return false }
-  @blocks_left -= 4
-  true
-}
-
-// What's left of a formula in a pixel, and the mark that it earns.
-data Ruling { rest: Logic, mark: Mark? }
 
 // A pixel's mark, and whether any edge in it comes from a strict comparison.
 data Judgment { mark: Mark, is_strict: Bool }
@@ -107,6 +60,7 @@ fn Band.judge_joined(edit self, whole: Logic, pixel: Block) -> Judgment? {
   })
 }
 
+// Runs `settle` for the comparison at this position in the formula.
 inline fn Band.settle_alone(edit self, at: Size, pixel: Block) -> Mark? {
   spec conditions = (old self).conditions()
   proved require is_power_of_two(pixel.side)
@@ -116,6 +70,89 @@ inline fn Band.settle_alone(edit self, at: Size, pixel: Block) -> Mark? {
   edit surveyor = @surveyors[at]
   settle(edit surveyor, surveyor.with_trends(pixel), @effort, edit @queue)
 }
+
+// Splits a pixel, largest parts first, until it's settled for one comparison or the effort is
+// spent. Returns none if it holds no solution.
+inline fn settle(
+  edit surveyor: Surveyor,
+  pixel: Block,
+  effort: Effort,
+  edit queue: Deque<Block>,
+) -> Mark? {
+  spec goal = condition_of(old surveyor)
+  proved require pixel.has_true_trends(goal.f), is_power_of_two(pixel.side)
+  claim condition_of(surveyor) == goal
+  claim is_true_mark(result, :single(goal), pixel.box())
+  claim (result == :overflow)
+    == (survey.Surveyor.survey returned none or survey.Surveyor.corner_signs returned none)
+
+  relation = surveyor.relation
+  var possible = Signs {}, seen = Signs {}, budget = Budget.new(effort)
+  var next: Block? = pixel  // Most pixels are settled without the queue.
+  queue.clear()
+  while next is some(block) {
+    invariant are_parts_of(pixel, parts_left(next, queue.items()), goal.f)
+    invariant is_accounted_for(pixel.box(), possible, parts_left(next, queue.items()), goal.f)
+
+    // A boundary rests on this.
+    invariant seen.occur(goal.f, pixel.box())
+
+    spec rest = queue.items()
+    findings = surveyor.survey(block) else return :overflow
+    is_uncertain = findings.possible.verdict(relation) == :uncertain
+    proof seen_in_part(goal.f, pixel.box(), seen, block.box(), findings.seen)
+    seen = seen.union(findings.seen)
+
+    // Splitting never lands on a crossing or a cusp that's exactly at the pixel's corner.
+    if is_uncertain and block.side == pixel.side and not seen.prove_boundary(relation) {
+      seen = seen.union(surveyor.corner_signs(pixel) else return :overflow)
+    }
+
+    proof truth.boundary_is_true(goal, pixel.box(), seen)
+    if is_uncertain and seen.prove_boundary(relation) { return :boundary }
+
+    if is_uncertain and budget.pay_to_split(block) {
+      quarters = findings.block.quarters()
+      for at, quarter in quarters {
+        invariant queue.items() == rest + quarters[..at]
+
+        queue.push_back(quarter)
+      }
+
+      proof splitting_loses_nothing(pixel, possible, block, rest, findings.block, quarters, goal.f)
+    } else {
+      proof judging_loses_nothing(pixel.box(), possible, block, rest, findings.possible, goal.f)
+      possible = possible.union(findings.possible)
+    }
+
+    next = queue.pop_front()
+  }
+
+  match possible.verdict(relation) {
+    :outside => none
+    :inside => :inside
+    :uncertain => if seen.prove_boundary(relation) { :boundary } else { :unsettled }
+  }
+}
+
+// What's left of the effort, in one search of a pixel.
+type Budget { blocks_left: Int }
+
+// The pixel itself is the first block that's tried.
+inline fn Budget.new(effort: Effort) -> Budget { Budget { blocks_left: effort - 1 } }
+
+// Pays for trying the block's four quarters. Returns false if it can't, or if the block is as small
+// as the grid allows.
+inline fn Budget.pay_to_split(edit self, block: Block) -> Bool {
+  claim if result { block.side > 1 }
+
+  if block.side <= 1 or @blocks_left < 4 { return false }
+  @blocks_left -= 4
+  true
+}
+
+// What's left of a formula in a pixel, and the mark that it earns.
+data Ruling { rest: Logic, mark: Mark? }
 
 // Settles each comparison by itself. That settles the pixel, unless several are left in doubt.
 fn Band.settle_each(edit self, whole: Logic, pixel: Block) -> Ruling {
