@@ -1,4 +1,7 @@
-import ./png { Color }
+// Colors, and the ways that one is laid over another.
+
+// 0xRRGGBB
+pub type Color = u32 where it <= 0xffffff
 
 pub const white: Color = 0xffffff
 

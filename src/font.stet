@@ -1,6 +1,5 @@
 // The few characters that an axis needs, drawn as strokes so that they're smooth at any size.
-import ./color
-import ./png { Color }
+import ./color { Color }
 
 // A digit is 10 units tall, and y goes up from the baseline.
 type Stroke =

@@ -3,9 +3,9 @@
 //
 // Every position counts from the plot's top left corner, as a layer's do, so the top and left
 // margins are negative. Only `render` and `within` know where that is in the picture.
-import ./color
+import ./color { Color }
 import ./font { Font }
-import ./png { Color }
+import ./png
 import ./rectangle { Rectangle }
 
 const grid_color: Color = 0xececec

@@ -1,7 +1,7 @@
 // Reads back what a frame paints and where its numbers are, for the tests of several modules.
+import ./color { Color }
 import ./frame { Frame, Label }
 import ./model
-import ./png { Color }
 import ./ratio
 import ./view { Axis }
 

@@ -1,8 +1,7 @@
 // The figure's ink: all its curves, or all its dots, with the pen that draws them.
-import ./color
+import ./color { Color }
 import ./frame { Frame }
 import ./pen { Pen }
-import ./png { Color }
 import ./rectangle { Rectangle }
 import ./subdivide { Layer, Run }
 

@@ -65,14 +65,14 @@ fn run(options: Options) {
   compiled = texts.map(text => prepare(text, area))
   layers = compiled.map(code => subdivide.plot(code, area, options.effort))
 
-  (surround, pen_width) = (layout.frame_for(area), options.pen else max(options.size / 400, 2))
+  (frame, pen_width) = (layout.frame_for(area), options.pen else max(options.size / 400, 2))
   figure = if options.numbers_on_axes {
     picture.figure(layers, layout.frame_for(area, numbers_on_axes: true), pen_width)
   } else {
-    picture.figure(layers, surround, pen_width)
+    picture.figure(layers, frame, pen_width)
   }
 
-  save(options, figure, picture.proof_copy(layers, surround)) catch io.Error(e) {
+  save(options, figure, picture.proof_copy(layers, frame)) catch io.Error(e) {
     fail Failure.write_failed("{e}")
   }
 

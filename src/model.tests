@@ -53,7 +53,7 @@ pub table Move | before: Str | after: Str {
   add_circle   | ""          | " + x^2 + y^2"
   subtract_xy  | ""          | " - 2xy"
   add_cube     | ""          | " + y^3/7"
-  add_speck    | ""          | " + 1e-25"
+  add_tiny     | ""          | " + 1e-25"
   negate       | "-("        | ")"
   times_x      | "x("        | ")"
   times_line   | "("         | ")(y - x/3 + 0.1)"

@@ -1,6 +1,5 @@
 // Draws marked pixels with a round pen. Each gets the full color, and its neighbors get some.
-import ./color
-import ./png { Color }
+import ./color { Color }
 import ./rectangle { Rectangle }
 import ./subdivide { Layer, Run }
 

@@ -1,18 +1,17 @@
 // Paints the layers as a figure for the book, or as a proof copy for its author.
-import ./color { white }
+import ./color { Color, white }
+import ./dots
 import ./frame { Frame }
 import ./inking
 import ./pen { Pen }
-import ./png { Color }
 import ./sliding
-import ./specks
 import ./subdivide { Layer }
 
 const shade_opacity = 52
 
 // The shading is under the curves, and the dots are over them.
 pub fn figure(layers: [Layer], frame: Frame, pen_width: pen.Width) -> List<u8> {
-  dot_layers = layers.map(layer => specks.of(layer))
+  dot_layers = layers.map(layer => dots.of(layer))
   inkings = [
     inking.of_curves(layers, frame, pen_width),
     inking.of_dots(dot_layers, frame, pen_width),
@@ -30,10 +29,10 @@ const proof_unsettled: Color = 0xe00000
 const proof_overflow: Color = 0x9000d0
 
 // Shows each pixel's own mark. What's settled is gray, and the rest is colored and highlighted.
-pub fn proof_copy(layers: [Layer], surround: Frame) -> List<u8> {
+pub fn proof_copy(layers: [Layer], frame: Frame) -> List<u8> {
   (fine_pen, highlighter) = (Pen.new(1), Pen.new(13))
-  surround.render((y, edit row) => {
-    surround.within(surround.plot, y, edit row, (edit inner) => {
+  frame.render((y, edit row) => {
+    frame.within(frame.plot, y, edit row, (edit inner) => {
       shade_evenly(layers, proof_shade, y, edit inner)
       for layer in layers {
         highlighter.draw(layer, run => not run.mark.is_settled, proof_highlight, y, edit inner)

@@ -10,7 +10,7 @@ import ./view
 const side = 3
 
 // Each axis has a grid line, so this plot has a row and a column to spare for them, after the rest.
-fn surround() -> Frame {
+fn small_frame() -> Frame {
   falling = model.square_view("1", "2", side + 1).y
   layout.frame_for(view.View { x: falling, y: falling })
 }
@@ -32,10 +32,10 @@ fn layer_of(relation: Relation, marks: [Mark?]) -> Layer {
 const marked_part = Rectangle { left: 0, top: 0, width: side, height: side }
 
 fn figure_pixels(layers: [Layer], pen_width: pen.Width) -> List<Int> {
-  figure_sheet(layers, surround(), pen_width).within(marked_part)
+  figure_sheet(layers, small_frame(), pen_width).within(marked_part)
 }
 
-fn proof_pixels(layers: [Layer], frame: Frame = surround()) -> List<Int> {
+fn proof_pixels(layers: [Layer], frame: Frame = small_frame()) -> List<Int> {
   Sheet(png_reader.decode(proof_copy(layers, frame)), frame).within(marked_part)
 }
 
@@ -131,8 +131,8 @@ test "the proof copy has the colors that README.md gives, however many formulas 
   is_highlighted = layers.any(layer => layer.count(:unsettled) + layer.count(:overflow) > 0)
 
   // The axes cross in the middle of this plot.
-  crossed = layout.frame_for(model.square_view("-1", "1", side))
-  shown = proof_pixels(layers, crossed)
+  frame = layout.frame_for(model.square_view("-1", "1", side))
+  shown = proof_pixels(layers, frame)
   for at in 0..side * side {
     marks = drawn.filter_map(((_, all)) => all.get(at) else none)
     (blank, shaded) = if at % side == 1 or at / side == 1 {
@@ -180,8 +180,7 @@ test "each formula has its own ink and its own dots, and only a strict edge is p
 
 type Across = Int where 1 <= it <= 12
 
-// A speck fits in 2 by 2 pixels, and the others are longer. `hole` is a speck with shading around
-// it.
+// Those that fit in 2 by 2 pixels are dots. `hole` is a dot with shading around it.
 table Shape | width: Int | height: Int {
   point     | 1          | 1
   wide      | 2          | 1
@@ -242,16 +241,16 @@ fn stamped(centers: [(Int, Int)], width: Int, x: Int, y: Int) -> u8 {
 }
 
 // Works out each pixel of the whole picture by itself, margins and all.
-fn expect_plain_figure(blots: [Blot], around: Frame, pen_width: pen.Width) {
-  plot = around.plot
+fn expect_plain_figure(blots: [Blot], frame: Frame, pen_width: pen.Width) {
+  plot = frame.plot
   inked = blots.map(blot => blot.pixels(plot))
-  shown = figure_sheet(blots.map(blot => blot.layer(plot)), around, pen_width)
+  shown = figure_sheet(blots.map(blot => blot.layer(plot)), frame, pen_width)
 
-  var row = List.filled(around.picture.width, white)
-  for y in around.picture.top..around.picture.bottom() {
-    around.paint_background(y, edit row)
+  var row = List.filled(frame.picture.width, white)
+  for y in frame.picture.top..frame.picture.bottom() {
+    frame.paint_background(y, edit row)
     for column, edit pixel in row {
-      x = around.picture.left + column
+      x = frame.picture.left + column
       is_in_plot = 0 <= x < plot.width and 0 <= y < plot.height
       for at, blot in blots {
         if is_in_plot and blot.shape == :hole and not inked[at].has((x, y)) {
@@ -272,8 +271,8 @@ fn expect_plain_figure(blots: [Blot], around: Frame, pen_width: pen.Width) {
       }
     }
 
-    around.paint_text(y, edit row)
-    expect shown.row_of(around.picture, y) == row.map(pixel => Int(pixel))
+    frame.paint_text(y, edit row)
+    expect shown.row_of(frame.picture, y) == row.map(pixel => Int(pixel))
   }
 }
 
@@ -302,15 +301,15 @@ test "no curve hides any part of a dot, whatever the order of the formulas" (
   height: Across,
   pen_width: pen.Width,
 ) {
-  around = first_quadrant(width, height)
-  plot = around.plot
+  frame = first_quadrant(width, height)
+  plot = frame.plot
   dots = blots.map(blot => blot.pixels(plot)).filter(pixels => is_dot(pixels))
   no_curve = Layer { rows: List.filled(height, []) }
   only_dots = blots.map(blot => if is_dot(blot.pixels(plot)) { blot.layer(plot) } else { no_curve })
-  alone = figure_sheet(only_dots, around, pen_width)
-  shown = figure_sheet(blots.map(blot => blot.layer(plot)), around, pen_width)
-  for y in around.picture.top..around.picture.bottom() {
-    for x in around.picture.left..around.picture.right() {
+  alone = figure_sheet(only_dots, frame, pen_width)
+  shown = figure_sheet(blots.map(blot => blot.layer(plot)), frame, pen_width)
+  for y in frame.picture.top..frame.picture.bottom() {
+    for x in frame.picture.left..frame.picture.right() {
       if dots.any(dot => stamped(dot, 5 * pen_width - 4, x, y) == 255) {
         expect shown.at(x, y) == alone.at(x, y)
       }
@@ -332,7 +331,7 @@ test "ink is drawn the same way in the middle, on each edge and in each corner" 
 }
 
 // The 0 is inside this plot, and the other numbers are across its border.
-fn numbered() -> Frame {
+fn numbered_frame() -> Frame {
   layout.frame_for(model.square_view("-1", "1", 100), numbers_on_axes: true)
 }
 
@@ -349,16 +348,16 @@ test "every ink shows all through a number, at least as plainly as the grid does
   (index, relation) = (each(0..6), each(Relation.less, Relation.equal))
   layers =
     List.filled(index, Layer { rows: List.filled(100, []) }) + [all_over(:boundary, relation)]
-  blank = figure_sheet([], numbered(), 1).plot_pixels()
-  for at, pixel in figure_sheet(layers, numbered(), 1).plot_pixels() {
+  blank = figure_sheet([], numbered_frame(), 1).plot_pixels()
+  for at, pixel in figure_sheet(layers, numbered_frame(), 1).plot_pixels() {
     expect excess(pixel, blank[at]).any(difference => difference.abs() >= 0xff - 0xec)
   }
 }
 
 test "a number is darker than its patch on any ink, and under any number of regions" {
   layers = List.filled(each(1, 2, 3, 4, 5, 6, 16, 40), all_over(each(:inside, :overflow), :equal))
-  blank = figure_sheet([], numbered(), 1).plot_pixels()
-  shown = figure_sheet(layers, numbered(), 1).plot_pixels()
+  blank = figure_sheet([], numbered_frame(), 1).plot_pixels()
+  shown = figure_sheet(layers, numbered_frame(), 1).plot_pixels()
 
   // This is the hole in the 0.
   ground = shown[100 * 66 + 39]
@@ -383,9 +382,9 @@ test "a dot is whole under a number that has nowhere to go" {
   var line = Layer { rows: List.filled(100, []) }
   line.rows[73].push(Run { start: 0, end: 100, mark: :boundary })
 
-  plot = numbered().plot
-  blank = figure_sheet([line], numbered(), 2).plot_pixels()
-  for at, pixel in figure_sheet([line, blot.layer(plot)], numbered(), 2).plot_pixels() {
+  plot = numbered_frame().plot
+  blank = figure_sheet([line], numbered_frame(), 2).plot_pixels()
+  for at, pixel in figure_sheet([line, blot.layer(plot)], numbered_frame(), 2).plot_pixels() {
     expect (pixel != blank[at]) == (stamped(blot.pixels(plot), 6, at % 100, at / 100) > 0)
   }
 }

@@ -5,9 +5,7 @@
 import crc
 import parallel
 import cursor/low_bits
-
-// 0xRRGGBB
-pub type Color = u32 where it <= 0xffffff
+import ./color { Color }
 
 pub type Side = Int where 1 <= it < 1 << 31
 

@@ -1,11 +1,10 @@
 // A slow and plain account of where the numbers slide to, for whole figures to be compared with.
-import ./color
+import ./color { Color }
 import ./fixtures { Sheet, figure_sheet }
 import ./frame { Frame, Label, Number }
 import ./frame_reader { is_on_x, middle_of, number_labels, place_of, zero_of }
 import ./layout
 import ./pen
-import ./png { Color }
 import ./rectangle { Rectangle }
 import ./subdivide { Layer, Run }
 import ./view { View }

@@ -2,30 +2,30 @@ import ./compile
 import ./formula
 import ./model
 
-fn speck_pixels(text: Str) -> Int {
+fn dot_pixels(text: Str) -> Int {
   (source, area) = (formula.parse(text), model.square_view("-2", "2", 40))
   found = of(subdivide.plot(compile.compile_formula(source, area), area, 64))
   subdivide.Mark.all.sum(mark => found.count(mark))
 }
 
-test "points, holes and tiny loops are specks" {
-  expect speck_pixels("y^2 = x^2(x - 1)") == 4
-  expect speck_pixels("x^2 + y^2 > 0") == 4
-  expect speck_pixels("(x - 1/3)^2 + (y - 1/7)^2 = {each("0", "1e-6")}") == 1
+test "points, holes and tiny loops are dots" {
+  expect dot_pixels("y^2 = x^2(x - 1)") == 4
+  expect dot_pixels("x^2 + y^2 > 0") == 4
+  expect dot_pixels("(x - 1/3)^2 + (y - 1/7)^2 = {each("0", "1e-6")}") == 1
 }
 
-test "a point at any edge of the plot is a speck" {
+test "a point at any edge of the plot is a dot" {
   (x, y) = each(("1.99", "0.33"), ("-1.99", "0.33"), ("0.33", "1.99"), ("0.33", "-1.99"))
-  expect speck_pixels("(x - {x})^2 + (y - {y})^2 = 0") == 1
+  expect dot_pixels("(x - {x})^2 + (y - {y})^2 = 0") == 1
 }
 
-test "a curve is a speck if what's in view of it fits in 2 by 2 pixels" {
-  expect speck_pixels("x + y = 3.99") == 1
-  expect speck_pixels("x + y = 3.81") == 3
+test "a curve is a dot if what's in view of it fits in 2 by 2 pixels" {
+  expect dot_pixels("x + y = 3.99") == 1
+  expect dot_pixels("x + y = 3.81") == 3
 }
 
-test "longer curves aren't specks, even where little of them is in view" {
-  expect speck_pixels(each("x^2 + y^2 = 0.02", "y = x + 0.01", "x = 0.01", "x + y = 3.79", "x < 9"))
+test "longer curves aren't dots, even where little of them is in view" {
+  expect dot_pixels(each("x^2 + y^2 = 0.02", "y = x + 0.01", "x = 0.01", "x + y = 3.79", "x < 9"))
     == 0
 }
 
@@ -44,7 +44,7 @@ fn padded_layer(marks: Scattered, side: Side, margin: Int) -> Layer {
   Layer { rows }
 }
 
-test "the same marks are specks at the edge as in the middle" (marks: Scattered, side: Side) {
+test "the same marks are dots at the edge as in the middle" (marks: Scattered, side: Side) {
   in_middle = of(padded_layer(marks, side, 5)).rows[5..5 + side]
     .map(runs => runs.map(run => Run { ..run, start: run.start - 5, end: run.end - 5 }))
   expect of(padded_layer(marks, side, 0)).rows == in_middle

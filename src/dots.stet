@@ -8,13 +8,13 @@ const max_side = 2
 // all that's in view of a curve.
 pub fn of(layer: Layer) -> Layer {
   rows = List.filled_by(layer.rows.size, y => {
-    layer.rows[y].filter(run => run.mark.is_ink and is_speck(layer, run, y))
+    layer.rows[y].filter(run => run.mark.is_ink and is_dot(layer, run, y))
   })
 
   Layer { rows }
 }
 
-fn is_speck(layer: Layer, run: Run, y: Int) -> Bool {
+fn is_dot(layer: Layer, run: Run, y: Int) -> Bool {
   var left = Int(run.start), right = Int(run.end), top = y, bottom = y + 1
   (from, to) = (left - max_side, right + max_side)
   for row in max(y - max_side, 0)..min(y + max_side + 1, layer.rows.size) {
