@@ -35,14 +35,14 @@ These are the ones that neither SPEC.md nor README.md gives.
 - Ink is pale only if the lines of all but strict comparisons are ruled out as the edge in that pixel. So it's full if a strict line and another are too close for `--effort` to part them. That goes for unsettled and overflowed pixels too.
 - Ink is drawn as a dot if it fits in 2 by 2 pixels and its formula has no more within 2 pixels of it, even if it's unsettled. A point that's as close as that to its own curve, or whose unsettled pixels don't fit, as in `x^2 - 2xy + y^2 + x^4 = 0`, doesn't count as isolated, and is inked like a curve.
 - From the bottom up, the figure has its grid, border, axes and ticks, the shading, the curves, the dots, and the numbers and names of the axes. Among curves, and among dots, a later formula is over an earlier one, and a formula's full ink is over its pale ink. Curves and shading stop at the plot's edge, but only the edge of the whole picture cuts a dot.
-- The colors repeat after six formulas. Separate formulas darken the figure where their regions overlap. It's dark gray at about 6 regions, and at 16 it's black and hides the axes.
+- Separate formulas darken the figure where their regions overlap. It's dark gray at about 6 regions, and at 16 it's black and hides the axes.
 
 ### The axes and their numbers
-- `--size` counts the plot without its margins. Both axes have the same scale, to within a pixel, but the shorter side is stretched to at least a quarter of the longer.
 - An axis is numbered in steps of 1, 2 or 5 times a power of ten. If that gives fewer than two numbers, it has one near each end, and 0, as far as there's room. With no room for two, it has the one that the steps gave, or else the one near its low end, and the margins grow to hold that.
 - For `--numbers-on-axes`, an axis on the plot's edge counts as in view. A 0 that the axes share is below and left of the origin.
-- A number may slide out into the margin, as the 5 does in `y=5 --numbers-on-axes`, but none moves if one formula inks the whole plot. It's nearer to a tick if its middle is, and touches something if its patch overlaps it. The ink that it avoids includes pale, unsettled and overflowed pixels, and the pen's soft edge. The way is counted in whole pixels, so the 4 goes down from `y=4`, which is one pixel shorter. Numbers choose their places in turn, x before y and low before high, until none can do better.
-- A number's patch hides the border as well as the grid. Shading, curves and dots show through it, and tint the digits. If they're darker than pale ink, they're faded to about that. A number whose patch is wholly in the margin is solid, and fades nothing.
+- A number slides the shortest way to a clear place, and up or left on a tie. The way is counted in whole pixels, so the 4 goes down from `y=4`, which is one pixel shorter. The shared 0 slides along the x axis. A number whose patch is wholly in the margin doesn't move. The others choose their places in turn, x before y and low before high, until none can do better.
+- A place is clear for a number if its middle is nearer to its own tick than to any other on that axis, it's whole in the picture, and its patch overlaps no ink, tick, axis, name or other number. Ink includes pale, unsettled and overflowed pixels, and the pen's soft edge, but not shading.
+- A number's patch hides the border as well as the grid, and a tick if the number has nowhere to go. Shading, curves and dots show through it, and tint the digits. If they're darker than pale ink, they're faded to about that. A number whose patch is wholly in the margin is solid, and fades nothing.
 
 ### Saving
 - The two files are replaced one after the other, the figure first, and each whole. If the proof copy can't be saved, or names the same file, the new figure stays and the run fails. A run that fails or is killed between them leaves the new figure beside the old proof copy.

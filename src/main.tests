@@ -86,6 +86,15 @@ test "it saves both pictures, and reports on each formula" with scenarios {
   })
 }
 
+test "the first example in README.md prints what it shows" with scenarios {
+  with_tool(() => {
+    expect_counts([
+      Counts { formula: "x^2 + y^2 <= 4", on_curve: 1284, shaded: 79_740 },
+      Counts { formula: "(x - 3)^2 + (y - 7/3)^2 = 0", unsettled: 2 },
+    ])
+  })
+}
+
 test "every formula is in both pictures, wherever it comes in the list" with scenarios {
   at = each(0..7)
   formulas = List.filled_by(7, i => if i == at { "(x-4.1)^2+(y-0.1)^2=0" } else { "0=1" })
