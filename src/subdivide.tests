@@ -65,6 +65,16 @@ test "running out of effort leaves a pixel unsettled" {
   expect sketch("(x - 1.1)^2 + (y - 7/3)^2 = 1e-10", effort: 8) == "...?. ..... ..... ..... ....."
 }
 
+test "the effort pays for the pixel itself, and for four blocks at each split" {
+  (effort, splits) = each((1, 0), (4, 0), (5, 1), (8, 1), (9, 2), (256, 63))
+  var budget = Budget.new(Effort(effort))
+  expect not budget.pay_to_split(Block { u: 0, v: 0, side: 1 })
+
+  block = Block { u: 0, v: 0, side: 2 }
+  for _ in 0..splits { expect budget.pay_to_split(block) }
+  expect not budget.pay_to_split(block)
+}
+
 test "a curve with no change of sign stays thin" {
   expect sketch("x^2 - 2x/3 + 1/9 = 0") == "..?.. ".repeat(5).trim()
 }
